@@ -1,0 +1,24 @@
+# Notes
+
+## Open questions about the spec
+1. **What do offsets and deadlock mean for the lowest ratio?** SPEC.md describes them only for the
+   highest, and no offsets can meet every wait at a shorter period than that. So for the lowest
+   ratio everything is mirrored: an edge is a deadline ("at most this long after") and not a wait.
+   There the deadlock is a loop with *negative* duration that reaches back zero rounds. One with
+   positive duration has an infinite ratio, which is never the lowest, so it's passed over.
+2. **What about a loop that reaches back zero rounds, and isn't a deadlock?** It has no ratio, and
+   holds at every period. Offsets still satisfy its edges, but it's never the returned loop, and a
+   graph that has only such loops is unconstrained.
+
+## Rules that must always hold
+1. The period that I'm given is exactly the duration per round of the loop that I'm given, and that
+   loop is really in my graph.
+2. No loop in my graph has a higher ratio (or a lower one, if I asked for the lowest).
+3. If I start everything at its offset and repeat at that period, no edge is ever broken.
+4. An edge's slack is exactly the time that it has to spare, and the loop's edges have none.
+5. I'm told of a deadlock when there is one, with a loop that shows it, and never otherwise.
+6. I'm told "unconstrained" only when no loop limits the period, and always if there are no loops.
+7. A graph is refused only if it's malformed or too large for exact arithmetic. Nothing is rounded.
+
+## Other rules
+- If several loops tie, any one of them may be returned, but the same input gives the same one.
