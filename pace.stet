@@ -2,6 +2,9 @@
 
 pub module
 
+import ./input
 import ./fraction
 
+pub type Edge = input.Edge
 pub type Fraction = fraction.Fraction
+pub type GraphError = input.GraphError
