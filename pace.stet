@@ -2,9 +2,27 @@
 
 pub module
 
-import ./input
 import ./fraction
+import ./howard
+import ./input
+import ./schedule
 
 pub type Edge = input.Edge
 pub type Fraction = fraction.Fraction
 pub type GraphError = input.GraphError
+pub type Schedule = schedule.Schedule
+
+pub type Outcome =
+  | paced(Schedule)
+  | deadlock(List<Int>)  // The edges of a cycle that reaches back zero rounds and can't be met.
+  | unconstrained        // No cycle limits the period.
+
+// Finds the cycle with the highest ratio of duration to rounds, among nodes 0..node_count.
+pub fn solve(node_count: Size, edges: [Edge]) -> Outcome fails GraphError {
+  input.validate(node_count, edges)
+  match take howard.search(node_count, edges) {
+    :paced(cycle, offsets) => :paced(schedule.from_cycle(edges, cycle, offsets))
+    :deadlock(cycle) => :deadlock(cycle)
+    :unconstrained => :unconstrained
+  }
+}

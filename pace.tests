@@ -1,0 +1,61 @@
+fn edge(from: Int, to: Int, duration: Int, rounds: Int = 0) -> Edge {
+  Edge { from, to, duration, rounds }
+}
+
+fn paced(node_count: Size, edges: [Edge]) -> Schedule {
+  :paced(found) = solve(node_count, edges) else panic("expected a schedule")
+  found
+}
+
+fn offsets(found: Schedule, node_count: Size) -> Text {
+  List.filled_by(node_count, node => "{found.offset(node)}").join(" ")
+}
+
+fn slack(found: Schedule, edge_count: Size) -> Text {
+  List.filled_by(edge_count, index => "{found.slack(index)}").join(" ")
+}
+
+test "the slowest cycle sets the period, though another is longer" {
+  edges = [edge(0, 1, 3), edge(1, 0, 4, 2), edge(1, 2, 5), edge(2, 0, 1, 3), edge(2, 2, 2, 1)]
+  found = paced(3, edges)
+  expect found.period == Fraction(7, 2) and found.cycle == [0, 1]
+  expect offsets(found, 3) == "0 3 8"
+  expect slack(found, 5) == "0 0 0 3/2 3/2"
+  expect found.start(1, 3) == Fraction(27, 2) and found.start(1, -1) == Fraction(-1, 2)
+}
+
+test "nodes before, after and apart from the cycle get offsets too" {
+  edges = [edge(0, 1, 10), edge(1, 1, 5, 2), edge(1, 2, 1, 1), edge(3, 3, 1, 1)]
+  found = paced(5, edges)
+  expect found.period == Fraction(5, 2) and found.cycle == [1]
+  expect offsets(found, 5) == "0 10 17/2 0 0"
+  expect slack(found, 4) == "0 0 0 3/2"
+}
+
+expect paced(2, [edge(0, 1, 1), edge(0, 1, 2), edge(1, 0, 2, 1)]).cycle == [1, 2]
+expect paced(1, [edge(0, 0, 0, 4)]).period == Fraction(0)
+expect paced(1, [edge(0, 0, -9, 2), edge(0, 0, -9, 1)]).period == Fraction(-9, 2)
+
+test "a cycle that takes time and reaches back no rounds is a deadlock" {
+  expect solve(1, [edge(0, 0, 1)]) is :deadlock([0])
+  expect solve(3, [edge(2, 2, 99, 1), edge(0, 1, 5), edge(1, 0, -4)]) is :deadlock([1, 2])
+}
+
+test "a cycle that takes no time and reaches back no rounds limits nothing" {
+  together = [edge(0, 1, 5), edge(1, 0, each(-5, -6))]
+  expect solve(2, together) is :unconstrained
+  expect paced(2, together + [edge(1, 0, 1, 4)]).period == Fraction(3, 2)
+}
+
+test "a graph without cycles is unconstrained" {
+  expect solve(each(0, 3), []) is :unconstrained
+  expect solve(3, [edge(0, 1, 5), edge(1, 2, 5, 1), edge(0, 2, 1)]) is :unconstrained
+}
+
+test "ratios that floats would confuse are told apart" {
+  n = 1 << 61
+  found = paced(2, [edge(0, 0, n + 1, n), edge(1, 1, n, n - 1)])
+  expect found.period == Fraction(n, n - 1) and found.slack(0) == Fraction(1, n - 1)
+}
+
+expect solve(1, [edge(0, 1, 1)]) fails :no_such_node(0)
