@@ -1,0 +1,187 @@
+// Compares the package with a slow model, which lists every simple cycle and uses big integers.
+import big { Integer }
+import pace { Edge, Fraction, Schedule }
+import random
+
+data Totals { duration: Int, rounds: Int }
+
+// The totals of every simple cycle, each found from its lowest node.
+fn all_cycles(node_count: Size, edges: [Edge]) -> List<Totals> {
+  var found = List<Totals>()
+  for node in 0..node_count {
+    extend_path(edges, [node], Totals { duration: 0, rounds: 0 }, edit found)
+  }
+
+  found
+}
+
+fn extend_path(edges: [Edge], path: [Int], totals: Totals, edit found: List<Totals>) {
+  for edge in edges.filter(edge => edge.from == path.last()) {
+    if edge.to < path[0] or path[1..].has(edge.to) { continue }
+    longer = Totals {
+      duration: totals.duration + edge.duration,
+      rounds: totals.rounds + edge.rounds,
+    }
+
+    if edge.to == path[0] {
+      found.push(longer)
+    } else {
+      extend_path(edges, path + [edge.to], longer, edit found)
+    }
+  }
+}
+
+// Expects a cycle that visits no node twice, and returns its totals.
+fn totals_of(edges: [Edge], cycle: [Int]) -> Totals {
+  steps = cycle.map(index => edges[index])
+  expect steps.size > 0 and Set.of(steps.map(step => step.from)).size == steps.size
+  for at, step in steps { expect step.to == steps[(at + 1) % steps.size].from }
+  Totals { duration: steps.sum(step => step.duration), rounds: steps.sum(step => step.rounds) }
+}
+
+// A fraction times the period's denominator, which has to be a whole number.
+fn scaled(value: Fraction, period: Fraction) -> Integer {
+  expect period.denominator % value.denominator == 0
+  Integer.from_i128(value.numerator).mul_int(period.denominator / value.denominator)
+}
+
+// The time that an edge has to spare under these scaled offsets.
+fn spare_time(edge: Edge, offsets: [Integer], period: Fraction) -> Integer {
+  ready = offsets[edge.from].add(Integer.from_int(edge.duration).mul_int(period.denominator))
+  start = offsets[edge.to].add(Integer.from_i128(period.numerator).mul_int(edge.rounds))
+  start.sub(ready)
+}
+
+// Starts every node at 0, and delays one whenever an edge is broken.
+fn earliest_offsets(node_count: Size, edges: [Edge], period: Fraction) -> List<Integer> {
+  var offsets = List.filled(node_count, Integer.from_int(0))
+  for _ in 0..=node_count {
+    before = offsets
+    for edge in edges {
+      spare = spare_time(edge, offsets, period)
+      if spare.negative { offsets[edge.to] = offsets[edge.to].sub(spare) }
+    }
+
+    if offsets == before { return offsets }
+  }
+
+  panic("no offsets satisfy the edges at this period")
+}
+
+fn expect_right_schedule(node_count: Size, edges: [Edge], found: Schedule) {
+  period = found.period
+  totals = totals_of(edges, found.cycle)
+  expect totals.rounds > 0
+  expect period.numerator * totals.rounds == i128(totals.duration) * period.denominator
+
+  offsets = earliest_offsets(node_count, edges, period)
+  for node, offset in offsets {
+    expect scaled(found.offset(node), period) == offset
+    expect scaled(found.start(node, 1), period) == offset.add(scaled(period, period))
+  }
+
+  for index, edge in edges {
+    expect scaled(found.slack(index), period) == spare_time(edge, offsets, period)
+  }
+
+  expect found.cycle.all(index => found.slack(index).is_zero())
+}
+
+fn expect_model_agrees(node_count: Size, edges: [Edge]) {
+  cycles = all_cycles(node_count, edges)
+  has_deadlock = cycles.any(cycle => cycle.rounds == 0 and cycle.duration > 0)
+  outcome = pace.solve(node_count, edges)
+  expect (outcome is :deadlock(_)) == has_deadlock
+  match outcome {
+    :deadlock(cycle) => {
+      totals = totals_of(edges, cycle)
+      expect totals.rounds == 0 and totals.duration > 0
+    }
+    :unconstrained => expect cycles.all(cycle => cycle.rounds == 0)
+    :paced(found) => {
+      expect_right_schedule(node_count, edges, found)
+      for cycle in cycles {
+        expect i128(cycle.duration) * found.period.denominator
+          <= found.period.numerator * cycle.rounds
+      }
+    }
+  }
+}
+
+// The ranges are small so that ties, parallel edges and zero-round cycles are common.
+type Node = Int where 0 <= it < 5
+type SmallDuration = Int where -4 <= it <= 6
+type FewRounds = Int where 0 <= it <= 3
+
+test "small graphs agree with the model" (items: [(Node, Node, SmallDuration, FewRounds)]) {
+  edges = items.map(((from, to, duration, rounds)) => Edge { from, to, duration, rounds })
+  expect_model_agrees(5, edges)
+}
+
+test "every graph of up to three small edges on two nodes agrees with the model" {
+  var choices = List<Edge>()
+  for from in 0..2 {
+    for to in 0..2 {
+      for duration in -1..=1 {
+        for rounds in 0..2 { choices.push(Edge { from, to, duration, rounds }) }
+      }
+    }
+  }
+
+  for a in choices {
+    expect_model_agrees(2, [a])
+    for b in choices {
+      expect_model_agrees(2, [a, b])
+      for c in choices { expect_model_agrees(2, [a, b, c]) }
+    }
+  }
+}
+
+// Splits the largest Int into this many random shares, some of which are 0.
+fn shares_of_max(edit rng: random.Rng, count: Size) -> List<Int> {
+  var left = Int.max_value(), shares = List<Int>()
+  for _ in 1..count {
+    share = if rng.chance(0.3) or left == 0 { 0 } else { rng.below(left) }
+    shares.push(share)
+    left -= share
+  }
+
+  shares.push(left)
+  rng.shuffle(edit shares)
+  shares
+}
+
+test "graphs whose totals are at the limit agree with the model" (seed: Int) {
+  var rng = random.new(seed)
+  for edge_count in 1..10 {
+    node_count = rng.between(1, 4)
+    durations = shares_of_max(edit rng, edge_count)
+    rounds = shares_of_max(edit rng, edge_count)
+    edges = List.filled_by(edge_count, at => Edge {
+      from: rng.below(node_count),
+      to: rng.below(node_count),
+      duration: if rng.chance(0.5) { durations[at] } else { -durations[at] },
+      rounds: rounds[at],
+    })
+
+    expect_model_agrees(node_count, edges)
+  }
+}
+
+// These have too many cycles to list, but offsets only exist if no cycle is slower than the period.
+test "larger graphs get a real cycle and the earliest offsets" (seed: Int) {
+  var rng = random.new(seed)
+  node_count = rng.between(2, 60)
+  longest = rng.between(1, 50)
+  var edges: List<Edge> = [Edge { from: 0, to: 0, duration: -longest, rounds: 1 }]
+  for _ in 0..rng.below(4 * node_count) {
+    (from, to) = (rng.below(node_count), rng.below(node_count))
+
+    // Only edges to a higher node stay within a round, so there's no deadlock.
+    rounds = rng.between(if from < to { 0 } else { 1 }, 2)
+    edges.push(Edge { from, to, duration: rng.between(-longest / 2, longest), rounds })
+  }
+
+  :paced(found) = pace.solve(node_count, edges) else panic("expected a schedule")
+  expect_right_schedule(node_count, edges, found)
+}
