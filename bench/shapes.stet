@@ -1,0 +1,113 @@
+// Large graphs of several shapes, none of which has a deadlock.
+import pace { Edge }
+import random { Rng }
+
+pub type Shape = ring | line | stages | shop | grid | tangle | hidden | acyclic
+
+// Builds a graph on this many nodes. The nodes and edges are shuffled, so that their numbers
+// don't help the search.
+pub fn Shape.edges(self, node_count: Size) -> List<Edge> {
+  var rng = random.new(1)
+  var edges = match self {
+    :ring => ring(node_count, edit rng)
+    :line => line(node_count, edit rng)
+    :stages => stages(node_count, edit rng)
+    :shop => shop(node_count, edit rng)
+    :grid => grid(node_count, edit rng)
+    :tangle => tangle(node_count, edit rng)
+    :hidden => hidden(node_count, edit rng)
+    :acyclic => tangle(node_count, edit rng).filter(edge => edge.from < edge.to)
+  }
+
+  var names = List.filled_by(node_count, node => node)
+  rng.shuffle(edit names)
+  rng.shuffle(edit edges)
+  edges.map(edge => Edge { ..edge, from: names[edge.from], to: names[edge.to] })
+}
+
+fn timed(from: Int, to: Int, rounds: Int, edit rng: Rng) -> Edge {
+  Edge { from, to, duration: rng.between(1, 1000), rounds }
+}
+
+// One long cycle, with a carrier at every hundredth station.
+fn ring(n: Size, edit rng: Rng) -> List<Edge> {
+  List.filled_by(n, at => timed(at, (at + 1) % n, Int(at % 100 == 0), edit rng))
+}
+
+// A production line whose stations are blocked when the buffer after them is full.
+fn line(n: Size, edit rng: Rng) -> List<Edge> {
+  var edges = List<Edge>()
+  for at in 1..n {
+    edges.push(timed(at - 1, at, 0, edit rng))
+    edges.push(timed(at, at, 1, edit rng))
+    edges.push(timed(at, at - 1, rng.between(1, 3), edit rng))
+  }
+
+  edges
+}
+
+// A long chain of small tangles, with no way back from one to the one before.
+fn stages(n: Size, edit rng: Rng) -> List<Edge> {
+  var edges = List<Edge>()
+  for first in 0..n - 9 by 10 {
+    for edge in tangle(10, edit rng) {
+      edges.push(Edge { ..edge, from: first + edge.from, to: first + edge.to })
+    }
+
+    if first > 0 {
+      for at in first..first + 10 { edges.push(timed(at - 10, at, 0, edit rng)) }
+    }
+  }
+
+  edges
+}
+
+// A flow shop, where the same jobs pass through a row of machines in every round.
+fn shop(n: Size, edit rng: Rng) -> List<Edge> {
+  side = n.isqrt()
+  var edges = List<Edge>()
+  for at in 0..side * side {
+    edges.push(timed(at, (at + side) % (side * side), Int(at + side >= side * side), edit rng))
+    if at % side > 0 {
+      edges.push(timed(at - 1, at, 0, edit rng))
+      edges.push(Edge { from: at, to: at - 1, duration: 0, rounds: 1 })
+    }
+  }
+
+  edges
+}
+
+// A square of junctions, each linked both ways with its neighbors.
+fn grid(n: Size, edit rng: Rng) -> List<Edge> {
+  side = n.isqrt()
+  var edges = List<Edge>()
+  for at in 0..side * side {
+    for before in [if at % side > 0 { at - 1 } else { -1 }, at - side] {
+      if before < 0 { continue }
+      edges.push(timed(before, at, rng.between(0, 1), edit rng))
+      edges.push(timed(at, before, rng.between(1, 2), edit rng))
+    }
+  }
+
+  edges
+}
+
+// Four random edges for each node.
+fn tangle(n: Size, edit rng: Rng) -> List<Edge> {
+  List.filled_by(4 * n, _ => {
+    (from, to) = (rng.below(n), rng.below(n))
+    timed(from, to, rng.between(Int(from >= to), 3), edit rng)
+  })
+}
+
+// The slowest cycle goes through every node, among random edges that are nearly as slow. Each node
+// is shifted in time, which changes no cycle's ratio but hides which edges are the slow ones.
+fn hidden(n: Size, edit rng: Rng) -> List<Edge> {
+  shifts = List.filled_by(n, _ => rng.below(1000))
+  List.filled_by(4 * n, index => {
+    from = index % n
+    to = if index < n { (from + 1) % n } else { rng.below(n) }
+    duration = if index < n { 2000 + Int(index == 0) } else { 1999 - rng.below(10) }
+    Edge { from, to, duration: duration + shifts[to] - shifts[from], rounds: 1 }
+  })
+}
