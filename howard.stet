@@ -1,6 +1,6 @@
 // Howard's policy iteration, which finds the cycle with the highest ratio of duration to rounds.
 //
-// In a policy, each node waits on just one of the edges that lead to it. Two steps take turns:
+// In a policy, each node waits on at most one of the edges that lead to it. Two steps take turns:
 // - Evaluating the policy raises the period to the ratio of its slowest cycle, and works out the
 //   earliest offsets that its edges allow.
 // - Improving it moves each node to the edge that would hold it back the longest.
@@ -10,9 +10,9 @@
 //
 // Offsets are counted in ticks of 1 / the period's denominator, which makes them whole numbers.
 
-import graph { Network }
 import ./fraction { Fraction }
 import ./input { Edge }
+import ./layout { Arc, Layout }
 
 // A cycle is a list of edge indexes, each leading to the next.
 pub type Finding =
@@ -22,29 +22,26 @@ pub type Finding =
 
 // The graph has to have passed `input.validate`.
 pub fn search(node_count: Size, edges: [Edge]) -> Finding {
-  incoming = Network.from_edges(node_count, edges.map(edge => (edge.to, edge.from)))
-    else panic("the graph was validated")
-
+  Layout { arcs, positions } = Layout(node_count, edges)
   var policy = Policy.new(node_count), slowest: List<Int>? = none
   var period = Fraction(period_below_every_ratio(edges))
-  while policy.improve(incoming, edges, period) {
-    trace = policy.trace(edges)
-    for cycle in trace.cycles {
-      duration = cycle.sum(index => edges[index].duration)
-      rounds = cycle.sum(index => edges[index].rounds)
-      if rounds == 0 {
-        if duration > 0 { return :deadlock(cycle) }
-      } else if ticks_needed(duration, rounds, period) > 0 {
-        period = Fraction(duration, rounds)
-        slowest = cycle
-      }
+  while policy.improve(arcs, period) {
+    trace = policy.trace()
+    for nodes in trace.cycles {
+      cycle = nodes.map(node => arcs[policy.choices[node]])
+      duration = cycle.sum(arc => arc.duration)
+      rounds = cycle.sum(arc => arc.rounds)
+      if ticks_needed(duration, rounds, period) <= 0 { continue }
+      if rounds == 0 { return :deadlock(edge_indexes(cycle)) }
+      period = Fraction(duration, rounds)
+      slowest = edge_indexes(cycle)
     }
 
-    policy.evaluate(trace.order, edges, period)
+    policy.evaluate(trace.order, arcs, period)
   }
 
   cycle = slowest else return :unconstrained
-  :paced(cycle, take policy.offsets)
+  :paced(cycle, positions.map(position => policy.offsets[position]))
 }
 
 // Any cycle that reaches back a round is too slow for this period.
@@ -55,35 +52,37 @@ fn ticks_needed(duration: Int, rounds: Int, period: Fraction) -> i128 {
   i128(duration) * period.denominator - period.numerator * rounds
 }
 
-// For each node, the index of the edge that it waits on, and its offset.
-type Policy { choices: List<Int?>, offsets: List<i128> }
+fn edge_indexes(arcs: [Arc]) -> List<Int> { arcs.map(arc => Int(arc.edge)) }
+
+// A node that has a parent waits on the arc arcs[choices[node]], which comes from that parent.
+// Having the parents in a small list of their own makes them quicker to follow.
+type Policy { parents: List<u32?>, choices: List<u32>, offsets: List<i128> }
 
 fn Policy.new(node_count: Size) -> Policy {
-  Policy { choices: List.filled(node_count, none), offsets: List.filled(node_count, i128(0)) }
+  Policy {
+    parents: List.filled(node_count, none),
+    choices: List.filled(node_count, u32(0)),
+    offsets: List.filled(node_count, i128(0)),
+  }
 }
 
-// The earliest offset that an edge allows the node that it leads to.
-fn Policy.earliest(self, edge: Edge, period: Fraction) -> i128 {
-  @offsets[edge.from] + ticks_needed(edge.duration, edge.rounds, period)
+// The earliest offset that an arc allows the node that it leads to.
+fn Policy.earliest(self, arc: Arc, period: Fraction) -> i128 {
+  @offsets[arc.from] + ticks_needed(arc.duration, arc.rounds, period)
 }
 
-// Returns whether any offset rose. If none did, they satisfy every edge.
-fn Policy.improve(edit self, incoming: Network, edges: [Edge], period: Fraction) -> Bool {
+// Returns whether any offset rose. If none did, they satisfy every arc.
+//
+// This adds each arc to an offset at most once, which the limits in `input.validate` rely on. A
+// second sweep with no evaluation before it could overflow.
+fn Policy.improve(edit self, arcs: [Arc], period: Fraction) -> Bool {
   var has_risen = false
-  for node in 0..@choices.size {
-    // A tie has to keep the present choice, or the search might go round in circles.
-    var latest = i128.min_value()
-    if @choices[node] is some(index) { latest = @earliest(edges[index], period) }
-    for index in incoming.out_edges(node) {
-      offset = @earliest(edges[index], period)
-      if offset > latest {
-        latest = offset
-        @choices[node] = Int(index)
-      }
-    }
-
-    if latest > @offsets[node] {
-      @offsets[node] = latest
+  for index, arc in arcs {
+    offset = @earliest(arc, period)
+    if offset > @offsets[arc.to] {
+      @parents[arc.to] = arc.from
+      @choices[arc.to] = u32(index)
+      @offsets[arc.to] = offset
       has_risen = true
     }
   }
@@ -91,37 +90,37 @@ fn Policy.improve(edit self, incoming: Network, edges: [Edge], period: Fraction)
   has_risen
 }
 
-// A policy's cycles, and its edges in an order that has each after the one that it waits on. A
-// cycle has no first edge, so the order goes round it twice, which covers every path along it.
-type Trace { cycles: List<List<Int>> = [], order: List<Int> = [] }
+// The nodes of each of a policy's cycles, and all the nodes that have a parent, each after it. A
+// cycle has no first node, so the order goes round it twice, which covers every path along it.
+type Trace { cycles: List<List<u32>> = [], order: List<u32> = [] }
 
-fn Policy.trace(self, edges: [Edge]) -> Trace {
-  var trace = Trace {}, is_seen = List.filled(@choices.size, false), path = List<Int>()
-  for start in 0..@choices.size {
-    var node = start
-    while not is_seen[node] and @choices[node] is some(index) {
+fn Policy.trace(self) -> Trace {
+  var trace = Trace {}, is_seen = List.filled(@parents.size, false), path = List<u32>()
+  for start in 0..@parents.size {
+    var node = u32(start)
+    while not is_seen[node] and @parents[node] is some(parent) {
       is_seen[node] = true
-      path.push(index)
-      node = edges[index].from
+      path.push(node)
+      node = parent
     }
 
-    if path.find_where(index => edges[index].to == node) is some(at) {
+    if path.find(node) is some(at) {
       cycle = path[at..].reversed()
       trace.order.extend(cycle)
       trace.cycles.push(cycle)
     }
 
-    for index in reverse path { trace.order.push(index) }
+    for member in reverse path { trace.order.push(member) }
     path.clear()
   }
 
   trace
 }
 
-// Sets the earliest offsets that aren't negative and satisfy the policy's edges.
-fn Policy.evaluate(edit self, order: [Int], edges: [Edge], period: Fraction) {
+// Sets the earliest offsets that aren't negative and satisfy the policy's arcs.
+fn Policy.evaluate(edit self, order: [u32], arcs: [Arc], period: Fraction) {
   @offsets.fill(0)
-  for index in order {
-    @offsets[edges[index].to] = max(@earliest(edges[index], period), 0)
+  for node in order {
+    @offsets[node] = max(@earliest(arcs[@choices[node]], period), 0)
   }
 }

@@ -24,7 +24,7 @@ const max_items = 1 << 30
 // Refuses a graph that's malformed, or too large to solve exactly.
 //
 // If the durations add up to D, ignoring their signs, and the rounds to R, then a cycle's totals
-// fit an Int, and no number in the search is beyond 2 * (D + 1) * R, so those fit an i128.
+// fit an Int, and the search's numbers stay under 2 * (D + 1) * (R + 1), so they fit an i128.
 pub fn validate(node_count: Size, edges: [Edge]) fails GraphError {
   claim succeeds == (is_well_formed(node_count, edges) and is_within_limits(node_count, edges))
 

@@ -18,7 +18,7 @@ pub type Outcome =
   | unconstrained        // No cycle limits the period.
 
 // Finds the cycle with the highest ratio of duration to rounds, among nodes 0..node_count.
-pub fn solve(node_count: Size, edges: [Edge]) -> Outcome fails GraphError {
+pub fn solve(node_count: Size, edges: [Edge]) -> Outcome fails GraphError uses Log {
   input.validate(node_count, edges)
   match take howard.search(node_count, edges) {
     :paced(cycle, offsets) => :paced(schedule.from_cycle(edges, cycle, offsets))

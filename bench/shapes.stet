@@ -2,7 +2,7 @@
 import pace { Edge }
 import random { Rng }
 
-pub type Shape = ring | line | stages | shop | grid | tangle | hidden | acyclic
+pub type Shape = ring | line | backlog | stages | shop | grid | tangle | hidden | acyclic
 
 // Builds a graph on this many nodes. The nodes and edges are shuffled, so that their numbers
 // don't help the search.
@@ -11,6 +11,7 @@ pub fn Shape.edges(self, node_count: Size) -> List<Edge> {
   var edges = match self {
     :ring => ring(node_count, edit rng)
     :line => line(node_count, edit rng)
+    :backlog => backlog(node_count)
     :stages => stages(node_count, edit rng)
     :shop => shop(node_count, edit rng)
     :grid => grid(node_count, edit rng)
@@ -43,6 +44,21 @@ fn line(n: Size, edit rng: Rng) -> List<Edge> {
     edges.push(timed(at, at - 1, rng.between(1, 3), edit rng))
   }
 
+  edges
+}
+
+// A chain of steps that can't wait long for each other. The last is held up by a late delivery,
+// and that delay has to travel all the way back, against the direction of the work.
+fn backlog(n: Size) -> List<Edge> {
+  var edges: List<Edge> = [Edge { from: 0, to: 0, duration: 1, rounds: 1 }]
+  for at in 1..n {
+    edges.push(Edge { from: at - 1, to: at, duration: 1 })
+    if at > 1 {
+      edges.push(Edge { from: at, to: at - 1, duration: -1, rounds: 1 })
+    }
+  }
+
+  edges.push(Edge { from: 0, to: n - 1, duration: 3 * n })
   edges
 }
 
