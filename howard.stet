@@ -11,17 +11,35 @@
 // Offsets are counted in ticks of 1 / the period's denominator, which makes them whole numbers.
 
 import ./fraction { Fraction }
-import ./input { Edge }
+import ./input { Edge, Goal }
 import ./layout { Arc, Layout }
 
-// A cycle is a list of edge indexes, each leading to the next.
+// A cycle is a list of edge indexes, which begins with the lowest. Each edge leads to the next.
 pub type Finding =
-  | paced(List<Int>, List<i128>)  // The slowest cycle, and each node's offset at its ratio.
+  | paced(List<Int>, List<i128>)  // The best cycle, and each node's offset at its ratio.
   | deadlock(List<Int>)
   | unconstrained
 
 // The graph has to have passed `input.validate`.
-pub fn search(node_count: Size, edges: [Edge]) -> Finding {
+pub fn search(node_count: Size, edges: [Edge], goal: Goal) -> Finding {
+  match goal {
+    :highest => find_highest(node_count, edges)
+    :lowest => find_lowest(node_count, edges)
+  }
+}
+
+// "B starts at most 5 after A" says that A starts at least -5 after B. Those waits have the same
+// offsets as the deadlines, and the same cycles, but backward and with their ratios negated.
+fn find_lowest(node_count: Size, edges: [Edge]) -> Finding {
+  waits = edges.map(edge => Edge { ..edge, from: edge.to, to: edge.from, duration: -edge.duration })
+  match take find_highest(node_count, waits) {
+    :paced(cycle, offsets) => :paced(lowest_first(cycle.reversed()), offsets)
+    :deadlock(cycle) => :deadlock(lowest_first(cycle.reversed()))
+    :unconstrained => :unconstrained
+  }
+}
+
+fn find_highest(node_count: Size, edges: [Edge]) -> Finding {
   Layout { arcs, positions } = Layout(node_count, edges)
   var policy = Policy.new(node_count), slowest: List<Int>? = none
   var period = Fraction(period_below_every_ratio(edges))
@@ -52,7 +70,12 @@ fn ticks_needed(duration: Int, rounds: Int, period: Fraction) -> i128 {
   i128(duration) * period.denominator - period.numerator * rounds
 }
 
-fn edge_indexes(arcs: [Arc]) -> List<Int> { arcs.map(arc => Int(arc.edge)) }
+fn edge_indexes(arcs: [Arc]) -> List<Int> { lowest_first(arcs.map(arc => Int(arc.edge))) }
+
+fn lowest_first(cycle: [Int]) -> List<Int> {
+  at = cycle.find_min_by(index => index) else panic("a cycle has an edge")
+  cycle[at..] + cycle[..at]
+}
 
 // A node that has a parent waits on the arc arcs[choices[node]], which comes from that parent.
 // Having the parents in a small list of their own makes them quicker to follow.

@@ -4,6 +4,10 @@
 // Nodes are numbered from 0. A duration may be negative.
 pub data Edge { from: Int, to: Int, duration: Int, rounds: Int = 0 }
 
+// Which ratio of duration to rounds to find. For the lowest, each edge is a deadline and not a
+// wait: `to` starts at most `duration` after `from` did.
+pub type Goal = highest | lowest
+
 // The first two cases hold the index of an edge that's at fault.
 pub type GraphError = no_such_node(Int) | negative_rounds(Int) | too_many_items | totals_too_large
 

@@ -9,6 +9,7 @@ import ./schedule
 
 pub type Edge = input.Edge
 pub type Fraction = fraction.Fraction
+pub type Goal = input.Goal
 pub type GraphError = input.GraphError
 pub type Schedule = schedule.Schedule
 
@@ -17,11 +18,13 @@ pub type Outcome =
   | deadlock(List<Int>)  // The edges of a cycle that reaches back zero rounds and can't be met.
   | unconstrained        // No cycle limits the period.
 
-// Finds the cycle with the highest ratio of duration to rounds, among nodes 0..node_count.
-pub fn solve(node_count: Size, edges: [Edge]) -> Outcome fails GraphError uses Log {
+// Finds the cycle with the highest or lowest ratio of duration to rounds, among nodes
+// 0..node_count.
+pub fn solve(node_count: Size, edges: [Edge], goal: Goal = :highest) -> Outcome fails GraphError
+    uses Log {
   input.validate(node_count, edges)
-  match take howard.search(node_count, edges) {
-    :paced(cycle, offsets) => :paced(schedule.from_cycle(edges, cycle, offsets))
+  match take howard.search(node_count, edges, goal) {
+    :paced(cycle, offsets) => :paced(schedule.from_cycle(edges, goal, cycle, offsets))
     :deadlock(cycle) => :deadlock(cycle)
     :unconstrained => :unconstrained
   }

@@ -2,8 +2,8 @@ fn edge(from: Int, to: Int, duration: Int, rounds: Int = 0) -> Edge {
   Edge { from, to, duration, rounds }
 }
 
-fn paced(node_count: Size, edges: [Edge]) -> Schedule {
-  :paced(found) = solve(node_count, edges) else panic("expected a schedule")
+fn paced(node_count: Size, edges: [Edge], goal: Goal = :highest) -> Schedule {
+  :paced(found) = solve(node_count, edges, goal) else panic("expected a schedule")
   found
 }
 
@@ -50,6 +50,20 @@ test "a cycle that takes no time and reaches back no rounds limits nothing" {
 test "a graph without cycles is unconstrained" {
   expect solve(each(0, 3), []) is :unconstrained
   expect solve(3, [edge(0, 1, 5), edge(1, 2, 5, 1), edge(0, 2, 1)]) is :unconstrained
+}
+
+test "the lowest ratio treats each edge as a deadline" {
+  edges = [edge(0, 1, 3), edge(1, 0, 4, 2), edge(1, 2, 5), edge(2, 0, 1, 5), edge(2, 2, 2, 1)]
+  found = paced(3, edges, :lowest)
+  expect found.period == Fraction(9, 5) and found.cycle == [0, 2, 3]
+  expect offsets(found, 3) == "0 3 8"
+  expect slack(found, 5) == "0 17/5 0 0 1/5"
+}
+
+test "for the lowest ratio, a deadlock is a deadline that has already passed" {
+  expect solve(1, [edge(0, 0, -1), edge(0, 0, 3, 1)], :lowest) is :deadlock([0])
+  expect paced(1, [edge(0, 0, 1), edge(0, 0, 3, 1)], :lowest).period == Fraction(3)
+  expect solve(2, [edge(0, 1, -5, 1)], :lowest) is :unconstrained
 }
 
 test "ratios that floats would confuse are told apart" {

@@ -1,9 +1,9 @@
 // A timetable that repeats, and the cycle that sets its period.
 
 import ./fraction { Fraction }
-import ./input { Edge }
+import ./input { Edge, Goal }
 
-// `cycle` holds the indexes of its edges, each of which leads to the next. The offsets and the
+// `cycle` holds the indexes of its edges, in order around it from the lowest. The offsets and the
 // slack are kept as ticks: numerators over the period's denominator, not yet in lowest terms.
 pub type Schedule {
   pub readonly period: Fraction,
@@ -13,12 +13,21 @@ pub type Schedule {
 }
 
 // Builds the schedule whose period is the ratio of this cycle.
-pub fn from_cycle(edges: [Edge], take cycle: List<Int>, take offset_ticks: List<i128>) -> Schedule {
+pub fn from_cycle(
+  edges: [Edge],
+  goal: Goal,
+  take cycle: List<Int>,
+  take offset_ticks: List<i128>,
+) -> Schedule {
   duration = cycle.sum(index => edges[index].duration)
   period = Fraction(duration, cycle.sum(index => edges[index].rounds))
   slack_ticks = edges.map(edge => {
     gap = offset_ticks[edge.to] - offset_ticks[edge.from] + period.numerator * edge.rounds
-    gap - i128(edge.duration) * period.denominator
+    excess = gap - i128(edge.duration) * period.denominator
+    match goal {
+      :highest => excess
+      :lowest => -excess
+    }
   })
 
   Schedule { period, cycle, offset_ticks, slack_ticks }

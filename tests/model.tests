@@ -1,6 +1,6 @@
 // Compares the package with a slow model, which lists every simple cycle and uses big integers.
 import big { Integer }
-import pace { Edge, Fraction, Schedule }
+import pace { Edge, Fraction, Goal, Schedule }
 import random
 
 data Totals { duration: Int, rounds: Int }
@@ -31,8 +31,10 @@ fn extend_path(edges: [Edge], path: [Int], totals: Totals, edit found: List<Tota
   }
 }
 
-// Expects a cycle that visits no node twice, and returns its totals.
+// Expects a cycle that begins with its lowest edge and visits no node twice, and returns its
+// totals.
 fn totals_of(edges: [Edge], cycle: [Int]) -> Totals {
+  expect cycle.first() == cycle.min()
   steps = cycle.map(index => edges[index])
   expect steps.size > 0 and Set.of(steps.map(step => step.from)).size == steps.size
   for at, step in steps { expect step.to == steps[(at + 1) % steps.size].from }
@@ -46,20 +48,26 @@ fn scaled(value: Fraction, period: Fraction) -> Integer {
 }
 
 // The time that an edge has to spare under these scaled offsets.
-fn spare_time(edge: Edge, offsets: [Integer], period: Fraction) -> Integer {
+fn spare_time(edge: Edge, offsets: [Integer], period: Fraction, goal: Goal) -> Integer {
   ready = offsets[edge.from].add(Integer.from_int(edge.duration).mul_int(period.denominator))
   start = offsets[edge.to].add(Integer.from_i128(period.numerator).mul_int(edge.rounds))
-  start.sub(ready)
+  if goal == :highest { start.sub(ready) } else { ready.sub(start) }
 }
 
 // Starts every node at 0, and delays one whenever an edge is broken.
-fn earliest_offsets(node_count: Size, edges: [Edge], period: Fraction) -> List<Integer> {
+fn earliest_offsets(
+  node_count: Size,
+  edges: [Edge],
+  period: Fraction,
+  goal: Goal,
+) -> List<Integer> {
   var offsets = List.filled(node_count, Integer.from_int(0))
   for _ in 0..=node_count {
     before = offsets
     for edge in edges {
-      spare = spare_time(edge, offsets, period)
-      if spare.negative { offsets[edge.to] = offsets[edge.to].sub(spare) }
+      spare = spare_time(edge, offsets, period, goal)
+      too_early = if goal == :highest { edge.to } else { edge.from }
+      if spare.negative { offsets[too_early] = offsets[too_early].sub(spare) }
     }
 
     if offsets == before { return offsets }
@@ -68,41 +76,45 @@ fn earliest_offsets(node_count: Size, edges: [Edge], period: Fraction) -> List<I
   panic("no offsets satisfy the edges at this period")
 }
 
-fn expect_right_schedule(node_count: Size, edges: [Edge], found: Schedule) {
+fn expect_right_schedule(node_count: Size, edges: [Edge], goal: Goal, found: Schedule) {
   period = found.period
   totals = totals_of(edges, found.cycle)
   expect totals.rounds > 0
   expect period.numerator * totals.rounds == i128(totals.duration) * period.denominator
 
-  offsets = earliest_offsets(node_count, edges, period)
+  offsets = earliest_offsets(node_count, edges, period, goal)
   for node, offset in offsets {
     expect scaled(found.offset(node), period) == offset
     expect scaled(found.start(node, 1), period) == offset.add(scaled(period, period))
   }
 
   for index, edge in edges {
-    expect scaled(found.slack(index), period) == spare_time(edge, offsets, period)
+    expect scaled(found.slack(index), period) == spare_time(edge, offsets, period, goal)
   }
 
   expect found.cycle.all(index => found.slack(index).is_zero())
 }
 
+fn Totals.is_deadlock(self, goal: Goal) -> Bool {
+  @rounds == 0 and if goal == :highest { @duration > 0 } else { @duration < 0 }
+}
+
+fn Totals.beats(self, period: Fraction, goal: Goal) -> Bool {
+  (own, other) = (i128(@duration) * period.denominator, period.numerator * @rounds)
+  if goal == :highest { own > other } else { own < other }
+}
+
 fn expect_model_agrees(node_count: Size, edges: [Edge]) {
   cycles = all_cycles(node_count, edges)
-  has_deadlock = cycles.any(cycle => cycle.rounds == 0 and cycle.duration > 0)
-  outcome = pace.solve(node_count, edges)
-  expect (outcome is :deadlock(_)) == has_deadlock
-  match outcome {
-    :deadlock(cycle) => {
-      totals = totals_of(edges, cycle)
-      expect totals.rounds == 0 and totals.duration > 0
-    }
-    :unconstrained => expect cycles.all(cycle => cycle.rounds == 0)
-    :paced(found) => {
-      expect_right_schedule(node_count, edges, found)
-      for cycle in cycles {
-        expect i128(cycle.duration) * found.period.denominator
-          <= found.period.numerator * cycle.rounds
+  for goal in Goal.all {
+    outcome = pace.solve(node_count, edges, goal)
+    expect (outcome is :deadlock(_)) == cycles.any(cycle => cycle.is_deadlock(goal))
+    match outcome {
+      :deadlock(cycle) => expect totals_of(edges, cycle).is_deadlock(goal)
+      :unconstrained => expect cycles.all(cycle => cycle.rounds == 0)
+      :paced(found) => {
+        expect_right_schedule(node_count, edges, goal, found)
+        expect not cycles.any(cycle => cycle.beats(found.period, goal))
       }
     }
   }
@@ -168,8 +180,8 @@ test "graphs whose totals are at the limit agree with the model" (seed: Int) {
   }
 }
 
-// These have too many cycles to list, but offsets only exist if no cycle is slower than the period.
-test "larger graphs get a real cycle and the earliest offsets" (seed: Int) {
+// These have too many cycles to list, but offsets only exist if no cycle beats the period.
+test "larger graphs get a real cycle and the earliest offsets" (seed: Int, goal: Goal) {
   var rng = random.new(seed)
   node_count = rng.between(2, 60)
   longest = rng.between(1, 50)
@@ -182,6 +194,6 @@ test "larger graphs get a real cycle and the earliest offsets" (seed: Int) {
     edges.push(Edge { from, to, duration: rng.between(-longest / 2, longest), rounds })
   }
 
-  :paced(found) = pace.solve(node_count, edges) else panic("expected a schedule")
-  expect_right_schedule(node_count, edges, found)
+  :paced(found) = pace.solve(node_count, edges, goal) else panic("expected a schedule")
+  expect_right_schedule(node_count, edges, goal, found)
 }
