@@ -21,7 +21,7 @@ pub type Outcome =
 // Finds the cycle with the highest or lowest ratio of duration to rounds, among nodes
 // 0..node_count.
 pub fn solve(node_count: Size, edges: [Edge], goal: Goal = :highest) -> Outcome fails GraphError
-    uses Log {
+    uses nothing {
   input.validate(node_count, edges)
   match take howard.search(node_count, edges, goal) {
     :paced(cycle, offsets) => :paced(schedule.from_cycle(edges, goal, cycle, offsets))
