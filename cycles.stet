@@ -1,0 +1,89 @@
+// What a cycle is, and why offsets that satisfy every edge limit the ratio of every cycle. The
+// package's claims are written in these terms.
+
+part proofs/cycles
+
+import ./fraction { Fraction }
+import ./input { Edge, Goal }
+
+// A path is a list of edge indexes, where each edge leads to the next.
+pub spec fn is_path(edges: [Edge], path: [Int]) -> Bool {
+  (every index in path { 0 <= index < edges.size })
+    and every at in 1..path.size { edges[path[at - 1]].to == edges[path[at]].from }
+}
+
+pub spec fn is_cycle(edges: [Edge], path: [Int]) -> Bool {
+  path.size > 0 and is_path(edges, path) and edges[path[path.size - 1]].to == edges[path[0]].from
+}
+
+pub spec fn has_no_repeats(path: [Int]) -> Bool {
+  every at in 0..path.size {
+    every before in 0..at { path[before] != path[at] }
+  }
+}
+
+pub spec fn duration_of(edges: [Edge], path: [Int]) -> Int {
+  path.sum(index => edges.get(index)?.duration else 0)
+}
+
+pub spec fn rounds_of(edges: [Edge], path: [Int]) -> Int {
+  path.sum(index => edges.get(index)?.rounds else 0)
+}
+
+// Whether a is strictly further toward the goal than b.
+pub spec fn is_beyond(a: Int, b: Int, goal: Goal) -> Bool {
+  match goal {
+    :highest => a > b
+    :lowest => a < b
+  }
+}
+
+// Whether a cycle's ratio is higher than the period, or for the lowest ratio, lower.
+pub spec fn beats(edges: [Edge], cycle: [Int], period: Fraction, goal: Goal) -> Bool {
+  is_beyond(
+    duration_of(edges, cycle) * period.denominator,
+    period.numerator * rounds_of(edges, cycle),
+    goal,
+  )
+}
+
+pub spec fn is_deadlock(edges: [Edge], cycle: [Int], goal: Goal) -> Bool {
+  is_cycle(edges, cycle)
+    and rounds_of(edges, cycle) == 0
+    and is_beyond(duration_of(edges, cycle), 0, goal)
+}
+
+// The time that an edge has to spare. It and the offsets are in ticks of 1 / period.denominator.
+pub spec fn spare_ticks(edge: Edge, offsets: [i128], period: Fraction, goal: Goal) -> Int {
+  ready = (offsets.get(edge.from) else 0) + edge.duration * period.denominator
+  start = (offsets.get(edge.to) else 0) + edge.rounds * period.numerator
+  match goal {
+    :highest => start - ready
+    :lowest => ready - start
+  }
+}
+
+pub spec fn meets_every_edge(edges: [Edge], offsets: [i128], period: Fraction, goal: Goal) -> Bool {
+  every edge in edges { spare_ticks(edge, offsets, period, goal) >= 0 }
+}
+
+// If some offsets satisfy every edge, then no cycle beats their period, and none is a deadlock.
+pub proof fn offsets_limit_every_cycle(
+  edges: [Edge],
+  offsets: [i128],
+  period: Fraction,
+  goal: Goal,
+) {
+  require meets_every_edge(edges, offsets, period, goal)
+  claim every cycle: [Int] {
+    if is_cycle(edges, cycle) { not beats(edges, cycle, period, goal) }
+  }
+
+  claim every cycle: [Int] { not is_deadlock(edges, cycle, goal) }
+
+  prove every cycle: [Int] {
+    if is_cycle(edges, cycle) { not beats(edges, cycle, period, goal) }
+  } by {
+    if is_cycle(edges, cycle) { spare_time_adds_up(edges, cycle, offsets, period, goal) }
+  }
+}

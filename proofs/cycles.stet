@@ -1,0 +1,46 @@
+part of cycles
+
+// What a whole path has to spare, as if it were one edge.
+spec fn path_spare_ticks(
+  edges: [Edge],
+  path: [Int],
+  offsets: [i128],
+  period: Fraction,
+  goal: Goal,
+) -> Int {
+  if path.size == 0 or not is_path(edges, path) { return 0 }
+  ready = (offsets.get(edges[path[0]].from) else 0) + duration_of(edges, path) * period.denominator
+  start =
+    (offsets.get(edges[path[path.size - 1]].to) else 0) + rounds_of(edges, path) * period.numerator
+  match goal {
+    :highest => start - ready
+    :lowest => ready - start
+  }
+}
+
+// The offsets along a path cancel, so it has at least as much to spare as any one of its edges.
+proof fn spare_time_adds_up(
+  edges: [Edge],
+  path: [Int],
+  offsets: [i128],
+  period: Fraction,
+  goal: Goal,
+) {
+  require is_path(edges, path), meets_every_edge(edges, offsets, period, goal)
+  claim every index in path {
+    0
+      <= spare_ticks(edges[index], offsets, period, goal)
+      <= path_spare_ticks(edges, path, offsets, period, goal)
+  }
+
+  if path.size > 0 {
+    rest = path[..path.size - 1]
+    last = edges[path[path.size - 1]]
+    spare_time_adds_up(edges, rest, offsets, period, goal)
+    prove duration_of(edges, path) == duration_of(edges, rest) + last.duration
+    prove rounds_of(edges, path) == rounds_of(edges, rest) + last.rounds
+    prove path_spare_ticks(edges, path, offsets, period, goal)
+      == path_spare_ticks(edges, rest, offsets, period, goal)
+        + spare_ticks(last, offsets, period, goal)
+  }
+}
