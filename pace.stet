@@ -2,6 +2,8 @@
 
 pub module
 
+import ./checks
+import ./cycles { beats, is_cycle, is_deadlock }
 import ./fraction
 import ./howard
 import ./input
@@ -22,10 +24,37 @@ pub type Outcome =
 // 0..node_count.
 pub fn solve(node_count: Size, edges: [Edge], goal: Goal = :highest) -> Outcome fails GraphError
     uses nothing {
+  claim succeeds
+    == (input.is_well_formed(node_count, edges) and input.is_within_limits(node_count, edges))
+  claim if succeeds and result is :paced(found) {
+    found.has_period_of_cycle(edges) and found.satisfies(edges, goal)
+  }
+
+  claim if succeeds and result is :paced(found) {
+    every cycle: [Int] {
+      if is_cycle(edges, cycle) { not beats(edges, cycle, found.period, goal) }
+    }
+  }
+
+  claim if succeeds and result is :deadlock(cycle) { is_deadlock(edges, cycle, goal) }
+
   input.validate(node_count, edges)
-  match take howard.search(node_count, edges, goal) {
-    :paced(cycle, offsets) => :paced(schedule.from_cycle(edges, goal, cycle, offsets))
-    :deadlock(cycle) => :deadlock(cycle)
+  checked(howard.search(node_count, edges, goal), edges, goal) catch flaw {
+    panic("the search's answer failed its check: {flaw.name}")
+  }
+}
+
+fn checked(take finding: howard.Finding, edges: [Edge], goal: Goal) -> Outcome fails checks.Flaw {
+  match take finding {
+    :paced(cycle, offsets) => {
+      found = schedule.from_cycle(edges, goal, cycle, offsets)
+      proof schedule.is_best(found, edges, goal)
+      :paced(found)
+    }
+    :deadlock(cycle) => {
+      checks.deadlock(edges, cycle, goal)
+      :deadlock(cycle)
+    }
     :unconstrained => :unconstrained
   }
 }

@@ -73,3 +73,16 @@ test "ratios that floats would confuse are told apart" {
 }
 
 expect solve(1, [edge(0, 1, 1)]) fails :no_such_node(0)
+
+test "a wrong finding fails its check" {
+  edges = [edge(0, 1, 3), edge(1, 0, 4, 2), edge(1, 1, 1, 1), edge(0, 0, 0)]
+  expect checked(:paced([0, 1], [0, 6]), edges, :highest) is :paced(_)
+  expect checked(:paced([0, 1], [0, each(5, 7)]), edges, :highest) fails :broken_edge
+  expect checked(:paced([0, 1], [0, 6]), edges, :lowest) fails :broken_edge
+  expect checked(:paced([2], [0, 3]), edges, :highest) fails :broken_edge
+  expect checked(:paced([3], [0, 6]), edges, :highest) fails :no_rounds
+  expect checked(:paced([0, 2], [0, 6]), edges, :highest) fails :not_a_cycle
+  expect checked(:deadlock([]), edges, :highest) fails :not_a_cycle
+  expect checked(:deadlock([4]), edges, :highest) fails :not_a_cycle
+  expect checked(:deadlock([each(2, 3)]), edges, :highest) fails :not_a_deadlock
+}

@@ -1,5 +1,7 @@
 // A timetable that repeats, and the cycle that sets its period.
 
+import ./checks { Flaw }
+import ./cycles { duration_of, is_cycle, rounds_of, spare_ticks, meets_every_edge }
 import ./fraction { Fraction }
 import ./input { Edge, Goal }
 
@@ -12,39 +14,70 @@ pub type Schedule {
   slack_ticks: List<i128>,
 }
 
-// Builds the schedule whose period is the ratio of this cycle.
+// Builds the schedule whose period is the ratio of this cycle, if the offsets work at that period.
 pub fn from_cycle(
   edges: [Edge],
   goal: Goal,
   take cycle: List<Int>,
   take offset_ticks: List<i128>,
-) -> Schedule {
-  duration = cycle.sum(index => edges[index].duration)
-  period = Fraction(duration, cycle.sum(index => edges[index].rounds))
-  slack_ticks = edges.map(edge => {
-    gap = offset_ticks[edge.to] - offset_ticks[edge.from] + period.numerator * edge.rounds
-    excess = gap - i128(edge.duration) * period.denominator
-    match goal {
-      :highest => excess
-      :lowest => -excess
-    }
-  })
+) -> Schedule fails Flaw {
+  claim if succeeds {
+    result.has_period_of_cycle(edges) and result.satisfies(edges, goal)
+  }
 
+  totals = checks.cycle_totals(edges, cycle)
+  if totals.rounds <= 0 { fail :no_rounds }
+  period = Fraction(totals.duration, totals.rounds)
+  slack_ticks = checks.slack_ticks(edges, offset_ticks, period, goal)
   Schedule { period, cycle, offset_ticks, slack_ticks }
 }
 
 // When a node starts in round 0. It's the earliest time, from 0 on, that any schedule with this
 // period could give it.
 pub fn Schedule.offset(self, node: Size) -> Fraction {
+  claim result.is_ratio_of(@offset_ticks[node], @period.denominator)
+
   Fraction(@offset_ticks[node], @period.denominator)
 }
 
 // When a node starts in any round: its offset, plus that many periods.
 pub fn Schedule.start(self, node: Size, round: Int) -> Fraction {
+  claim result.is_ratio_of(@offset_ticks[node] + round * @period.numerator, @period.denominator)
+
   Fraction(@offset_ticks[node] + @period.numerator * round, @period.denominator)
 }
 
 // How much time an edge has to spare under these offsets.
 pub fn Schedule.slack(self, edge: Size) -> Fraction {
+  claim result.is_ratio_of(@slack_ticks[edge], @period.denominator)
+
   Fraction(@slack_ticks[edge], @period.denominator)
+}
+
+// The cycle is in the graph, and the period is exactly its duration per round.
+pub spec fn Schedule.has_period_of_cycle(self, edges: [Edge]) -> Bool {
+  is_cycle(edges, @cycle)
+    and rounds_of(edges, @cycle) > 0
+    and @period.is_ratio_of(duration_of(edges, @cycle), rounds_of(edges, @cycle))
+}
+
+// The offsets satisfy every edge, and its slack is exactly the time that it has to spare.
+pub spec fn Schedule.satisfies(self, edges: [Edge], goal: Goal) -> Bool {
+  meets_every_edge(edges, @offset_ticks, @period, goal)
+    and @slack_ticks.size == edges.size
+    and every index, edge in edges {
+      @slack_ticks[index] == spare_ticks(edge, @offset_ticks, @period, goal)
+    }
+}
+
+// A schedule that satisfies every edge has the best period, and shows that there's no deadlock.
+pub proof fn is_best(found: Schedule, edges: [Edge], goal: Goal) {
+  require found.satisfies(edges, goal)
+  claim every cycle: [Int] {
+    if is_cycle(edges, cycle) { not cycles.beats(edges, cycle, found.period, goal) }
+  }
+
+  claim every cycle: [Int] { not cycles.is_deadlock(edges, cycle, goal) }
+
+  cycles.offsets_limit_every_cycle(edges, found.offset_ticks, found.period, goal)
 }

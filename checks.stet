@@ -1,0 +1,62 @@
+// Checks what the search found against the caller's own edges, in one pass. The package's claims
+// rest on these checks, so the search needs no proof. Only a bug in the search can fail one.
+
+import ./cycles { duration_of, is_cycle, is_deadlock, meets_every_edge, rounds_of, spare_ticks }
+import ./fraction { Fraction }
+import ./input { Edge, Goal }
+
+pub type Flaw = not_a_cycle | no_rounds | not_a_deadlock | broken_edge
+
+pub data Totals { duration: Int, rounds: Int }
+
+pub fn cycle_totals(edges: [Edge], cycle: [Int]) -> Totals fails Flaw {
+  claim succeeds == is_cycle(edges, cycle)
+  claim if succeeds {
+    result.duration == duration_of(edges, cycle) and result.rounds == rounds_of(edges, cycle)
+  }
+
+  if cycle.is_empty() or cycle.any(index => not (0 <= index < edges.size)) { fail :not_a_cycle }
+  for at, index in cycle {
+    before = cycle[if at == 0 { cycle.size - 1 } else { at - 1 }]
+    if edges[before].to != edges[index].from { fail :not_a_cycle }
+  }
+
+  Totals {
+    duration: cycle.sum(index => edges[index].duration),
+    rounds: cycle.sum(index => edges[index].rounds),
+  }
+}
+
+pub fn deadlock(edges: [Edge], cycle: [Int], goal: Goal) fails Flaw {
+  claim succeeds == is_deadlock(edges, cycle, goal)
+
+  Totals { duration, rounds } = cycle_totals(edges, cycle)
+  is_impossible = match goal {
+    :highest => duration > 0
+    :lowest => duration < 0
+  }
+
+  if rounds != 0 or not is_impossible { fail :not_a_deadlock }
+}
+
+// Returns each edge's slack, in ticks of 1 / period.denominator, unless one is negative.
+pub fn slack_ticks(edges: [Edge], offsets: [i128], period: Fraction, goal: Goal) -> List<i128>
+    fails Flaw {
+  claim succeeds == meets_every_edge(edges, offsets, period, goal)
+  claim if succeeds {
+    result.size == edges.size
+      and every index, edge in edges { result[index] == spare_ticks(edge, offsets, period, goal) }
+  }
+
+  slack = edges.map(edge => {
+    gap = offsets[edge.to] - offsets[edge.from] + period.numerator * edge.rounds
+    excess = gap - i128(edge.duration) * period.denominator
+    match goal {
+      :highest => excess
+      :lowest => -excess
+    }
+  })
+
+  if slack.any(ticks => ticks < 0) { fail :broken_edge }
+  slack
+}
