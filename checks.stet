@@ -39,6 +39,21 @@ pub fn deadlock(edges: [Edge], cycle: [Int], goal: Goal) fails Flaw {
   if rounds != 0 or not is_impossible { fail :not_a_deadlock }
 }
 
+pub fn unconstrained(edges: [Edge], offsets: [i128], goal: Goal) fails Flaw {
+  claim if succeeds { cycles.is_unconstrained(edges, goal) }
+
+  period = input.unreachable_period(edges, goal)
+  _ = slack_ticks(edges, offsets, period, goal)
+  proof cycles.offsets_limit_every_cycle(edges, offsets, period, goal)
+  prove every cycle: [Int] {
+    if is_cycle(edges, cycle) and cycles.has_no_repeats(cycle) { rounds_of(edges, cycle) <= 0 }
+  } by {
+    if is_cycle(edges, cycle) and cycles.has_no_repeats(cycle) {
+      cycles.duration_is_within_total(edges, cycle)
+    }
+  }
+}
+
 // Returns each edge's slack, in ticks of 1 / period.denominator, unless one is negative.
 pub fn slack_ticks(edges: [Edge], offsets: [i128], period: Fraction, goal: Goal) -> List<i128>
     fails Flaw {

@@ -53,6 +53,14 @@ pub spec fn is_deadlock(edges: [Edge], cycle: [Int], goal: Goal) -> Bool {
     and is_beyond(duration_of(edges, cycle), 0, goal)
 }
 
+// There's no deadlock, and no cycle has a ratio. Any cycle splits into ones that repeat no edge, so
+// it's enough to speak of those.
+pub spec fn is_unconstrained(edges: [Edge], goal: Goal) -> Bool {
+  (every cycle: [Int] { not is_deadlock(edges, cycle, goal) }) and every cycle: [Int] {
+    if is_cycle(edges, cycle) and has_no_repeats(cycle) { rounds_of(edges, cycle) <= 0 }
+  }
+}
+
 // The time that an edge has to spare. It and the offsets are in ticks of 1 / period.denominator.
 pub spec fn spare_ticks(edge: Edge, offsets: [i128], period: Fraction, goal: Goal) -> Int {
   ready = (offsets.get(edge.from) else 0) + edge.duration * period.denominator

@@ -18,7 +18,7 @@ import ./layout { Arc, Layout }
 pub type Finding =
   | paced(List<Int>, List<i128>)  // The best cycle, and each node's offset at its ratio.
   | deadlock(List<Int>)
-  | unconstrained
+  | unconstrained(List<i128>)  // Offsets that work even at `input.unreachable_period`.
 
 // The graph has to have passed `input.validate`.
 pub fn search(node_count: Size, edges: [Edge], goal: Goal) -> Finding {
@@ -35,14 +35,14 @@ fn find_lowest(node_count: Size, edges: [Edge]) -> Finding {
   match take find_highest(node_count, waits) {
     :paced(cycle, offsets) => :paced(lowest_first(cycle.reversed()), offsets)
     :deadlock(cycle) => :deadlock(lowest_first(cycle.reversed()))
-    :unconstrained => :unconstrained
+    :unconstrained(offsets) => :unconstrained(offsets)
   }
 }
 
 fn find_highest(node_count: Size, edges: [Edge]) -> Finding {
   Layout { arcs, positions } = Layout(node_count, edges)
   var policy = Policy.new(node_count), slowest: List<Int>? = none
-  var period = Fraction(period_below_every_ratio(edges))
+  var period = input.unreachable_period(edges, :highest)
   while policy.improve(arcs, period) {
     trace = policy.trace()
     for nodes in trace.cycles {
@@ -58,12 +58,9 @@ fn find_highest(node_count: Size, edges: [Edge]) -> Finding {
     policy.evaluate(trace.order, arcs, period)
   }
 
-  cycle = slowest else return :unconstrained
-  :paced(cycle, positions.map(position => policy.offsets[position]))
+  offsets = positions.map(position => policy.offsets[position])
+  if take slowest is some(cycle) { :paced(cycle, offsets) } else { :unconstrained(offsets) }
 }
-
-// Any cycle that reaches back a round is too slow for this period.
-fn period_below_every_ratio(edges: [Edge]) -> Int { -edges.sum(edge => edge.duration.abs()) - 1 }
 
 // How far an edge or a path puts its last node's offset after its first's.
 fn ticks_needed(duration: Int, rounds: Int, period: Fraction) -> i128 {

@@ -1,5 +1,7 @@
 // The graph that callers describe, and what makes one acceptable.
 
+import ./fraction { Fraction }
+
 // In every round, `to` starts at least `duration` after `from` started, `rounds` rounds earlier.
 // Nodes are numbered from 0. A duration may be negative.
 pub data Edge { from: Int, to: Int, duration: Int, rounds: Int = 0 }
@@ -54,6 +56,29 @@ pub spec fn is_well_formed(node_count: Int, edges: [Edge]) -> Bool {
 pub spec fn is_within_limits(node_count: Int, edges: [Edge]) -> Bool {
   node_count <= 1 << 30
     and edges.size <= 1 << 30
-    and edges.sum(edge => max(edge.duration, -edge.duration)) < 1 << 63
+    and total_duration(edges) < 1 << 63
     and edges.sum(edge => edge.rounds) < 1 << 63
+}
+
+// The sum of all the durations, ignoring their signs.
+pub spec fn total_duration(edges: [Edge]) -> Int {
+  edges.sum(edge => max(edge.duration, -edge.duration))
+}
+
+// A period that every cycle with any rounds would beat, since it's beyond all the durations put
+// together. The search starts there, and only ends there if the graph is unconstrained.
+pub fn unreachable_period(edges: [Edge], goal: Goal) -> Fraction {
+  claim result.is_ratio_of(
+    match goal {
+      :highest => -total_duration(edges) - 1
+      :lowest => total_duration(edges) + 1
+    },
+    1,
+  )
+
+  beyond = edges.sum(edge => i128(edge.duration).abs()) + 1
+  Fraction(match goal {
+    :highest => -beyond
+    :lowest => beyond
+  })
 }

@@ -37,6 +37,14 @@ pub fn solve(node_count: Size, edges: [Edge], goal: Goal = :highest) -> Outcome 
   }
 
   claim if succeeds and result is :deadlock(cycle) { is_deadlock(edges, cycle, goal) }
+  claim if succeeds and result is :unconstrained { cycles.is_unconstrained(edges, goal) }
+
+  // A deadlock is never missed, and no limit is made up for a graph without cycles.
+  claim if succeeds and any cycle: [Int] { is_deadlock(edges, cycle, goal) } {
+    result is :deadlock(_)
+  }
+
+  claim if succeeds and every path: [Int] { not is_cycle(edges, path) } { result is :unconstrained }
 
   input.validate(node_count, edges)
   checked(howard.search(node_count, edges, goal), edges, goal) catch flaw {
@@ -55,6 +63,9 @@ fn checked(take finding: howard.Finding, edges: [Edge], goal: Goal) -> Outcome f
       checks.deadlock(edges, cycle, goal)
       :deadlock(cycle)
     }
-    :unconstrained => :unconstrained
+    :unconstrained(offsets) => {
+      checks.unconstrained(edges, offsets, goal)
+      :unconstrained
+    }
   }
 }

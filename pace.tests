@@ -85,4 +85,5 @@ test "a wrong finding fails its check" {
   expect checked(:deadlock([]), edges, :highest) fails :not_a_cycle
   expect checked(:deadlock([4]), edges, :highest) fails :not_a_cycle
   expect checked(:deadlock([each(2, 3)]), edges, :highest) fails :not_a_deadlock
+  expect checked(:unconstrained([0, 3]), edges, each(Goal.all)) fails :broken_edge
 }

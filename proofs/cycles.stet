@@ -44,3 +44,18 @@ proof fn spare_time_adds_up(
         + spare_ticks(last, offsets, period, goal)
   }
 }
+
+// Each step takes the path's last edge out of the total, by setting its duration to 0.
+pub proof fn duration_is_within_total(edges: [Edge], path: [Int]) {
+  require has_no_repeats(path), every index in path { 0 <= index < edges.size }
+  claim -input.total_duration(edges) <= duration_of(edges, path) <= input.total_duration(edges)
+  decreases path.size
+
+  if path.size > 0 {
+    rest = path[..path.size - 1]
+    last = path[path.size - 1]
+    others = edges.with_item_at(last, Edge { ..edges[last], duration: 0 })
+    duration_is_within_total(others, rest)
+    prove duration_of(others, rest) == duration_of(edges, rest)
+  }
+}
