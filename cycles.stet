@@ -95,3 +95,18 @@ pub proof fn offsets_limit_every_cycle(
     if is_cycle(edges, cycle) { spare_time_adds_up(edges, cycle, offsets, period, goal) }
   }
 }
+
+// A cycle whose ratio is the period has no time to spare on any of its edges.
+pub proof fn cycle_at_period_is_tight(
+  edges: [Edge],
+  cycle: [Int],
+  offsets: [i128],
+  period: Fraction,
+  goal: Goal,
+) {
+  require meets_every_edge(edges, offsets, period, goal), is_cycle(edges, cycle)
+  require period.is_ratio_of(duration_of(edges, cycle), rounds_of(edges, cycle))
+  claim every index in cycle { spare_ticks(edges[index], offsets, period, goal) == 0 }
+
+  spare_time_adds_up(edges, cycle, offsets, period, goal)
+}

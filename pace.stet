@@ -27,7 +27,7 @@ pub fn solve(node_count: Size, edges: [Edge], goal: Goal = :highest) -> Outcome 
   claim succeeds
     == (input.is_well_formed(node_count, edges) and input.is_within_limits(node_count, edges))
   claim if succeeds and result is :paced(found) {
-    found.has_period_of_cycle(edges) and found.satisfies(edges, goal)
+    found.has_period_of_cycle(edges) and found.satisfies(edges, goal) and found.has_tight_cycle()
   }
 
   claim if succeeds and result is :paced(found) {

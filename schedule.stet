@@ -1,5 +1,7 @@
 // A timetable that repeats, and the cycle that sets its period.
 
+part proofs/schedule
+
 import ./checks { Flaw }
 import ./cycles { duration_of, is_cycle, rounds_of, spare_ticks, meets_every_edge }
 import ./fraction { Fraction }
@@ -29,6 +31,7 @@ pub fn from_cycle(
   if totals.rounds <= 0 { fail :no_rounds }
   period = Fraction(totals.duration, totals.rounds)
   slack_ticks = checks.slack_ticks(edges, offset_ticks, period, goal)
+  proof cycles.cycle_at_period_is_tight(edges, cycle, offset_ticks, period, goal)
   Schedule { period, cycle, offset_ticks, slack_ticks }
 }
 
@@ -70,14 +73,7 @@ pub spec fn Schedule.satisfies(self, edges: [Edge], goal: Goal) -> Bool {
     }
 }
 
-// A schedule that satisfies every edge has the best period, and shows that there's no deadlock.
-pub proof fn is_best(found: Schedule, edges: [Edge], goal: Goal) {
-  require found.satisfies(edges, goal)
-  claim every cycle: [Int] {
-    if is_cycle(edges, cycle) { not cycles.beats(edges, cycle, found.period, goal) }
-  }
-
-  claim every cycle: [Int] { not cycles.is_deadlock(edges, cycle, goal) }
-
-  cycles.offsets_limit_every_cycle(edges, found.offset_ticks, found.period, goal)
+// The cycle's own edges have no slack.
+pub spec fn Schedule.has_tight_cycle(self) -> Bool {
+  every index in @cycle { @slack_ticks.get(index) == 0 }
 }

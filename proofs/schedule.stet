@@ -1,0 +1,68 @@
+part of schedule
+
+// A schedule that satisfies every edge has the best period, and shows that there's no deadlock.
+pub proof fn is_best(found: Schedule, edges: [Edge], goal: Goal) {
+  require found.satisfies(edges, goal)
+  claim every cycle: [Int] {
+    if is_cycle(edges, cycle) { not cycles.beats(edges, cycle, found.period, goal) }
+  }
+
+  claim every cycle: [Int] { not cycles.is_deadlock(edges, cycle, goal) }
+
+  cycles.offsets_limit_every_cycle(edges, found.offset_ticks, found.period, goal)
+}
+
+// The round cancels out of the gap between two starts, which leaves the edge's duration and slack.
+pub proof fn starts_keep_edge(
+  found: Schedule,
+  edges: [Edge],
+  goal: Goal,
+  index: Int,
+  round: Int,
+  before: Fraction,
+  after: Fraction,
+) {
+  require found.satisfies(edges, goal), 0 <= index < edges.size
+
+  spec edge = edges[index]
+  spec before_ticks =
+    (found.offset_ticks.get(edge.from) else 0) + (round - edge.rounds) * found.period.numerator
+  spec after_ticks = (found.offset_ticks.get(edge.to) else 0) + round * found.period.numerator
+
+  require before.is_ratio_of(before_ticks, found.period.denominator)
+  require after.is_ratio_of(after_ticks, found.period.denominator)
+
+  claim not cycles.is_beyond(
+    edge.duration * before.denominator * after.denominator,
+    after.numerator * before.denominator - before.numerator * after.denominator,
+    goal,
+  )
+
+  prove spare_ticks(edge, found.offset_ticks, found.period, goal) >= 0
+  gap_in_lowest_terms(
+    before, after, before_ticks, after_ticks, found.period.denominator, edge.duration, goal,
+  )
+}
+
+// Putting two times in lowest terms doesn't change how their gap compares with a duration.
+proof fn gap_in_lowest_terms(
+  a: Fraction,
+  b: Fraction,
+  a_ticks: Int,
+  b_ticks: Int,
+  scale: Int,
+  duration: Int,
+  goal: Goal,
+) {
+  require scale > 0, a.is_ratio_of(a_ticks, scale), b.is_ratio_of(b_ticks, scale)
+  require not cycles.is_beyond(duration * scale, b_ticks - a_ticks, goal)
+  claim not cycles.is_beyond(
+    duration * a.denominator * b.denominator,
+    b.numerator * a.denominator - a.numerator * b.denominator,
+    goal,
+  )
+
+  both = a.denominator * b.denominator
+  gap = b.numerator * a.denominator - a.numerator * b.denominator
+  prove (gap - duration * both) * scale == (b_ticks - a_ticks - duration * scale) * both
+}
