@@ -39,6 +39,8 @@ proof fn spare_time_adds_up(
     spare_time_adds_up(edges, rest, offsets, period, goal)
     prove duration_of(edges, path) == duration_of(edges, rest) + last.duration
     prove rounds_of(edges, path) == rounds_of(edges, rest) + last.rounds
+
+    // The offset of the node where the last edge joins is added once and subtracted once.
     prove path_spare_ticks(edges, path, offsets, period, goal)
       == path_spare_ticks(edges, rest, offsets, period, goal)
         + spare_ticks(last, offsets, period, goal)
@@ -56,6 +58,5 @@ pub proof fn duration_is_within_total(edges: [Edge], path: [Int]) {
     last = path[path.size - 1]
     others = edges.with_item_at(last, Edge { ..edges[last], duration: 0 })
     duration_is_within_total(others, rest)
-    prove duration_of(others, rest) == duration_of(edges, rest)
   }
 }

@@ -37,32 +37,4 @@ pub proof fn starts_keep_edge(
     after.numerator * before.denominator - before.numerator * after.denominator,
     goal,
   )
-
-  prove spare_ticks(edge, found.offset_ticks, found.period, goal) >= 0
-  gap_in_lowest_terms(
-    before, after, before_ticks, after_ticks, found.period.denominator, edge.duration, goal,
-  )
-}
-
-// Putting two times in lowest terms doesn't change how their gap compares with a duration.
-proof fn gap_in_lowest_terms(
-  a: Fraction,
-  b: Fraction,
-  a_ticks: Int,
-  b_ticks: Int,
-  scale: Int,
-  duration: Int,
-  goal: Goal,
-) {
-  require scale > 0, a.is_ratio_of(a_ticks, scale), b.is_ratio_of(b_ticks, scale)
-  require not cycles.is_beyond(duration * scale, b_ticks - a_ticks, goal)
-  claim not cycles.is_beyond(
-    duration * a.denominator * b.denominator,
-    b.numerator * a.denominator - a.numerator * b.denominator,
-    goal,
-  )
-
-  both = a.denominator * b.denominator
-  gap = b.numerator * a.denominator - a.numerator * b.denominator
-  prove (gap - duration * both) * scale == (b_ticks - a_ticks - duration * scale) * both
 }
