@@ -1,5 +1,5 @@
-// Times the package on each shape of graph, with as many nodes as its argument says.
-import pace
+// Times the package on each shape of graph and each goal, with as many nodes as its argument says.
+import pace { Edge, Goal }
 import ./shapes { Shape }
 
 fn main() -> u8 {
@@ -11,16 +11,20 @@ fn main() -> u8 {
 
   for shape in Shape.all {
     edges = shape.edges(node_count)
-    start = Clock.monotonic()
-    answer = match pace.solve(node_count, edges) catch e { panic("{e}") } {
-      :paced(found) => "period {found.period}, from a cycle of {found.cycle.size}"
-      :deadlock(_) => "deadlock"
-      :unconstrained => "unconstrained"
-    }
-
-    elapsed = Clock.monotonic() - start
-    Console.print("{shape.name.pad_end(8)} {edges.size} edges, {elapsed.ms()} ms: {answer}")
+    Console.print("{shape.name}, with {edges.size} edges")
+    for goal in Goal.all { time_search(node_count, edges, goal) }
   }
 
   0
+}
+
+fn time_search(node_count: Size, edges: [Edge], goal: Goal) {
+  start = Clock.monotonic()
+  answer = match pace.solve(node_count, edges, goal) {
+    :paced(found) => "period {found.period}, from a cycle of {found.cycle.size}"
+    :deadlock(_) => "deadlock"
+    :unconstrained => "unconstrained"
+  }
+
+  Console.print("  {goal.name} in {(Clock.monotonic() - start).ms()} ms: {answer}")
 }
