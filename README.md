@@ -77,13 +77,14 @@ The search itself isn't proved. Its answer is **checked on every call** against 
   that reaches back a round.
 
 It's also proved that `solve` fails only for the reasons above, and always does for those, and that
-a `Fraction` keeps its value, compares exactly, and rounds down and up correctly.
+a `Fraction` keeps its value, is in lowest terms, compares exactly by `==` and `is_less_than`, and
+rounds down and up correctly.
 
 ## What's only tested
 - That the search ends, passes its check, and doesn't overflow within the limits.
 - That the offsets are the earliest from 0, and that the cycle visits no node twice and begins at its
   lowest edge.
-- That fractions are in lowest terms, their text and floats, and which `GraphError` you get.
+- A fraction's text and float, and which `GraphError` you get.
 
 The tests compare `solve` with a model that lists every cycle, on small graphs and on ones at the
 limits of the totals. test/large.stet checks graphs of 100,000 nodes.

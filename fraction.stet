@@ -1,12 +1,24 @@
 // Exact fractions, for periods, offsets and slack.
 
+part proofs/fraction
+
 import big { Integer }
 
 // A fraction is always in lowest terms, so `==` compares values.
 pub type Fraction { pub readonly numerator: i128, pub readonly denominator: Int }
   where denominator > 0
+  claim is_in_lowest_terms(@numerator, @denominator)
 
 pub Fraction is Equal
+
+pub proof fn equal_values_are_equal(a: Fraction, b: Fraction) {
+  claim (a == b) == a.is_ratio_of(b.numerator, b.denominator)
+
+  if a.is_ratio_of(b.numerator, b.denominator) {
+    denominator_is_least(a.numerator, a.denominator, b.numerator, b.denominator)
+    denominator_is_least(b.numerator, b.denominator, a.numerator, a.denominator)
+  }
+}
 
 // Prints as "7/2", or as "3" if it's a whole number.
 pub Fraction is Shown {
@@ -18,12 +30,19 @@ pub Fraction is Shown {
 pub fn Fraction.new(numerator: i128, denominator: Int = 1) -> Fraction {
   require denominator > 0
   claim result.is_ratio_of(numerator, denominator)
+  claim never panics
+  claim terminates
 
   divisor = denominator.gcd(Int(numerator % denominator))
+  proof gcd_leaves_lowest_terms(numerator, denominator, divisor)
   Fraction { numerator: numerator / divisor, denominator: denominator / divisor }
 }
 
-pub fn Fraction.is_zero(self) -> Bool { @numerator == 0 }
+pub fn Fraction.is_zero(self) -> Bool {
+  claim result == @is_ratio_of(0, 1)
+
+  @numerator == 0
+}
 
 pub fn Fraction.is_less_than(self, other: Fraction) -> Bool {
   claim result == (@numerator * other.denominator < other.numerator * @denominator)
@@ -56,4 +75,8 @@ pub fn Fraction.to_float(self) -> F64 {
 
 pub spec fn Fraction.is_ratio_of(self, numerator: Int, denominator: Int) -> Bool {
   @numerator * denominator == numerator * @denominator
+}
+
+pub spec fn is_in_lowest_terms(numerator: Int, denominator: Int) -> Bool {
+  every factor in 2..denominator + 1 { numerator % factor != 0 or denominator % factor != 0 }
 }
