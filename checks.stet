@@ -1,13 +1,13 @@
 // Checks what the search found against the caller's own edges, in one pass. The package's claims
 // rest on these checks, so the search needs no proof. Only a bug in the search can fail one.
 
-import ./cycles { duration_of, is_cycle, is_deadlock, meets_every_edge, rounds_of, spare_ticks }
+import ./cycles {
+  Totals, duration_of, is_cycle, is_deadlock, meets_every_edge, rounds_of, spare_ticks,
+}
 import ./fraction { Fraction }
 import ./input { Edge, Goal }
 
 pub type Flaw = not_a_cycle | no_rounds | not_a_deadlock | broken_edge
-
-pub data Totals { duration: Int, rounds: Int }
 
 pub fn cycle_totals(edges: [Edge], cycle: [Int]) -> Totals fails Flaw {
   claim succeeds == is_cycle(edges, cycle)
@@ -21,10 +21,7 @@ pub fn cycle_totals(edges: [Edge], cycle: [Int]) -> Totals fails Flaw {
     if edges[before].to != edges[index].from { fail :not_a_cycle }
   }
 
-  Totals {
-    duration: cycle.sum(index => edges[index].duration),
-    rounds: cycle.sum(index => edges[index].rounds),
-  }
+  cycles.totals_of(edges, cycle)
 }
 
 pub fn deadlock(edges: [Edge], cycle: [Int], goal: Goal) fails Flaw {

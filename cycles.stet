@@ -30,6 +30,17 @@ pub spec fn rounds_of(edges: [Edge], path: [Int]) -> Int {
   path.sum(index => edges.get(index)?.rounds else 0)
 }
 
+pub data Totals { duration: Int, rounds: Int }
+
+pub fn totals_of(edges: [Edge], path: [Int]) -> Totals {
+  claim result.duration == duration_of(edges, path) and result.rounds == rounds_of(edges, path)
+
+  Totals {
+    duration: path.sum(index => edges[index].duration),
+    rounds: path.sum(index => edges[index].rounds),
+  }
+}
+
 // Whether a is strictly further toward the goal than b.
 pub spec fn is_beyond(a: Int, b: Int, goal: Goal) -> Bool {
   match goal {

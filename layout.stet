@@ -7,24 +7,41 @@
 import graph { Graph }
 import ./input { Edge }
 
-// An edge whose nodes are numbered by their positions in the layout. `edge` is the caller's index.
-pub data Arc { from: u32, to: u32, edge: u32, duration: Int, rounds: Int }
-
-// `positions` has the position of each of the caller's nodes.
-pub data Layout { arcs: List<Arc>, positions: List<u32> }
+pub type Layout {
+  pub readonly edges: List<Edge>,  // Their nodes are numbered by their positions.
+  indexes: List<u32>,              // The caller's index for each of those edges.
+  positions: List<u32>,            // The position of each of the caller's nodes.
+}
 
 // The graph has to have passed `input.validate`.
 pub fn Layout.new(node_count: Size, edges: [Edge]) -> Layout {
   var positions = List.filled(node_count, u32(0))
   for position, node in node_order(node_count, edges) { positions[node] = u32(position) }
 
-  var arcs = List.filled_by(edges.size, index => {
-    Edge { from, to, duration, rounds } = edges[index]
-    Arc { from: positions[from], to: positions[to], edge: u32(index), duration, rounds }
+  indexes = sweep_order(edges, positions)
+  Layout { edges: indexes.map(index => renumbered(edges[index], positions)), indexes, positions }
+}
+
+pub fn Layout.callers_cycle(self, cycle: [Int]) -> List<Int> {
+  cycle.map(index => Int(@indexes[index]))
+}
+
+pub fn Layout.callers_offsets(self, offsets: [i128]) -> List<i128> {
+  @positions.map(position => offsets[position])
+}
+
+fn renumbered(edge: Edge, positions: [u32]) -> Edge {
+  Edge { ..edge, from: positions[edge.from], to: positions[edge.to] }
+}
+
+fn sweep_order(edges: [Edge], positions: [u32]) -> List<u32> {
+  var turns = List.filled_by(edges.size, index => {
+    Edge { from, to, .. } = renumbered(edges[index], positions)
+    (u32(index), u32(if from < to { to } else { 2 * positions.size - to }))
   })
 
-  arcs.sort_by_int(arc => if arc.from < arc.to { Int(arc.to) } else { 2 * node_count - arc.to })
-  Layout { arcs, positions }
+  turns.sort_by_int(((_, turn)) => Int(turn))
+  turns.map(((index, _)) => index)
 }
 
 // Delays mostly build up along the edges within a round, so those have the last word on the order.
