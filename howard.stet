@@ -4,6 +4,7 @@
 
 import ./cycles { Totals, totals_of }
 import ./fraction { Fraction }
+import ./guesses { Guesser }
 import ./input { Edge, Goal }
 import ./layout { Layout }
 import ./policy { Policy }
@@ -57,11 +58,20 @@ fn find_highest(node_count: Size, edges: [Edge]) -> Finding {
 fn raise_period(node_count: Size, edges: [Edge]) -> Finding {
   var waits = Policy.new(node_count), slowest: List<Int>? = none
   var period = input.unreachable_period(edges, :highest)
-  while slowest_of(waits.find_slower_cycles(edges, period), edges) is some(cycle) {
+  var guesser = Guesser.new(input.unreachable_period(edges, :lowest)), guess: Fraction? = none
+  loop {
+    cycle = slowest_of(waits.find_slower_cycles(edges, guess else period), edges) else {
+      // Only the period itself can end the search. After a guess that was too high, it's tried
+      // next.
+      guesser.rule_out_above(guess.take() else break)
+      continue
+    }
+
     Totals { duration, rounds } = totals_of(edges, cycle)
     if rounds == 0 { return :deadlock(cycle) }
     period = Fraction(duration, rounds)
     slowest = cycle
+    guess = guesser.next(period)
   }
 
   if take slowest is some(cycle) {

@@ -2,7 +2,18 @@
 import pace { Edge }
 import random { Rng }
 
-pub type Shape = ring | line | backlog | stages | shop | grid | tangle | hidden | acyclic
+pub type Shape =
+  | ring
+  | line
+  | backlog
+  | stages
+  | shop
+  | grid
+  | tangle
+  | hidden
+  | ramp
+  | ridge
+  | acyclic
 
 // Builds a graph on this many nodes. The nodes and edges are shuffled, so that their numbers
 // don't help the search.
@@ -17,6 +28,8 @@ pub fn Shape.edges(self, node_count: Size) -> List<Edge> {
     :grid => grid(node_count, edit rng)
     :tangle => tangle(node_count, edit rng)
     :hidden => hidden(node_count, edit rng)
+    :ramp => ramp(node_count)
+    :ridge => ridge(node_count, edit rng)
     :acyclic => tangle(node_count, edit rng).filter(edge => edge.from < edge.to)
   }
 
@@ -126,4 +139,28 @@ fn hidden(n: Size, edit rng: Rng) -> List<Edge> {
     duration = if index < n { 2000 + Int(index == 0) } else { 1999 - rng.below(10) }
     Edge { from, to, duration: duration + shifts[to] - shifts[from], rounds: 1 }
   })
+}
+
+// A chain that's linked both ways, where each link is a little slower than the one before.
+pub fn ramp(n: Size) -> List<Edge> {
+  var edges = List<Edge>()
+  for at in 0..n - 1 {
+    edges.push(Edge { from: at, to: at + 1, duration: at, rounds: 1 })
+    edges.push(Edge { from: at + 1, to: at, duration: at, rounds: 1 })
+  }
+
+  edges
+}
+
+// A chain that's slowest in the middle, so it doesn't help to start from either end. Time is moved
+// from each link's one edge to its other, so it doesn't help to start from the longest edge.
+fn ridge(n: Size, edit rng: Rng) -> List<Edge> {
+  var edges = List<Edge>()
+  for at in 0..n - 1 {
+    (duration, moved) = (7 * min(at, n - at), rng.below(n))
+    edges.push(Edge { from: at, to: at + 1, duration: duration + moved, rounds: 1 })
+    edges.push(Edge { from: at + 1, to: at, duration: duration - moved, rounds: 2 })
+  }
+
+  edges
 }

@@ -1,28 +1,42 @@
-// Solves a large graph of each shape, and checks the answer against the edges. A search that took
-// a step for each node of a chain would run out of time here.
+// Solves a large graph of each shape, and checks the answer against the edges, and the time taken.
 import pace { Edge, Fraction, Goal, Schedule }
 import ../bench/shapes { Shape }
 
 const node_count = 100_000
 
 fn main() -> u8 {
+  var is_right = check("the ramp in its own order", :ramp, shapes.ramp(node_count))
   for shape in Shape.all {
-    edges = shape.edges(node_count)
-    for goal in Goal.all {
-      is_right = match pace.solve(node_count, edges, goal) {
-        :paced(found) => shape != :acyclic and is_best_schedule(edges, goal, found)
-        :deadlock(_) => false
-        :unconstrained => shape == :acyclic
-      }
+    if not check(shape.name, shape, shape.edges(node_count)) { is_right = false }
+  }
 
-      if not is_right {
-        Log.line("wrong {goal.name} ratio for the shape {shape.name}")
-        return 1
-      }
+  if is_right { 0 } else { 1 }
+}
+
+// Most shapes take about a second at most. A search that took a step for each node of a chain would
+// take minutes.
+fn time_limit(shape: Shape) -> Duration {
+  if shape == :hidden { 2m } else { 30s }
+}
+
+fn check(name: Str, shape: Shape, edges: [Edge]) -> Bool {
+  for goal in Goal.all {
+    start = Clock.monotonic()
+    outcome = pace.solve(node_count, edges, goal)
+    taken = Clock.monotonic() - start
+    is_right = match outcome {
+      :paced(found) => shape != :acyclic and is_best_schedule(edges, goal, found)
+      :deadlock(_) => false
+      :unconstrained => shape == :acyclic
+    }
+
+    if not is_right or taken > time_limit(shape) {
+      Log.line("{name}: {if is_right { "right" } else { "wrong" }} {goal.name} ratio in {taken}")
+      return false
     }
   }
 
-  0
+  true
 }
 
 // If every edge is met and the period is a cycle's ratio, then no other cycle can beat it.

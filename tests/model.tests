@@ -197,3 +197,25 @@ test "larger graphs get a real cycle and the earliest offsets" (seed: Int, goal:
   :paced(found) = pace.solve(node_count, edges, goal) else panic("expected a schedule")
   expect_right_schedule(node_count, edges, goal, found)
 }
+
+// On these the period creeps up a link at a time, until the search starts to guess.
+test "chains of ever slower links get a real cycle and the earliest offsets" (
+  seed: Int,
+  goal: Goal,
+) {
+  var rng = random.new(seed)
+  node_count = rng.between(50, 90)
+  base = rng.between(-100, 100) << rng.below(48)
+  rounds = rng.between(1, 3) << rng.below(50)
+  sign = if goal == :highest { 1 } else { -1 }
+  var edges = List<Edge>()
+  for at in 1..node_count {
+    duration = sign * (base + at)
+    edges.push(Edge { from: at - 1, to: at, duration, rounds })
+    edges.push(Edge { from: at, to: at - 1, duration, rounds })
+  }
+
+  :paced(found) = pace.solve(node_count, edges, goal) else panic("expected a schedule")
+  expect found.period == Fraction(sign * (base + node_count - 1), rounds)
+  expect_right_schedule(node_count, edges, goal, found)
+}

@@ -1,0 +1,57 @@
+// Guesses at the period, for graphs where each slower cycle that's found is only a little slower.
+//
+// On a chain whose links get slower one by one, the search would take a step for each link. Asking
+// for a cycle that beats a guess halves the range that the period is in, whatever the answer. A
+// guess is never returned, so a bad one only costs time.
+
+import ./fraction { Fraction }
+
+// Most graphs need fewer raises than this, and guessing would slow them down.
+const patience = 32
+
+// With both its parts within this, a guess can't make the search overflow.
+const max_part = 1 << 62
+
+pub type Guesser {
+  ceiling: Fraction,  // No cycle beats this.
+  patience_left: Size = patience,
+}
+
+pub fn Guesser.new(ceiling: Fraction) -> Guesser { Guesser { ceiling } }
+
+// Call this each time that the period is raised. It may return a higher one to try.
+pub fn Guesser.next(edit self, period: Fraction) -> Fraction? {
+  if @patience_left > 0 {
+    @patience_left -= 1
+    return none
+  }
+
+  guess = about_halfway(period, @ceiling)
+  if period.is_less_than(guess) { guess } else { none }
+}
+
+pub fn Guesser.rule_out_above(edit self, guess: Fraction) { @ceiling = guess }
+
+fn about_halfway(low: Fraction, high: Fraction) -> Fraction {
+  size = max(low.floor().abs(), high.floor().abs()) + 1
+  denominator = Int(max(max_part / size, 1))
+  middle = (rescaled(low, denominator) + rescaled(high, denominator)) / 2
+  Fraction(max(-max_part, min(middle, max_part)), denominator)
+}
+
+// The numerator that a fraction would have over this denominator, roughly.
+fn rescaled(value: Fraction, denominator: Int) -> i128 {
+  value.numerator * denominator / value.denominator
+}
+
+expect about_halfway(Fraction(-7), Fraction(2)) == Fraction(-5, 2)
+expect about_halfway(Fraction(Int.max_value()), Fraction(i128(1) << 63)) == Fraction(max_part)
+
+test "guesses begin when patience runs out, and end when the range is too small to halve" {
+  var guesser = Guesser.new(Fraction(7))
+  for _ in 0..patience { expect guesser.next(Fraction(1)) is none }
+  expect guesser.next(Fraction(1)) == Fraction(4)
+  guesser.rule_out_above(Fraction(4))
+  expect guesser.next(Fraction(2)) == Fraction(3)
+  expect guesser.next(Fraction(4)) is none
+}
