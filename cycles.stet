@@ -22,6 +22,13 @@ pub spec fn has_no_repeats(path: [Int]) -> Bool {
   }
 }
 
+// A cycle that visits no node twice.
+pub spec fn is_simple_cycle(edges: [Edge], path: [Int]) -> Bool {
+  is_cycle(edges, path) and every at in 0..path.size {
+    every before in 0..at { edges[path[before]].to != edges[path[at]].to }
+  }
+}
+
 pub spec fn duration_of(edges: [Edge], path: [Int]) -> Int {
   path.sum(index => edges.get(index)?.duration else 0)
 }
@@ -86,6 +93,36 @@ pub spec fn meets_every_edge(edges: [Edge], offsets: [i128], period: Fraction, g
   every edge in edges { spare_ticks(edge, offsets, period, goal) >= 0 }
 }
 
+// How far an edge puts its last node's offset after its first's.
+pub spec fn ticks_needed(edge: Edge, period: Fraction) -> Int {
+  edge.duration * period.denominator - edge.rounds * period.numerator
+}
+
+// Any offsets at all, as long as they're fractions. They're counted in parts of a tick.
+pub spec data Timetable { offsets: List<Int>, parts_per_tick: Int }
+
+pub spec fn Timetable.offset(self, node: Int) -> Int { @offsets.get(node) else 0 }
+
+// It starts nothing before 0, and satisfies every edge at this period.
+pub spec fn Timetable.works(self, edges: [Edge], period: Fraction, goal: Goal) -> Bool {
+  @parts_per_tick > 0 and (every offset in @offsets { offset >= 0 }) and every edge in edges {
+    not is_beyond(
+      @offset(edge.from) + ticks_needed(edge, period) * @parts_per_tick,
+      @offset(edge.to),
+      goal,
+    )
+  }
+}
+
+// No offset is negative, and no timetable that works could start any node sooner.
+pub spec fn are_earliest(edges: [Edge], offsets: [i128], period: Fraction, goal: Goal) -> Bool {
+  (every offset in offsets { offset >= 0 }) and every other: Timetable {
+    if other.works(edges, period, goal) {
+      every node, offset in offsets { offset * other.parts_per_tick <= other.offset(node) }
+    }
+  }
+}
+
 // If some offsets satisfy every edge, then no cycle beats their period, and none is a deadlock.
 pub proof fn offsets_limit_every_cycle(
   edges: [Edge],
@@ -105,6 +142,21 @@ pub proof fn offsets_limit_every_cycle(
   } by {
     if is_cycle(edges, cycle) { spare_time_adds_up(edges, cycle, offsets, period, goal) }
   }
+}
+
+// If no edge of a cycle has time to spare, and one is short of time, the cycle beats the period.
+pub proof fn cycle_short_of_time_beats(
+  edges: [Edge],
+  cycle: [Int],
+  offsets: [i128],
+  period: Fraction,
+) {
+  require is_cycle(edges, cycle)
+  require every index in cycle { spare_ticks(edges[index], offsets, period, :highest) <= 0 }
+  require any index in cycle { spare_ticks(edges[index], offsets, period, :highest) < 0 }
+  claim beats(edges, cycle, period, :highest)
+
+  spare_time_adds_up(edges, cycle, offsets, period, :lowest)
 }
 
 // A cycle whose ratio is the period has no time to spare on any of its edges.

@@ -6,6 +6,13 @@
 //
 // Offsets are counted in ticks of 1 / the period's denominator, which makes them whole numbers.
 
+part proofs/policy
+
+import ./bounds { are_small, leaves_room, max_ticks, total_delay, delay }
+import ./cycles {
+  are_earliest, beats, has_no_repeats, is_cycle, is_simple_cycle, meets_every_edge, spare_ticks,
+  ticks_needed,
+}
 import ./fraction { Fraction }
 import ./input { Edge }
 import ./trace { Trace }
@@ -18,8 +25,20 @@ pub type Policy {
   pub readonly offsets: List<i128>,
   order: List<Int> = [],  // The edges to evaluate, which give the next search a head start.
 }
+  claim @parents.size == @choices.size == @offsets.size
+
+// The policy can be used on this graph, at any period.
+pub spec fn Policy.is_for(self, edges: [Edge]) -> Bool {
+  input.is_well_formed(@offsets.size, edges)
+    and @offsets.size <= 1 << 30
+    and edges.size <= 1 << 30
+    and has_no_repeats(@order)
+    and every index in @order { 0 <= index < edges.size }
+}
 
 pub fn Policy.new(node_count: Size) -> Policy {
+  claim result.offsets.size == node_count and result.order.is_empty()
+
   Policy {
     parents: List.filled(node_count, none),
     choices: List.filled(node_count, u32(0)),
@@ -29,28 +48,126 @@ pub fn Policy.new(node_count: Size) -> Policy {
 
 // Returns some cycles that beat the period. If there are none, the offsets satisfy every edge.
 pub fn Policy.find_slower_cycles(edit self, edges: [Edge], period: Fraction) -> List<List<Int>> {
+  proved require @is_for(edges) and leaves_room(edges, period)
+  claim never panics
+  claim terminates
+  claim @is_for(edges) and @offsets.size == old @offsets.size
+  claim every cycle in result {
+    is_simple_cycle(edges, cycle) and beats(edges, cycle, period, :highest)
+  }
+
+  claim if result.is_empty() {
+    meets_every_edge(edges, @offsets, period, :highest)
+      and are_earliest(edges, @offsets, period, :highest)
+      and are_small(@offsets)
+  }
+
+  @evaluate(edges, period)
   loop {
-    @evaluate(edges, period)
+    invariant @is_for(edges) and @offsets.size == old @offsets.size and @is_sound(edges, period)
+    invariant every offset in @offsets { offset <= total_delay(edges, period) }
+    decreases room_to_rise(@offsets)
+
+    proof sum_is_bounded(@offsets)
+    spec start = @offsets.sum()
     if not @improve(edges, period) { return [] }
-    trace = Trace.of(@parents)
-    @order = @chosen_edges(trace.order)
-    if not trace.cycles.is_empty() { return trace.cycles.map(nodes => @chosen_edges(nodes)) }
+    traced = Trace.of(@parents)
+    proof order_is_usable(self, edges, period, traced.order)
+    @order = @chosen_edges(traced.order)
+    if not traced.cycles.is_empty() {
+      prove every nodes in traced.cycles {
+        is_simple_cycle(edges, @edges_into(nodes))
+          and beats(edges, @edges_into(nodes), period, :highest)
+      } by {
+        loop_beats_period(self, edges, period, nodes)
+      }
+
+      return traced.cycles.map(nodes => @chosen_edges(nodes))
+    }
+
+    spec improved = @offsets
+    prove @has_tight_links(edges, period) and @is_in_order(edges, @order)
+    @evaluate(edges, period)
+    proof sum_rises(improved, @offsets)
+    prove @offsets.sum() > start
+    proof sum_is_bounded(@offsets)
   }
 }
 
-fn Policy.chosen_edges(self, nodes: [Int]) -> List<Int> { nodes.map(node => Int(@choices[node])) }
+fn Policy.chosen_edges(self, nodes: [Int]) -> List<Int> {
+  claim result == @edges_into(nodes)
+
+  nodes.map(node => Int(@choices[node]))
+}
 
 // Starts every node at 0 again, and has it wait on its edge.
 fn Policy.evaluate(edit self, edges: [Edge], period: Fraction) {
+  proved require @is_for(edges) and leaves_room(edges, period)
+  claim never panics
+  claim terminates
+  claim @order == old @order and @offsets.size == old @offsets.size and @is_sound(edges, period)
+  claim every offset in @offsets { offset <= total_delay(edges, period) }
+
+  // Nothing that improving gained is lost, unless it closed a cycle.
+  spec keeps_gains =
+    (old self).has_tight_links(edges, period) and (old self).is_in_order(edges, old @order)
+  claim if keeps_gains {
+    every node, offset in old @offsets { offset <= @offsets[node] }
+  }
+
   @offsets.fill(0)
   @parents.fill(none)
-  for at in 0..@order.size { _ = @wait_on(@order[at], edges, period) }
+  for at in 0..@order.size {
+    invariant @order == old @order
+      and @offsets.size == old @offsets.size
+      and @is_sound(edges, period)
+    invariant every offset in @offsets { offset <= bounds.delay_of(edges, @order[..at], period) }
+    invariant if keeps_gains {
+      every done in 0..at {
+        (old @offsets)[edges[@order[done]].to] <= @offsets[edges[@order[done]].to]
+      }
+    }
+
+    proof bounds.delay_is_within_total(edges, @order[..at + 1], period)
+    prove bounds.delay_of(edges, @order[..at + 1], period)
+      == bounds.delay_of(edges, @order[..at], period) + delay(edges[@order[at]], period)
+    _ = @wait_on(@order[at], edges, period)
+  }
+
+  proof bounds.delay_is_within_total(edges, @order, period)
 }
 
 // Returns whether any offset rose. If none did, they satisfy every edge.
 fn Policy.improve(edit self, edges: [Edge], period: Fraction) -> Bool {
+  proved require @is_for(edges) and leaves_room(edges, period) and @is_sound(edges, period)
+  proved require every offset in @offsets { offset <= total_delay(edges, period) }
+  claim never panics
+  claim terminates
+  claim @order == old @order and @offsets.size == old @offsets.size and @is_sound(edges, period)
+  claim if result {
+    @offsets.sum() > (old @offsets).sum()
+  } else {
+    @offsets == old @offsets and meets_every_edge(edges, @offsets, period, :highest)
+  }
+
   var has_risen = false
   for index in 0..edges.size {
+    invariant @order == old @order
+      and @offsets.size == old @offsets.size
+      and @is_sound(edges, period)
+    invariant every offset in @offsets {
+      offset <= total_delay(edges, period) + total_delay(edges[..index], period)
+    }
+
+    invariant if has_risen {
+      @offsets.sum() > (old @offsets).sum()
+    } else {
+      @offsets == old @offsets and meets_every_edge(edges[..index], @offsets, period, :highest)
+    }
+
+    prove total_delay(edges[..index + 1], period)
+      == total_delay(edges[..index], period) + delay(edges[index], period)
+    prove total_delay(edges[..index + 1], period) <= total_delay(edges, period)
     if @wait_on(index, edges, period) { has_risen = true }
   }
 
@@ -59,11 +176,25 @@ fn Policy.improve(edit self, edges: [Edge], period: Fraction) -> Bool {
 
 // Moves a node to this edge if it would hold the node back further, and returns whether it did.
 inline fn Policy.wait_on(edit self, index: Int, edges: [Edge], period: Fraction) -> Bool {
+  proved require @is_for(edges) and leaves_room(edges, period) and @is_sound(edges, period)
+  proved require 0 <= index < edges.size
+
+  spec edge = edges[index]
+  spec ready = (old @offsets)[edge.from] + ticks_needed(edge, period)
+
+  proved require @offsets[edges[index].from] + delay(edges[index], period) < 2 * max_ticks
+  claim never panics
+  claim @order == old @order and @offsets.size == old @offsets.size and @is_sound(edges, period)
+  claim result == (ready > (old @offsets)[edge.to])
+  claim @offsets[edge.to] == max(ready, (old @offsets)[edge.to])
+  claim @offsets == (old @offsets).with_item_at(edge.to, @offsets[edge.to])
+
   Edge { from, to, duration, rounds } = edges[index]
   offset = @offsets[from] + (i128(duration) * period.denominator - period.numerator * rounds)
   if offset <= @offsets[to] { return false }
   @parents[to] = u32(from)
   @choices[to] = u32(index)
   @offsets[to] = offset
+  proof move_keeps_sound(old self, self, index, edges, period)
   true
 }

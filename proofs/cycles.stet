@@ -26,7 +26,8 @@ proof fn spare_time_adds_up(
   period: Fraction,
   goal: Goal,
 ) {
-  require is_path(edges, path), meets_every_edge(edges, offsets, period, goal)
+  require is_path(edges, path)
+  require every index in path { spare_ticks(edges[index], offsets, period, goal) >= 0 }
   claim every index in path {
     0
       <= spare_ticks(edges[index], offsets, period, goal)
@@ -58,5 +59,17 @@ pub proof fn duration_is_within_total(edges: [Edge], path: [Int]) {
     last = path[path.size - 1]
     others = edges.with_item_at(last, Edge { ..edges[last], duration: 0 })
     duration_is_within_total(others, rest)
+  }
+}
+
+// Each step takes the last pick out of the total, by setting its amount to 0.
+pub proof fn picks_are_within_total(amounts: [Int], picks: [Int]) {
+  require has_no_repeats(picks), every index in picks { 0 <= index < amounts.size }
+  require every amount in amounts { amount >= 0 }
+  claim picks.sum(index => amounts.get(index) else 0) <= amounts.sum()
+  decreases picks.size
+
+  if picks.size > 0 {
+    picks_are_within_total(amounts.with_item_at(picks[picks.size - 1], 0), picks[..picks.size - 1])
   }
 }

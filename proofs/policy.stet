@@ -1,0 +1,149 @@
+part of policy
+
+spec fn Policy.has_chosen(self, edges: [Edge], index: Int) -> Bool {
+  0 <= index < edges.size
+    and trace.has_parent(@parents, edges[index].to)
+    and @choices[edges[index].to] == index
+}
+
+spec fn Policy.edges_into(self, nodes: [Int]) -> [Int] {
+  nodes.map(node => Int(@choices.get(node) else 0))
+}
+
+// A node starts at 0, or else no later than its edge from its parent makes it.
+spec fn Policy.has_tight_links(self, edges: [Edge], period: Fraction) -> Bool {
+  every node in 0..@offsets.size {
+    if @parents[node] is some(parent) {
+      @choices[node] < edges.size
+        and edges[@choices[node]].to == node
+        and edges[@choices[node]].from == parent
+        and spare_ticks(edges[@choices[node]], @offsets, period, :highest) <= 0
+    } else {
+      @offsets[node] == 0
+    }
+  }
+}
+
+spec fn Policy.has_only_slower_cycles(self, edges: [Edge], period: Fraction) -> Bool {
+  every cycle: [Int] {
+    if is_cycle(edges, cycle) and every index in cycle { @has_chosen(edges, index) } {
+      beats(edges, cycle, period, :highest)
+    }
+  }
+}
+
+// What every step keeps true.
+spec fn Policy.is_sound(self, edges: [Edge], period: Fraction) -> Bool {
+  @has_tight_links(edges, period)
+    and @has_only_slower_cycles(edges, period)
+    and are_earliest(edges, @offsets, period, :highest)
+}
+
+// The order has just the chosen edges, and each comes after the one that leads to it.
+spec fn Policy.is_in_order(self, edges: [Edge], order: [Int]) -> Bool {
+  (every node in 0..@offsets.size {
+    if @parents[node] is not none { order.has(Int(@choices[node])) }
+  })
+    and every at, index in order {
+      @has_chosen(edges, index)
+        and if trace.has_parent(@parents, edges[index].from) {
+          any before in 0..at {
+            0 <= order[before] < edges.size and edges[order[before]].to == edges[index].from
+          }
+        }
+    }
+}
+
+// A cycle that the move closes has no time to spare on its other edges, and is short on this one.
+proof fn move_keeps_sound(
+  before: Policy,
+  after: Policy,
+  index: Int,
+  edges: [Edge],
+  period: Fraction,
+) {
+  require before.is_for(edges), before.is_sound(edges, period), 0 <= index < edges.size
+
+  spec edge = edges[index]
+
+  require spare_ticks(edge, before.offsets, period, :highest) < 0
+  require after.offsets.size == before.offsets.size
+  require after.parents[edge.to] is some(parent) and parent == edge.from,
+    after.choices[edge.to] == index
+  require after.offsets[edge.to] == before.offsets[edge.from] + ticks_needed(edge, period)
+  require every node in 0..before.offsets.size {
+    if node != edge.to {
+      after.parents[node] == before.parents[node]
+        and after.choices[node] == before.choices[node]
+        and after.offsets[node] == before.offsets[node]
+    }
+  }
+
+  claim after.is_sound(edges, period)
+
+  prove after.has_tight_links(edges, period)
+  prove every cycle: [Int] {
+    if is_cycle(edges, cycle) and every step in cycle { after.has_chosen(edges, step) } {
+      beats(edges, cycle, period, :highest)
+    }
+  } by {
+    prove every step in cycle { step == index or before.has_chosen(edges, step) }
+    if cycle.has(index) {
+      cycles.cycle_short_of_time_beats(edges, cycle, before.offsets, period)
+    } else {
+      prove every step in cycle { before.has_chosen(edges, step) }
+    }
+  }
+
+  prove every other: cycles.Timetable {
+    if other.works(edges, period, :highest) {
+      every node, offset in after.offsets { offset * other.parts_per_tick <= other.offset(node) }
+    }
+  } by {
+    prove before.offsets[edge.from] * other.parts_per_tick <= other.offset(edge.from)
+    prove after.offsets[edge.to] * other.parts_per_tick <= other.offset(edge.to)
+  }
+}
+
+proof fn order_is_usable(policy: Policy, edges: [Edge], period: Fraction, nodes: [Int]) {
+  require policy.is_for(edges), policy.has_tight_links(edges, period)
+  require has_no_repeats(nodes), every node in nodes { trace.has_parent(policy.parents, node) }
+  require every node in 0..policy.parents.size {
+    if trace.has_parent(policy.parents, node) { nodes.has(node) }
+  }
+
+  spec order = policy.edges_into(nodes)
+
+  claim has_no_repeats(order) and every index in order { 0 <= index < edges.size }
+  claim if trace.has_parents_first(policy.parents, nodes) { policy.is_in_order(edges, order) }
+
+  prove every at in 0..nodes.size {
+    0 <= order[at] < edges.size and edges[order[at]].to == nodes[at]
+  }
+}
+
+proof fn loop_beats_period(policy: Policy, edges: [Edge], period: Fraction, nodes: [Int]) {
+  require policy.is_for(edges), policy.is_sound(edges, period), trace.is_loop(policy.parents, nodes)
+
+  spec cycle = policy.edges_into(nodes)
+
+  claim is_simple_cycle(edges, cycle) and beats(edges, cycle, period, :highest)
+
+  prove every at in 0..nodes.size {
+    policy.has_chosen(edges, cycle[at]) and edges[cycle[at]].to == nodes[at]
+  }
+
+  prove is_cycle(edges, cycle)
+}
+
+proof fn sum_rises(before: [i128], after: [i128]) {
+  require before.size == after.size, every node, offset in before { offset <= after[node] }
+  claim before.sum() <= after.sum()
+}
+
+proof fn sum_is_bounded(offsets: [i128]) {
+  require are_small(offsets)
+  claim 0 <= offsets.sum() <= offsets.size * max_ticks
+}
+
+spec fn room_to_rise(offsets: [i128]) -> Int { offsets.size * max_ticks - offsets.sum() }
