@@ -3,9 +3,11 @@
 // Evaluating a policy adds each edge to an offset at most once, and so does improving it. So it's
 // enough for the edges' delays to add up to less than half of the largest i128.
 
-import ./cycles { has_no_repeats, ticks_needed }
+part proofs/bounds
+
+import ./cycles { duration_of, has_no_repeats, rounds_of, ticks_needed }
 import ./fraction { Fraction }
-import ./input { Edge }
+import ./input { Edge, is_valid, total_duration }
 
 pub const max_ticks: i128 = 1 << 126
 
@@ -28,9 +30,19 @@ pub spec fn delay_of(edges: [Edge], path: [Int], period: Fraction) -> Int {
   path.sum(index => if 0 <= index < edges.size { delay(edges[index], period) } else { 0 })
 }
 
+pub spec fn has_small_numerator(period: Fraction) -> Bool {
+  -(1 << 63) <= period.numerator <= 1 << 63
+}
+
+// With small offsets, no edge's slack can overflow at this period.
+pub spec fn has_small_steps(edges: [Edge], period: Fraction) -> Bool {
+  has_small_numerator(period)
+    and every edge in edges { -max_ticks < ticks_needed(edge, period) < max_ticks }
+}
+
 // The search can't overflow at this period.
 pub spec fn leaves_room(edges: [Edge], period: Fraction) -> Bool {
-  -(1 << 63) <= period.numerator <= 1 << 63 and total_delay(edges, period) < max_ticks
+  has_small_steps(edges, period) and total_delay(edges, period) < max_ticks
 }
 
 pub spec fn are_small(offsets: [i128]) -> Bool {
@@ -42,4 +54,41 @@ pub proof fn delay_is_within_total(edges: [Edge], path: [Int], period: Fraction)
   claim delay_of(edges, path, period) <= total_delay(edges, period)
 
   cycles.picks_are_within_total(edges.map(edge => delay(edge, period)), path)
+}
+
+// The three kinds of period that the search tries all leave room.
+
+pub proof fn first_period_leaves_room(node_count: Int, edges: [Edge], period: Fraction) {
+  require is_valid(node_count, edges)
+  require period.numerator == -total_duration(edges) - 1, period.denominator == 1
+  claim leaves_room(edges, period)
+
+  signs_add_up(edges)
+  totals_leave_room(edges, period)
+}
+
+pub proof fn guess_leaves_room(node_count: Int, edges: [Edge], guess: Fraction) {
+  require is_valid(node_count, edges)
+  require -(1 << 62) <= guess.numerator <= 1 << 62, guess.denominator <= 1 << 62
+  claim leaves_room(edges, guess)
+
+  signs_add_up(edges)
+  totals_leave_room(edges, guess)
+}
+
+// A cycle's duration is made of the graph's own, so no duration is counted twice here.
+pub proof fn ratio_leaves_room(node_count: Int, edges: [Edge], cycle: [Int], period: Fraction) {
+  require is_valid(node_count, edges)
+  require has_no_repeats(cycle), every index in cycle { 0 <= index < edges.size }
+  require min(duration_of(edges, cycle), 0) <= period.numerator <= max(duration_of(edges, cycle), 0)
+  claim leaves_room(edges, period)
+
+  signs_add_up(edges)
+  duration_is_within_signs(edges, cycle)
+  spec most = (1 << 63) - 1
+  prove positive_total(edges) * period.denominator <= positive_total(edges) * most
+  prove negative_total(edges) * period.denominator <= negative_total(edges) * most
+  prove max(-period.numerator, 0) * total_rounds(edges) <= negative_total(edges) * most
+  prove max(period.numerator, 0) * total_rounds(edges) <= positive_total(edges) * most
+  totals_leave_room(edges, period)
 }

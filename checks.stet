@@ -4,10 +4,11 @@
 import ./cycles {
   Totals, duration_of, is_cycle, is_deadlock, meets_every_edge, rounds_of, spare_ticks,
 }
+import ./finding { Offsets }
 import ./fraction { Fraction }
 import ./input { Edge, Goal }
 
-pub type Flaw = not_a_cycle | no_rounds | not_a_deadlock | broken_edge
+pub type Flaw = not_a_cycle | no_rounds | wrong_period | not_a_deadlock | broken_edge
 
 pub fn cycle_totals(edges: [Edge], cycle: [Int]) -> Totals fails Flaw {
   claim succeeds == is_cycle(edges, cycle)
@@ -36,12 +37,13 @@ pub fn deadlock(edges: [Edge], cycle: [Int], goal: Goal) fails Flaw {
   if rounds != 0 or not is_impossible { fail :not_a_deadlock }
 }
 
-pub fn unconstrained(edges: [Edge], offsets: [i128], goal: Goal) fails Flaw {
+pub fn unconstrained(edges: [Edge], offsets: Offsets, goal: Goal) fails Flaw {
   claim if succeeds { cycles.is_unconstrained(edges, goal) }
 
   period = input.unreachable_period(edges, goal)
-  _ = slack_ticks(edges, offsets, period, goal)
-  proof cycles.offsets_limit_every_cycle(edges, offsets, period, goal)
+  if offsets.period != period { fail :wrong_period }
+  _ = slack_ticks(edges, offsets.ticks, period, goal)
+  proof cycles.offsets_limit_every_cycle(edges, offsets.ticks, period, goal)
   prove every cycle: [Int] {
     if is_cycle(edges, cycle) and cycles.has_no_repeats(cycle) { rounds_of(edges, cycle) <= 0 }
   } by {

@@ -42,9 +42,10 @@ pub data Totals { duration: Int, rounds: Int }
 pub fn totals_of(edges: [Edge], path: [Int]) -> Totals {
   claim result.duration == duration_of(edges, path) and result.rounds == rounds_of(edges, path)
 
+  // Part of a path can't add up to more than an i128 holds, whatever its edges are.
   Totals {
-    duration: path.sum(index => edges[index].duration),
-    rounds: path.sum(index => edges[index].rounds),
+    duration: Int(path.sum(index => i128(edges[index].duration))),
+    rounds: Int(path.sum(index => i128(edges[index].rounds))),
   }
 }
 
@@ -157,6 +158,16 @@ pub proof fn cycle_short_of_time_beats(
   claim beats(edges, cycle, period, :highest)
 
   spare_time_adds_up(edges, cycle, offsets, period, :lowest)
+}
+
+// A simple cycle repeats no edge, so its totals are within the graph's.
+pub proof fn totals_fit(node_count: Int, edges: [Edge], cycle: [Int]) {
+  require input.is_valid(node_count, edges), is_simple_cycle(edges, cycle)
+  claim has_no_repeats(cycle)
+  claim -(1 << 63) < duration_of(edges, cycle) < 1 << 63 and 0 <= rounds_of(edges, cycle) < 1 << 63
+
+  duration_is_within_total(edges, cycle)
+  picks_are_within_total(edges.map(edge => edge.rounds), cycle)
 }
 
 // A cycle whose ratio is the period has no time to spare on any of its edges.

@@ -30,6 +30,8 @@ pub Fraction is Shown {
 pub fn Fraction.new(numerator: i128, denominator: Int = 1) -> Fraction {
   require denominator > 0
   claim result.is_ratio_of(numerator, denominator)
+  claim result.denominator <= denominator
+  claim min(numerator, 0) <= result.numerator <= max(numerator, 0)
   claim never panics
   claim terminates
 
@@ -45,7 +47,7 @@ pub fn Fraction.is_zero(self) -> Bool {
 }
 
 pub fn Fraction.is_less_than(self, other: Fraction) -> Bool {
-  claim result == (@numerator * other.denominator < other.numerator * @denominator)
+  claim result == @is_below(other)
 
   // These products may not fit an i128.
   left = Integer.from_i128(@numerator).mul_int(other.denominator)
@@ -75,6 +77,10 @@ pub fn Fraction.to_float(self) -> F64 {
 
 pub spec fn Fraction.is_ratio_of(self, numerator: Int, denominator: Int) -> Bool {
   @numerator * denominator == numerator * @denominator
+}
+
+pub spec fn Fraction.is_below(self, other: Fraction) -> Bool {
+  @numerator * other.denominator < other.numerator * @denominator
 }
 
 pub spec fn is_in_lowest_terms(numerator: Int, denominator: Int) -> Bool {

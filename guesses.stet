@@ -4,6 +4,7 @@
 // for a cycle that beats a guess halves the range that the period is in, whatever the answer. A
 // guess is never returned, so a bad one only costs time.
 
+import ./bounds { has_small_numerator }
 import ./fraction { Fraction }
 
 // Most graphs need fewer raises than this, and guessing would slow them down.
@@ -16,11 +17,21 @@ pub type Guesser {
   ceiling: Fraction,  // No cycle beats this.
   patience_left: Size = patience,
 }
+  claim has_small_numerator(@ceiling)
 
-pub fn Guesser.new(ceiling: Fraction) -> Guesser { Guesser { ceiling } }
+pub fn Guesser.new(ceiling: Fraction) -> Guesser {
+  proved require has_small_numerator(ceiling)
+
+  Guesser { ceiling }
+}
 
 // Call this each time that the period is raised. It may return a higher one to try.
 pub fn Guesser.next(edit self, period: Fraction) -> Fraction? {
+  proved require has_small_numerator(period)
+  claim never panics
+  claim terminates
+  claim if result is some(guess) { has_small_parts(guess) and period.is_below(guess) }
+
   if @patience_left > 0 {
     @patience_left -= 1
     return none
@@ -30,7 +41,15 @@ pub fn Guesser.next(edit self, period: Fraction) -> Fraction? {
   if period.is_less_than(guess) { guess } else { none }
 }
 
-pub fn Guesser.rule_out_above(edit self, guess: Fraction) { @ceiling = guess }
+pub fn Guesser.rule_out_above(edit self, guess: Fraction) {
+  proved require has_small_numerator(guess)
+
+  @ceiling = guess
+}
+
+pub spec fn has_small_parts(guess: Fraction) -> Bool {
+  -max_part <= guess.numerator <= max_part and guess.denominator <= max_part
+}
 
 fn about_halfway(low: Fraction, high: Fraction) -> Fraction {
   size = max(low.floor().abs(), high.floor().abs()) + 1

@@ -2,27 +2,25 @@
 //
 // It raises the period to the ratio of a slower cycle, until there is none.
 
-import ./cycles { Totals, totals_of }
+part proofs/howard
+
+import ./bounds { leaves_room }
+import ./cycles { Totals, duration_of, is_simple_cycle, rounds_of, totals_of }
+import ./finding { Finding, Offsets }
 import ./fraction { Fraction }
 import ./guesses { Guesser }
-import ./input { Edge, Goal }
+import ./input { Edge, Goal, is_valid }
 import ./layout { Layout }
 import ./policy { Policy }
 
-// A cycle is a list of edge indexes. Each edge leads to the next.
-pub type Finding =
-  | paced(List<Int>, List<i128>)  // The best cycle, and each node's offset at its ratio.
-  | deadlock(List<Int>)
-  | unconstrained(List<i128>)  // Offsets that work even at `input.unreachable_period`.
-
 // The graph has to have passed `input.validate`. The cycle begins with its lowest edge.
 pub fn search(node_count: Size, edges: [Edge], goal: Goal) -> Finding {
-  finding = match goal {
+  found = match goal {
     :highest => find_highest(node_count, edges)
     :lowest => find_lowest(node_count, edges)
   }
 
-  match take finding {
+  match take found {
     :paced(cycle, offsets) => :paced(lowest_first(cycle), offsets)
     :deadlock(cycle) => :deadlock(lowest_first(cycle))
     :unconstrained(offsets) => :unconstrained(offsets)
@@ -39,9 +37,16 @@ fn lowest_first(cycle: [Int]) -> List<Int> {
 fn find_lowest(node_count: Size, edges: [Edge]) -> Finding {
   waits = edges.map(edge => Edge { ..edge, from: edge.to, to: edge.from, duration: -edge.duration })
   match take find_highest(node_count, waits) {
-    :paced(cycle, offsets) => :paced(cycle.reversed(), offsets)
+    :paced(cycle, offsets) => :paced(cycle.reversed(), mirrored(offsets))
     :deadlock(cycle) => :deadlock(cycle.reversed())
-    :unconstrained(offsets) => :unconstrained(offsets)
+    :unconstrained(offsets) => :unconstrained(mirrored(offsets))
+  }
+}
+
+fn mirrored(take offsets: Offsets) -> Offsets {
+  Offsets {
+    period: Fraction(-offsets.period.numerator, offsets.period.denominator),
+    ticks: take offsets.ticks,
   }
 }
 
@@ -56,40 +61,62 @@ fn find_highest(node_count: Size, edges: [Edge]) -> Finding {
 }
 
 fn raise_period(node_count: Size, edges: [Edge]) -> Finding {
+  proved require is_valid(node_count, edges)
+  claim never panics
+  claim terminates
+  claim result.is_right(node_count, edges, :highest)
+
   var waits = Policy.new(node_count), slowest: List<Int>? = none
   var period = input.unreachable_period(edges, :highest)
   var guesser = Guesser.new(input.unreachable_period(edges, :lowest)), guess: Fraction? = none
+  proof bounds.first_period_leaves_room(node_count, edges, period)
   loop {
-    cycle = slowest_of(waits.find_slower_cycles(edges, guess else period), edges) else {
-      // Only the period itself can end the search. After a guess that was too high, it's tried
-      // next.
+    invariant waits.is_for(edges) and waits.offsets.size == node_count
+    invariant leaves_room(edges, period) and is_set_by(period, slowest, edges)
+    invariant if guess is some(higher) { leaves_room(edges, higher) and period.is_below(higher) }
+    decreases (steps_left(period), Int(guess is not none))
+
+    found = waits.find_slower_cycles(edges, guess else period)
+    if found.is_empty() {
+      // Only the period itself can end the search. After a guess that's too high, it's tried next.
       guesser.rule_out_above(guess.take() else break)
       continue
     }
 
+    cycle = found[find_slowest(node_count, edges, found)]
+    proof cycles.totals_fit(node_count, edges, cycle)
     Totals { duration, rounds } = totals_of(edges, cycle)
     if rounds == 0 { return :deadlock(cycle) }
-    period = Fraction(duration, rounds)
+
+    ratio = Fraction(duration, rounds)
+    proof bounds.ratio_leaves_room(node_count, edges, cycle, ratio)
+    proof raise_is_a_step(period, guess else period, ratio, duration, rounds)
+    period = ratio
     slowest = cycle
     guess = guesser.next(period)
+    proof if guess is some(higher) { bounds.guess_leaves_room(node_count, edges, higher) }
   }
 
-  if take slowest is some(cycle) {
-    :paced(cycle, waits.offsets)
-  } else {
-    :unconstrained(waits.offsets)
-  }
+  offsets = Offsets { period, ticks: waits.offsets }
+  if take slowest is some(cycle) { :paced(cycle, offsets) } else { :unconstrained(offsets) }
 }
 
-// A deadlock counts as slower than any cycle that has a ratio.
-fn slowest_of(found: [List<Int>], edges: [Edge]) -> List<Int>? {
-  var slowest = 0, most = totals_of(edges, try found.first())
-  for at in 1..found.size {
-    totals = totals_of(edges, found[at])
-    if i128(totals.duration) * most.rounds > i128(most.duration) * totals.rounds {
+// Returns the position of the cycle with the highest ratio, or of a deadlock.
+fn find_slowest(node_count: Size, edges: [Edge], found: [List<Int>]) -> Int {
+  proved require is_valid(node_count, edges) and found.size > 0
+  proved require every cycle in found { is_simple_cycle(edges, cycle) }
+  claim never panics
+  claim terminates
+  claim 0 <= result < found.size
+
+  var slowest = 0, most = Totals { duration: 0, rounds: 0 }
+  for at, cycle in found {
+    proof cycles.totals_fit(node_count, edges, cycle)
+    totals = totals_of(edges, cycle)
+    if at == 0 or i128(totals.duration) * most.rounds > i128(most.duration) * totals.rounds {
       (slowest, most) = (at, totals)
     }
   }
 
-  found[slowest]
+  slowest
 }

@@ -27,12 +27,12 @@ pub GraphError is Shown {
 // This is the most that the package `graph` can number.
 const max_items = 1 << 30
 
-// Refuses a graph that's malformed, or too large to solve exactly.
-//
-// If the durations add up to D, ignoring their signs, and the rounds to R, then a cycle's totals
-// fit an Int, and the search's numbers stay under 2 * (D + 1) * (R + 1), so they fit an i128.
+// Refuses a graph that's malformed, or too large to solve exactly. bounds.stet shows that these
+// limits keep the search's numbers within an i128.
 pub fn validate(node_count: Size, edges: [Edge]) fails GraphError {
   claim succeeds == (is_well_formed(node_count, edges) and is_within_limits(node_count, edges))
+  claim never panics
+  claim terminates
 
   if node_count > max_items or edges.size > max_items { fail :too_many_items }
 
@@ -45,6 +45,10 @@ pub fn validate(node_count: Size, edges: [Edge]) fails GraphError {
   }
 
   if durations > Int.max_value() or rounds > Int.max_value() { fail :totals_too_large }
+}
+
+pub spec fn is_valid(node_count: Int, edges: [Edge]) -> Bool {
+  is_well_formed(node_count, edges) and is_within_limits(node_count, edges)
 }
 
 pub spec fn is_well_formed(node_count: Int, edges: [Edge]) -> Bool {
@@ -68,17 +72,19 @@ pub spec fn total_duration(edges: [Edge]) -> Int {
 // A period that every cycle with any rounds would beat, since it's beyond all the durations put
 // together. The search starts there, and only ends there if the graph is unconstrained.
 pub fn unreachable_period(edges: [Edge], goal: Goal) -> Fraction {
-  claim result.is_ratio_of(
-    match goal {
-      :highest => -total_duration(edges) - 1
-      :lowest => total_duration(edges) + 1
-    },
-    1,
-  )
+  claim is_unreachable(result, edges, goal)
 
   beyond = edges.sum(edge => i128(edge.duration).abs()) + 1
   Fraction(match goal {
     :highest => -beyond
     :lowest => beyond
   })
+}
+
+pub spec fn is_unreachable(period: Fraction, edges: [Edge], goal: Goal) -> Bool {
+  period.denominator == 1
+    and period.numerator == match goal {
+      :highest => -total_duration(edges) - 1
+      :lowest => total_duration(edges) + 1
+    }
 }

@@ -5,6 +5,7 @@
 // delay along a whole chain in either direction, and reads memory mostly in order.
 
 import graph { Graph }
+import ./finding { Offsets }
 import ./input { Edge }
 
 pub type Layout {
@@ -26,8 +27,8 @@ pub fn Layout.callers_cycle(self, cycle: [Int]) -> List<Int> {
   cycle.map(index => Int(@indexes[index]))
 }
 
-pub fn Layout.callers_offsets(self, offsets: [i128]) -> List<i128> {
-  @positions.map(position => offsets[position])
+pub fn Layout.callers_offsets(self, offsets: Offsets) -> Offsets {
+  Offsets { period: offsets.period, ticks: @positions.map(position => offsets.ticks[position]) }
 }
 
 fn renumbered(edge: Edge, positions: [u32]) -> Edge {

@@ -4,6 +4,7 @@ pub module
 
 import ./checks
 import ./cycles { beats, is_cycle, is_deadlock }
+import ./finding { Finding }
 import ./fraction
 import ./howard
 import ./input
@@ -52,8 +53,8 @@ pub fn solve(node_count: Size, edges: [Edge], goal: Goal = :highest) -> Outcome 
   }
 }
 
-fn checked(take finding: howard.Finding, edges: [Edge], goal: Goal) -> Outcome fails checks.Flaw {
-  match take finding {
+fn checked(take answer: Finding, edges: [Edge], goal: Goal) -> Outcome fails checks.Flaw {
+  match take answer {
     :paced(cycle, offsets) => {
       found = schedule.from_cycle(edges, goal, cycle, offsets)
       proof schedule.is_best(found, edges, goal)

@@ -4,6 +4,7 @@ part proofs/schedule
 
 import ./checks { Flaw }
 import ./cycles { duration_of, is_cycle, rounds_of, spare_ticks, meets_every_edge }
+import ./finding { Offsets }
 import ./fraction { Fraction }
 import ./input { Edge, Goal }
 
@@ -21,7 +22,7 @@ pub fn from_cycle(
   edges: [Edge],
   goal: Goal,
   take cycle: List<Int>,
-  take offset_ticks: List<i128>,
+  take offsets: Offsets,
 ) -> Schedule fails Flaw {
   claim if succeeds {
     result.has_period_of_cycle(edges) and result.satisfies(edges, goal)
@@ -29,7 +30,8 @@ pub fn from_cycle(
 
   totals = checks.cycle_totals(edges, cycle)
   if totals.rounds <= 0 { fail :no_rounds }
-  period = Fraction(totals.duration, totals.rounds)
+  Offsets { period, ticks: offset_ticks } = take offsets
+  if period != Fraction(totals.duration, totals.rounds) { fail :wrong_period }
   slack_ticks = checks.slack_ticks(edges, offset_ticks, period, goal)
   proof cycles.cycle_at_period_is_tight(edges, cycle, offset_ticks, period, goal)
   Schedule { period, cycle, offset_ticks, slack_ticks }

@@ -1,0 +1,37 @@
+// What the search returns, and what makes that the right answer.
+
+import ./bounds { are_small, has_small_steps }
+import ./cycles {
+  are_earliest, duration_of, is_deadlock, is_simple_cycle, meets_every_edge, rounds_of,
+}
+import ./fraction { Fraction }
+import ./input { Edge, Goal }
+
+// Each node's offset at a period, in ticks of 1 / period.denominator.
+pub data Offsets { period: Fraction, ticks: List<i128> }
+
+// A cycle is a list of edge indexes. Each edge leads to the next.
+pub type Finding =
+  | paced(List<Int>, Offsets)  // The best cycle, and the offsets at its ratio.
+  | deadlock(List<Int>)
+  | unconstrained(Offsets)  // Offsets that work even at `input.unreachable_period`.
+
+pub spec fn Finding.is_right(self, node_count: Int, edges: [Edge], goal: Goal) -> Bool {
+  match self {
+    :paced(cycle, offsets) => is_simple_cycle(edges, cycle)
+      and rounds_of(edges, cycle) > 0
+      and offsets.period.is_ratio_of(duration_of(edges, cycle), rounds_of(edges, cycle))
+      and offsets.are_right(node_count, edges, goal)
+    :deadlock(cycle) => is_simple_cycle(edges, cycle) and is_deadlock(edges, cycle, goal)
+    :unconstrained(offsets) => input.is_unreachable(offsets.period, edges, goal)
+      and offsets.are_right(node_count, edges, goal)
+  }
+}
+
+pub spec fn Offsets.are_right(self, node_count: Int, edges: [Edge], goal: Goal) -> Bool {
+  @ticks.size == node_count
+    and meets_every_edge(edges, @ticks, @period, goal)
+    and are_earliest(edges, @ticks, @period, goal)
+    and are_small(@ticks)
+    and has_small_steps(edges, @period)
+}

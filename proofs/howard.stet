@@ -1,0 +1,48 @@
+part of howard
+
+// The period is the ratio of the slowest cycle so far, or is still where it began.
+spec fn is_set_by(period: Fraction, slowest: List<Int>?, edges: [Edge]) -> Bool {
+  cycle = slowest else return input.is_unreachable(period, edges, :highest)
+  is_simple_cycle(edges, cycle)
+    and rounds_of(edges, cycle) > 0
+    and period.is_ratio_of(duration_of(edges, cycle), rounds_of(edges, cycle))
+}
+
+// Two periods that differ do so by more than 2^-126, and none is over 2^63.
+spec fn steps_left(period: Fraction) -> Int {
+  (((1 << 63) * period.denominator - period.numerator) * (1 << 126)) / period.denominator
+}
+
+proof fn raise_is_a_step(
+  period: Fraction,
+  tried: Fraction,
+  ratio: Fraction,
+  duration: Int,
+  rounds: Int,
+) {
+  require bounds.has_small_numerator(period), bounds.has_small_numerator(ratio)
+  require not tried.is_below(period), rounds > 0, ratio.is_ratio_of(duration, rounds)
+  require duration * tried.denominator > tried.numerator * rounds
+  claim 0 <= steps_left(ratio) < steps_left(period)
+
+  prove tried.is_below(ratio)
+  prove period.is_below(ratio)
+
+  quotient_falls(
+    (1 << 63) * period.denominator - period.numerator,
+    period.denominator,
+    (1 << 63) * ratio.denominator - ratio.numerator,
+    ratio.denominator,
+  )
+}
+
+proof fn quotient_falls(a: Int, b: Int, c: Int, d: Int) {
+  require a >= 0, c >= 0, 0 < b < 1 << 63, 0 < d < 1 << 63, c * b < a * d
+  claim 0 <= (c * (1 << 126)) / d < (a * (1 << 126)) / b
+
+  spec lower = (c * (1 << 126)) / d
+  prove lower * d * b <= c * (1 << 126) * b
+  prove b * d <= 1 << 126
+  prove (lower + 1) * b * d <= a * (1 << 126) * d
+  prove (lower + 1) * b <= a * (1 << 126)
+}
