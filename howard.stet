@@ -13,7 +13,6 @@ import ./input { Edge, Goal, is_valid }
 import ./layout { Layout }
 import ./policy { Policy }
 
-// The graph has to have passed `input.validate`. The cycle begins with its lowest edge.
 pub fn search(node_count: Size, edges: [Edge], goal: Goal) -> Finding {
   found = match goal {
     :highest => find_highest(node_count, edges)
@@ -51,13 +50,13 @@ fn mirrored(take offsets: Offsets) -> Offsets {
 }
 
 fn find_highest(node_count: Size, edges: [Edge]) -> Finding {
+  proved require is_valid(node_count, edges)
+  claim never panics
+  claim terminates
+  claim result.is_right(node_count, edges, :highest)
+
   laid_out = Layout(node_count, edges)
-  match raise_period(node_count, laid_out.edges) {
-    :paced(cycle, offsets) =>
-      :paced(laid_out.callers_cycle(cycle), laid_out.callers_offsets(offsets))
-    :deadlock(cycle) => :deadlock(laid_out.callers_cycle(cycle))
-    :unconstrained(offsets) => :unconstrained(laid_out.callers_offsets(offsets))
-  }
+  laid_out.translate(raise_period(node_count, laid_out.edges), proof_only(edges))
 }
 
 fn raise_period(node_count: Size, edges: [Edge]) -> Finding {
