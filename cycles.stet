@@ -29,6 +29,10 @@ pub spec fn is_simple_cycle(edges: [Edge], path: [Int]) -> Bool {
   }
 }
 
+pub spec fn begins_at_lowest(cycle: [Int]) -> Bool {
+  every index in cycle { cycle[0] <= index }
+}
+
 pub spec fn duration_of(edges: [Edge], path: [Int]) -> Int {
   path.sum(index => edges.get(index)?.duration else 0)
 }

@@ -5,48 +5,58 @@
 part proofs/howard
 
 import ./bounds { leaves_room }
-import ./cycles { Totals, duration_of, is_simple_cycle, rounds_of, totals_of }
+import ./cycles { Totals, begins_at_lowest, duration_of, is_simple_cycle, rounds_of, totals_of }
 import ./finding { Finding, Offsets }
 import ./fraction { Fraction }
 import ./guesses { Guesser }
 import ./input { Edge, Goal, is_valid }
 import ./layout { Layout }
+import ./mirror
 import ./policy { Policy }
 
 pub fn search(node_count: Size, edges: [Edge], goal: Goal) -> Finding {
+  proved require is_valid(node_count, edges)
+  claim never panics
+  claim terminates
+  claim result.is_right(node_count, edges, goal)
+  claim if result is :paced(cycle, _) | :deadlock(cycle) { begins_at_lowest(cycle) }
+
   found = match goal {
     :highest => find_highest(node_count, edges)
     :lowest => find_lowest(node_count, edges)
   }
 
   match take found {
-    :paced(cycle, offsets) => :paced(lowest_first(cycle), offsets)
-    :deadlock(cycle) => :deadlock(lowest_first(cycle))
+    :paced(cycle, offsets) => :paced(lowest_first(cycle, proof_only(edges)), offsets)
+    :deadlock(cycle) => :deadlock(lowest_first(cycle, proof_only(edges)))
     :unconstrained(offsets) => :unconstrained(offsets)
   }
 }
 
-fn lowest_first(cycle: [Int]) -> List<Int> {
+fn lowest_first(cycle: [Int], edges: ProofOnly<[Edge]>) -> List<Int> {
+  proved require is_simple_cycle(edges, cycle)
+  claim never panics
+  claim is_simple_cycle(edges, result) and begins_at_lowest(result)
+  claim duration_of(edges, result) == duration_of(edges, cycle)
+  claim rounds_of(edges, result) == rounds_of(edges, cycle)
+
   at = cycle.find_min_by(index => index) else panic("a cycle has an edge")
+  proof can_begin_anywhere(edges, cycle, at)
   cycle[at..] + cycle[..at]
 }
 
-// "B starts at most 5 after A" says that A starts at least -5 after B. Those waits have the same
-// offsets as the deadlines, and the same cycles, but backward and with their ratios negated.
 fn find_lowest(node_count: Size, edges: [Edge]) -> Finding {
-  waits = edges.map(edge => Edge { ..edge, from: edge.to, to: edge.from, duration: -edge.duration })
-  match take find_highest(node_count, waits) {
-    :paced(cycle, offsets) => :paced(cycle.reversed(), mirrored(offsets))
-    :deadlock(cycle) => :deadlock(cycle.reversed())
-    :unconstrained(offsets) => :unconstrained(mirrored(offsets))
-  }
-}
+  proved require is_valid(node_count, edges)
+  claim never panics
+  claim terminates
+  claim result.is_right(node_count, edges, :lowest)
 
-fn mirrored(take offsets: Offsets) -> Offsets {
-  Offsets {
-    period: Fraction(-offsets.period.numerator, offsets.period.denominator),
-    ticks: take offsets.ticks,
-  }
+  waits = mirror.as_waits(node_count, edges)
+  found = find_highest(node_count, waits)
+  spec untranslated = found
+  translated = mirror.translate(found)
+  proof mirror.keeps_answer(node_count, edges, waits, untranslated, translated)
+  translated
 }
 
 fn find_highest(node_count: Size, edges: [Edge]) -> Finding {

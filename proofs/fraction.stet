@@ -66,3 +66,11 @@ proof fn no_shared_factor(numerator: Int, denominator: Int, factor: Int) {
   require is_in_lowest_terms(numerator, denominator), 2 <= factor <= denominator
   claim numerator % factor != 0 or denominator % factor != 0
 }
+
+pub proof fn negating_keeps_denominator(value: Fraction, negated: Fraction) {
+  require negated.is_ratio_of(-value.numerator, value.denominator)
+  claim negated.denominator == value.denominator and negated.numerator == -value.numerator
+
+  denominator_is_least(value.numerator, value.denominator, -negated.numerator, negated.denominator)
+  denominator_is_least(negated.numerator, negated.denominator, -value.numerator, value.denominator)
+}

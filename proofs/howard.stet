@@ -46,3 +46,13 @@ proof fn quotient_falls(a: Int, b: Int, c: Int, d: Int) {
   prove (lower + 1) * b * d <= a * (1 << 126) * d
   prove (lower + 1) * b <= a * (1 << 126)
 }
+
+proof fn can_begin_anywhere(edges: [Edge], cycle: [Int], at: Int) {
+  require is_simple_cycle(edges, cycle), 0 <= at < cycle.size
+
+  spec turned = cycle[at..] + cycle[..at]
+
+  claim is_simple_cycle(edges, turned)
+  claim duration_of(edges, turned) == duration_of(edges, cycle)
+  claim rounds_of(edges, turned) == rounds_of(edges, cycle)
+}

@@ -1,0 +1,89 @@
+part of mirror
+
+pub proof fn keeps_answer(
+  node_count: Int,
+  deadlines: [Edge],
+  waits: [Edge],
+  found: Finding,
+  translated: Finding,
+) {
+  require are_mirrored(deadlines, waits), is_translation(found, translated)
+  require found.is_right(node_count, waits, :highest)
+  claim translated.is_right(node_count, deadlines, :lowest)
+
+  keeps_totals(deadlines, waits)
+  if found is :paced(cycle, _) | :deadlock(cycle) { keeps_cycle(deadlines, waits, cycle) }
+  if found is :paced(_, offsets) | :unconstrained(offsets)
+      and translated is :paced(_, mirrored) | :unconstrained(mirrored) {
+    keeps_offsets(node_count, deadlines, waits, offsets, mirrored)
+  }
+}
+
+pub spec fn is_translation(found: Finding, translated: Finding) -> Bool {
+  match found {
+    :paced(cycle, offsets) => translated is :paced(back, mirrored)
+      and back == cycle.reversed()
+      and is_negated(offsets, mirrored)
+    :deadlock(cycle) => translated is :deadlock(back) and back == cycle.reversed()
+    :unconstrained(offsets) =>
+      translated is :unconstrained(mirrored) and is_negated(offsets, mirrored)
+  }
+}
+
+spec fn is_negated(offsets: Offsets, mirrored: Offsets) -> Bool {
+  mirrored.ticks == offsets.ticks
+    and mirrored.period.numerator == -offsets.period.numerator
+    and mirrored.period.denominator == offsets.period.denominator
+}
+
+proof fn durations_are_within_total(edges: [Edge]) {
+  claim every edge in edges { -edge.duration <= input.total_duration(edges) }
+}
+
+proof fn keeps_totals(deadlines: [Edge], waits: [Edge]) {
+  require are_mirrored(deadlines, waits)
+  claim input.total_duration(waits) == input.total_duration(deadlines)
+  claim waits.sum(edge => edge.rounds) == deadlines.sum(edge => edge.rounds)
+}
+
+proof fn keeps_cycle(deadlines: [Edge], waits: [Edge], cycle: [Int]) {
+  require are_mirrored(deadlines, waits), is_simple_cycle(waits, cycle)
+
+  spec back = cycle.reversed()
+
+  claim is_simple_cycle(deadlines, back)
+  claim duration_of(deadlines, back) == -duration_of(waits, cycle)
+  claim rounds_of(deadlines, back) == rounds_of(waits, cycle)
+
+  prove duration_of(deadlines, cycle) == -duration_of(waits, cycle)
+  prove rounds_of(deadlines, cycle) == rounds_of(waits, cycle)
+  prove every at in 0..cycle.size {
+    waits[cycle[at]].from == waits[cycle[if at == 0 { cycle.size - 1 } else { at - 1 }]].to
+  }
+
+  prove every at in 0..cycle.size {
+    every before in 0..at { waits[cycle[before]].from != waits[cycle[at]].from }
+  }
+}
+
+proof fn keeps_offsets(
+  node_count: Int,
+  deadlines: [Edge],
+  waits: [Edge],
+  offsets: Offsets,
+  mirrored: Offsets,
+) {
+  require are_mirrored(deadlines, waits), is_negated(offsets, mirrored)
+  require offsets.are_right(node_count, waits, :highest)
+  claim mirrored.are_right(node_count, deadlines, :lowest)
+
+  prove every index, edge in deadlines {
+    ticks_needed(edge, mirrored.period) == -ticks_needed(waits[index], offsets.period)
+  }
+
+  prove every other: cycles.Timetable {
+    if other.works(deadlines, mirrored.period, :lowest) {
+      other.works(waits, offsets.period, :highest)
+    }
+  }
+}
