@@ -1,6 +1,7 @@
-// Checks what the search found against the caller's own edges, in one pass. The package's claims
-// rest on these checks, so the search needs no proof. Only a bug in the search can fail one.
+// Checks what the search found against the caller's own edges, in one pass, and works out the
+// slack. The search is proved to pass, so these only matter while someone is changing it.
 
+import ./bounds { are_small, has_small_steps }
 import ./cycles {
   Totals, duration_of, is_cycle, is_deadlock, meets_every_edge, rounds_of, spare_ticks,
 }
@@ -11,6 +12,8 @@ import ./input { Edge, Goal }
 pub type Flaw = not_a_cycle | no_rounds | wrong_period | not_a_deadlock | broken_edge
 
 pub fn cycle_totals(edges: [Edge], cycle: [Int]) -> Totals fails Flaw {
+  proved require can_add_up(edges, cycle)
+  claim never panics
   claim succeeds == is_cycle(edges, cycle)
   claim if succeeds {
     result.duration == duration_of(edges, cycle) and result.rounds == rounds_of(edges, cycle)
@@ -26,6 +29,8 @@ pub fn cycle_totals(edges: [Edge], cycle: [Int]) -> Totals fails Flaw {
 }
 
 pub fn deadlock(edges: [Edge], cycle: [Int], goal: Goal) fails Flaw {
+  proved require can_add_up(edges, cycle)
+  claim never panics
   claim succeeds == is_deadlock(edges, cycle, goal)
 
   Totals { duration, rounds } = cycle_totals(edges, cycle)
@@ -38,7 +43,12 @@ pub fn deadlock(edges: [Edge], cycle: [Int], goal: Goal) fails Flaw {
 }
 
 pub fn unconstrained(edges: [Edge], offsets: Offsets, goal: Goal) fails Flaw {
+  proved require can_measure(edges, offsets.ticks, offsets.period)
+  claim never panics
   claim if succeeds { cycles.is_unconstrained(edges, goal) }
+  claim succeeds
+    == (input.is_unreachable(offsets.period, edges, goal)
+      and meets_every_edge(edges, offsets.ticks, offsets.period, goal))
 
   period = input.unreachable_period(edges, goal)
   if offsets.period != period { fail :wrong_period }
@@ -56,6 +66,8 @@ pub fn unconstrained(edges: [Edge], offsets: Offsets, goal: Goal) fails Flaw {
 // Returns each edge's slack, in ticks of 1 / period.denominator, unless one is negative.
 pub fn slack_ticks(edges: [Edge], offsets: [i128], period: Fraction, goal: Goal) -> List<i128>
     fails Flaw {
+  proved require can_measure(edges, offsets, period)
+  claim never panics
   claim succeeds == meets_every_edge(edges, offsets, period, goal)
   claim if succeeds {
     result.size == edges.size
@@ -73,4 +85,15 @@ pub fn slack_ticks(edges: [Edge], offsets: [i128], period: Fraction, goal: Goal)
 
   if slack.any(ticks => ticks < 0) { fail :broken_edge }
   slack
+}
+
+// These two only say that a check can't overflow or look outside a list. It may still fail.
+pub spec fn can_add_up(edges: [Edge], cycle: [Int]) -> Bool {
+  if is_cycle(edges, cycle) { cycles.has_small_totals(edges, cycle) }
+}
+
+pub spec fn can_measure(edges: [Edge], offsets: [i128], period: Fraction) -> Bool {
+  input.is_well_formed(offsets.size, edges)
+    and are_small(offsets)
+    and has_small_steps(edges, period)
 }

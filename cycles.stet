@@ -43,7 +43,15 @@ pub spec fn rounds_of(edges: [Edge], path: [Int]) -> Int {
 
 pub data Totals { duration: Int, rounds: Int }
 
+pub spec fn has_small_totals(edges: [Edge], path: [Int]) -> Bool {
+  (every index in path { 0 <= index < edges.size })
+    and -(1 << 63) < duration_of(edges, path) < 1 << 63
+    and 0 <= rounds_of(edges, path) < 1 << 63
+}
+
 pub fn totals_of(edges: [Edge], path: [Int]) -> Totals {
+  proved require has_small_totals(edges, path)
+  claim never panics
   claim result.duration == duration_of(edges, path) and result.rounds == rounds_of(edges, path)
 
   // Part of a path can't add up to more than an i128 holds, whatever its edges are.
@@ -168,7 +176,7 @@ pub proof fn cycle_short_of_time_beats(
 pub proof fn totals_fit(node_count: Int, edges: [Edge], cycle: [Int]) {
   require input.is_valid(node_count, edges), is_simple_cycle(edges, cycle)
   claim has_no_repeats(cycle)
-  claim -(1 << 63) < duration_of(edges, cycle) < 1 << 63 and 0 <= rounds_of(edges, cycle) < 1 << 63
+  claim has_small_totals(edges, cycle)
 
   duration_is_within_total(edges, cycle)
   picks_are_within_total(edges.map(edge => edge.rounds), cycle)

@@ -35,3 +35,9 @@ pub spec fn Offsets.are_right(self, node_count: Int, edges: [Edge], goal: Goal) 
     and are_small(@ticks)
     and has_small_steps(edges, @period)
 }
+
+pub spec fn is_period_of(period: Fraction, edges: [Edge], cycle: [Int]) -> Bool {
+  cycles.is_cycle(edges, cycle)
+    and rounds_of(edges, cycle) > 0
+    and period.is_ratio_of(duration_of(edges, cycle), rounds_of(edges, cycle))
+}

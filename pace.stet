@@ -3,7 +3,7 @@
 pub module
 
 import ./checks
-import ./cycles { beats, is_cycle, is_deadlock }
+import ./cycles { beats, begins_at_lowest, is_cycle, is_deadlock, is_simple_cycle }
 import ./finding { Finding }
 import ./fraction
 import ./howard
@@ -25,6 +25,9 @@ pub type Outcome =
 // 0..node_count.
 pub fn solve(node_count: Size, edges: [Edge], goal: Goal = :highest) -> Outcome fails GraphError
     uses nothing {
+  // Every valid graph gets an answer.
+  claim never panics
+  claim terminates
   claim succeeds
     == (input.is_well_formed(node_count, edges) and input.is_within_limits(node_count, edges))
   claim if succeeds and result is :paced(found) {
@@ -37,7 +40,18 @@ pub fn solve(node_count: Size, edges: [Edge], goal: Goal = :highest) -> Outcome 
     }
   }
 
-  claim if succeeds and result is :deadlock(cycle) { is_deadlock(edges, cycle, goal) }
+  claim if succeeds and result is :paced(found) {
+    found.has_earliest_offsets(node_count, edges, goal) and found.has_small_numbers()
+  }
+
+  claim if succeeds and result is :paced(found) {
+    is_simple_cycle(edges, found.cycle) and begins_at_lowest(found.cycle)
+  }
+
+  claim if succeeds and result is :deadlock(cycle) {
+    is_deadlock(edges, cycle, goal) and is_simple_cycle(edges, cycle) and begins_at_lowest(cycle)
+  }
+
   claim if succeeds and result is :unconstrained { cycles.is_unconstrained(edges, goal) }
 
   // A deadlock is never missed, and no limit is made up for a graph without cycles.
@@ -48,12 +62,27 @@ pub fn solve(node_count: Size, edges: [Edge], goal: Goal = :highest) -> Outcome 
   claim if succeeds and every path: [Int] { not is_cycle(edges, path) } { result is :unconstrained }
 
   input.validate(node_count, edges)
-  checked(howard.search(node_count, edges, goal), edges, goal) catch flaw {
+  answer = howard.search(node_count, edges, goal)
+  proof if answer is :paced(cycle, _) | :deadlock(cycle) {
+    cycles.totals_fit(node_count, edges, cycle)
+  }
+
+  checked(answer, edges, goal) catch flaw {
     panic("the search's answer failed its check: {flaw.name}")
   }
 }
 
 fn checked(take answer: Finding, edges: [Edge], goal: Goal) -> Outcome fails checks.Flaw {
+  proved require if answer is :paced(cycle, _) | :deadlock(cycle) {
+    checks.can_add_up(edges, cycle)
+  }
+
+  proved require if answer is :paced(_, offsets) | :unconstrained(offsets) {
+    checks.can_measure(edges, offsets.ticks, offsets.period)
+  }
+
+  claim never panics
+
   match take answer {
     :paced(cycle, offsets) => {
       found = schedule.from_cycle(edges, goal, cycle, offsets)

@@ -2,6 +2,7 @@
 
 part proofs/schedule
 
+import ./bounds
 import ./checks { Flaw }
 import ./cycles { duration_of, is_cycle, rounds_of, spare_ticks, meets_every_edge }
 import ./finding { Offsets }
@@ -24,14 +25,24 @@ pub fn from_cycle(
   take cycle: List<Int>,
   take offsets: Offsets,
 ) -> Schedule fails Flaw {
+  proved require checks.can_add_up(edges, cycle)
+    and checks.can_measure(edges, offsets.ticks, offsets.period)
+  claim never panics
   claim if succeeds {
     result.has_period_of_cycle(edges) and result.satisfies(edges, goal)
   }
 
+  claim if succeeds { result.is_made_of(old cycle, old offsets) }
+  claim succeeds
+    == (finding.is_period_of((old offsets).period, edges, old cycle)
+      and meets_every_edge(edges, (old offsets).ticks, (old offsets).period, goal))
+
   totals = checks.cycle_totals(edges, cycle)
   if totals.rounds <= 0 { fail :no_rounds }
   Offsets { period, ticks: offset_ticks } = take offsets
-  if period != Fraction(totals.duration, totals.rounds) { fail :wrong_period }
+  ratio = Fraction(totals.duration, totals.rounds)
+  proof fraction.equal_values_are_equal(period, ratio)
+  if period != ratio { fail :wrong_period }
   slack_ticks = checks.slack_ticks(edges, offset_ticks, period, goal)
   proof cycles.cycle_at_period_is_tight(edges, cycle, offset_ticks, period, goal)
   Schedule { period, cycle, offset_ticks, slack_ticks }
@@ -59,6 +70,10 @@ pub fn Schedule.slack(self, edge: Size) -> Fraction {
   Fraction(@slack_ticks[edge], @period.denominator)
 }
 
+internal spec fn Schedule.is_made_of(self, cycle: [Int], offsets: Offsets) -> Bool {
+  @cycle == cycle and @period == offsets.period and @offset_ticks == offsets.ticks
+}
+
 // The cycle is in the graph, and the period is exactly its duration per round.
 pub spec fn Schedule.has_period_of_cycle(self, edges: [Edge]) -> Bool {
   is_cycle(edges, @cycle)
@@ -78,4 +93,19 @@ pub spec fn Schedule.satisfies(self, edges: [Edge], goal: Goal) -> Bool {
 // The cycle's own edges have no slack.
 pub spec fn Schedule.has_tight_cycle(self) -> Bool {
   every index in @cycle { @slack_ticks.get(index) == 0 }
+}
+
+// Every node has an offset. None is before 0, and no timetable at this period has an earlier one.
+pub spec fn Schedule.has_earliest_offsets(
+  self,
+  node_count: Int,
+  edges: [Edge],
+  goal: Goal,
+) -> Bool {
+  @offset_ticks.size == node_count and cycles.are_earliest(edges, @offset_ticks, @period, goal)
+}
+
+// A start in any round fits an i128.
+pub spec fn Schedule.has_small_numbers(self) -> Bool {
+  bounds.are_small(@offset_ticks) and bounds.has_small_numerator(@period)
 }

@@ -3,9 +3,7 @@ part of howard
 // The period is the ratio of the slowest cycle so far, or is still where it began.
 spec fn is_set_by(period: Fraction, slowest: List<Int>?, edges: [Edge]) -> Bool {
   cycle = slowest else return input.is_unreachable(period, edges, :highest)
-  is_simple_cycle(edges, cycle)
-    and rounds_of(edges, cycle) > 0
-    and period.is_ratio_of(duration_of(edges, cycle), rounds_of(edges, cycle))
+  is_simple_cycle(edges, cycle) and finding.is_period_of(period, edges, cycle)
 }
 
 // Two periods that differ do so by more than 2^-126, and none is over 2^63.
