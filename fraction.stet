@@ -48,6 +48,7 @@ pub fn Fraction.is_zero(self) -> Bool {
 
 pub fn Fraction.is_less_than(self, other: Fraction) -> Bool {
   claim result == @is_below(other)
+  claim never panics
 
   // These products may not fit an i128.
   left = Integer.from_i128(@numerator).mul_int(other.denominator)
@@ -58,6 +59,7 @@ pub fn Fraction.is_less_than(self, other: Fraction) -> Bool {
 // Rounds down to a whole number.
 pub fn Fraction.floor(self) -> i128 {
   claim result * @denominator <= @numerator < (result + 1) * @denominator
+  claim never panics
 
   @numerator.floor_div(@denominator)
 }
@@ -65,6 +67,7 @@ pub fn Fraction.floor(self) -> i128 {
 // Rounds up to a whole number.
 pub fn Fraction.ceil(self) -> i128 {
   claim (result - 1) * @denominator < @numerator <= result * @denominator
+  claim never panics
 
   if @numerator.floor_mod(@denominator) == 0 { @floor() } else { @floor() + 1 }
 }

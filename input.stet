@@ -34,6 +34,18 @@ pub fn validate(node_count: Size, edges: [Edge]) fails GraphError {
   claim never panics
   claim terminates
 
+  // A refusal says something true.
+  claim if fails :no_such_node(index) {
+    0 <= index < edges.size
+      and not (0 <= edges[index].from < node_count and 0 <= edges[index].to < node_count)
+  }
+
+  claim if fails :negative_rounds(index) { 0 <= index < edges.size and edges[index].rounds < 0 }
+  claim if fails :too_many_items { node_count > 1 << 30 or edges.size > 1 << 30 }
+  claim if fails :totals_too_large {
+    total_duration(edges) >= 1 << 63 or edges.sum(edge => edge.rounds) >= 1 << 63
+  }
+
   if node_count > max_items or edges.size > max_items { fail :too_many_items }
 
   var durations: i128 = 0, rounds: i128 = 0

@@ -23,3 +23,8 @@ test "the totals may reach the largest Int, and no further" {
 }
 
 expect "{GraphError.no_such_node(3)}" == "edge 3 names a node that isn't in the graph"
+expect "{GraphError.negative_rounds(0)}" == "edge 0 reaches back a negative number of rounds"
+expect "{GraphError.too_many_items}" == "the graph has more than 2^30 nodes or edges"
+
+expect "{GraphError.totals_too_large}"
+  == "the graph's durations or its rounds add up to 2^63 or more"

@@ -44,3 +44,32 @@ pub fn bottleneck_has_no_slack(node_count: Size, edges: [Edge], goal: Goal, inde
   slack = found.slack(index)
   if found.cycle.has(index) { slack.is_zero() } else { slack.numerator >= 0 }
 }
+
+// Every node has an offset and a start in any round, and every edge has a slack.
+pub fn every_question_is_answered(node_count: Size, edges: [Edge], goal: Goal, round: Int) {
+  claim never panics
+
+  :paced(found) = pace.solve(node_count, edges, goal) else return
+  for node in 0..node_count {
+    _ = found.offset(node)
+    _ = found.start(node, round)
+  }
+
+  for index in 0..edges.size { _ = found.slack(index) }
+}
+
+// Nobody waits for nothing. A node starts at 0, or else later because of an edge that has no slack.
+pub fn late_start_has_a_reason(node_count: Size, edges: [Edge], goal: Goal, node: Size) -> Bool {
+  require node < node_count
+  claim if succeeds { result }
+
+  :paced(found) = pace.solve(node_count, edges, goal) else return true
+  offset = found.offset(node)
+  proof schedule.late_node_is_held(found, node_count, edges, goal, node)
+  for index, edge in edges {
+    held = if goal == :highest { edge.to } else { edge.from }
+    if held == node and found.slack(index).is_zero() { return offset.numerator >= 0 }
+  }
+
+  offset.is_zero()
+}
