@@ -80,8 +80,9 @@ fn raise_period(node_count: Size, edges: [Edge]) -> Finding {
   var guesser = Guesser.new(input.unreachable_period(edges, :lowest)), guess: Fraction? = none
   proof bounds.first_period_leaves_room(node_count, edges, period)
   loop {
-    invariant waits.is_for(edges) and waits.offsets.size == node_count
     invariant leaves_room(edges, period) and is_set_by(period, slowest, edges)
+
+    // A guess is above the period, so a cycle that beats either one raises the period.
     invariant if guess is some(higher) { leaves_room(edges, higher) and period.is_below(higher) }
     decreases (steps_left(period), Int(guess is not none))
 

@@ -99,9 +99,7 @@ fn sweep_order(edges: [Edge], positions: [u32]) -> List<u32> {
     (u32(index), u32(if from < to { to } else { 2 * positions.size - to }))
   })
 
-  spec unsorted = turns
   turns.sort_by_int(((_, turn)) => Int(turn))
-  proof permutation_distinct(turns, unsorted, turn => turn.0)
   turns.map(((index, _)) => index)
 }
 
@@ -113,16 +111,11 @@ fn positions_in(order: [Int], node_count: Size) -> List<u32> {
 
   var positions = List.filled(node_count, u32(0))
   for position, node in order {
-    invariant positions.size == node_count
     invariant every done in 0..position {
       positions[order[done]] < position and order[positions[order[done]]] == order[done]
     }
 
     positions[node] = u32(position)
-  }
-
-  prove every node in 0..node_count {
-    positions[node] < order.size and order[positions[node]] == node
   }
 
   positions
@@ -136,7 +129,6 @@ fn node_order(node_count: Size, edges: [Edge]) -> List<Int> {
   claim has_every_node(result, node_count)
 
   nodes = List.filled_by(node_count, node => node)
-  prove every node in 0..node_count { nodes[node] == node and nodes.has(node) }
   rough_order = waited_on_first(nodes, edges, _ => true)
   waited_on_first(rough_order, edges, edge => edge.rounds == 0)
 }

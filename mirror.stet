@@ -15,11 +15,7 @@ pub fn as_waits(node_count: Size, deadlines: [Edge]) -> List<Edge> {
   claim never panics
   claim are_mirrored(deadlines, result) and is_valid(node_count, result)
 
-  proof durations_are_within_total(deadlines)
-  waits =
-    deadlines.map(edge => Edge { ..edge, from: edge.to, to: edge.from, duration: -edge.duration })
-  proof keeps_totals(deadlines, waits)
-  waits
+  deadlines.map(edge => Edge { ..edge, from: edge.to, to: edge.from, duration: -edge.duration })
 }
 
 // Puts a finding about the waits in terms of the deadlines.

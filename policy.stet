@@ -118,9 +118,6 @@ fn Policy.evaluate(edit self, edges: [Edge], period: Fraction) {
   @offsets.fill(0)
   @parents.fill(none)
   for at in 0..@order.size {
-    invariant @order == old @order
-      and @offsets.size == old @offsets.size
-      and @is_sound(edges, period)
     invariant every offset in @offsets { offset <= bounds.delay_of(edges, @order[..at], period) }
     invariant if keeps_gains {
       every done in 0..at {
@@ -133,8 +130,6 @@ fn Policy.evaluate(edit self, edges: [Edge], period: Fraction) {
       == bounds.delay_of(edges, @order[..at], period) + delay(edges[@order[at]], period)
     _ = @wait_on(@order[at], edges, period)
   }
-
-  proof bounds.delay_is_within_total(edges, @order, period)
 }
 
 // Returns whether any offset rose. If none did, they satisfy every edge.

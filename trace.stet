@@ -27,27 +27,13 @@ pub fn Trace.of(parents: [u32?]) -> Trace {
 
   var trace = Trace {}, is_seen = List.filled(parents.size, false), path = List<Int>()
   for start in 0..parents.size {
-    invariant is_seen.size == parents.size and path.is_empty()
-    invariant trace.cycles.size <= start
-    invariant every nodes in trace.cycles { is_loop(parents, nodes) }
-    invariant has_no_repeats(trace.order)
     invariant every node in trace.order { has_parent(parents, node) and is_seen[node] }
     invariant every node in 0..parents.size {
       if is_seen[node] { trace.order.has(node) }
     }
 
-    invariant every node in 0..start {
-      if has_parent(parents, node) { is_seen[node] }
-    }
-
-    invariant trace.order.size == is_seen.count(seen => seen)
-    invariant if trace.cycles.is_empty() { has_parents_first(parents, trace.order) }
-
     end = climb(parents, start, edit is_seen, edit path)
-    if path.find(end) is some(at) {
-      proof closes_loop(parents, path, at)
-      trace.cycles.push(path[at..].reversed())
-    }
+    if path.find(end) is some(at) { trace.cycles.push(path[at..].reversed()) }
 
     spec before = trace.order
     for at, member in reverse path {
@@ -76,9 +62,6 @@ fn climb(parents: [u32?], start: Size, edit is_seen: List<Bool>, edit path: List
 
   var node: Int = start
   while not is_seen[node] and parents[node] is some(parent) {
-    invariant 0 <= node < parents.size
-    invariant is_climb(parents, path, node) and (path + [node])[0] == start
-    invariant marks_path(old is_seen, is_seen, path)
     decreases is_seen.size - is_seen.count(seen => seen)
 
     is_seen[node] = true

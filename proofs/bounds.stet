@@ -56,17 +56,6 @@ proof fn totals_bound_ticks(edges: [Edge], period: Fraction) {
 
   if edges.size > 0 {
     rest = edges[..edges.size - 1]
-    last = edges[edges.size - 1]
     totals_bound_ticks(rest, period)
-    prove positive_total(edges) == positive_total(rest) + max(last.duration, 0)
-    prove negative_total(edges) == negative_total(rest) + max(-last.duration, 0)
-    prove total_rounds(edges) == total_rounds(rest) + last.rounds
-    prove total_delay(edges, period) == total_delay(rest, period) + delay(last, period)
-    spec forward =
-      max(last.duration, 0) * period.denominator + max(-period.numerator, 0) * last.rounds
-    spec back = max(-last.duration, 0) * period.denominator + max(period.numerator, 0) * last.rounds
-    prove forward >= 0 and back >= 0 and -back <= ticks_needed(last, period) <= forward
-    prove most_forward(edges, period) == most_forward(rest, period) + forward
-    prove most_back(edges, period) == most_back(rest, period) + back
   }
 }

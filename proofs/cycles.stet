@@ -38,8 +38,6 @@ proof fn spare_time_adds_up(
     rest = path[..path.size - 1]
     last = edges[path[path.size - 1]]
     spare_time_adds_up(edges, rest, offsets, period, goal)
-    prove duration_of(edges, path) == duration_of(edges, rest) + last.duration
-    prove rounds_of(edges, path) == rounds_of(edges, rest) + last.rounds
 
     // The offset of the node where the last edge joins is added once and subtracted once.
     prove path_spare_ticks(edges, path, offsets, period, goal)

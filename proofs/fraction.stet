@@ -23,18 +23,12 @@ proof fn gcd_leaves_lowest_terms(numerator: Int, denominator: Int, divisor: Int)
   spec bottom = denominator / divisor
   multiple_is_divisible(divisor, bottom * whole + (numerator % denominator) / divisor)
   spec top = numerator / divisor
-  prove numerator == divisor * top
   prove every factor in 2..bottom + 1 {
     if top % factor == 0 { bottom % factor != 0 }
   } by {
     if bottom % factor == 0 {
       spec common = divisor * factor
-      prove denominator == common * (bottom / factor)
-      prove numerator == common * (top / factor)
       prove numerator % denominator == common * (top / factor - whole * (bottom / factor))
-      multiple_is_divisible(common, bottom / factor)
-      multiple_is_divisible(common, top / factor - whole * (bottom / factor))
-      prove divisor < common <= denominator
       prove divisor % common == 0
     }
   }
@@ -51,10 +45,6 @@ proof fn denominator_is_least(a: Int, b: Int, c: Int, d: Int) {
     spec times = b / d
     if b % d == 0 {
       prove b == times * d
-      prove a == times * c
-      multiple_is_divisible(times, c)
-      multiple_is_divisible(times, d)
-      prove 2 <= times <= b
       no_shared_factor(a, b, times)
     } else {
       denominator_is_least(a, b, a - times * c, b - times * d)

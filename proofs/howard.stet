@@ -23,9 +23,6 @@ proof fn raise_is_a_step(
   require duration * tried.denominator > tried.numerator * rounds
   claim 0 <= steps_left(ratio) < steps_left(period)
 
-  prove tried.is_below(ratio)
-  prove period.is_below(ratio)
-
   quotient_falls(
     (1 << 63) * period.denominator - period.numerator,
     period.denominator,
@@ -39,10 +36,7 @@ proof fn quotient_falls(a: Int, b: Int, c: Int, d: Int) {
   claim 0 <= (c * (1 << 126)) / d < (a * (1 << 126)) / b
 
   spec lower = (c * (1 << 126)) / d
-  prove lower * d * b <= c * (1 << 126) * b
-  prove b * d <= 1 << 126
   prove (lower + 1) * b * d <= a * (1 << 126) * d
-  prove (lower + 1) * b <= a * (1 << 126)
 }
 
 proof fn can_begin_anywhere(edges: [Edge], cycle: [Int], at: Int) {

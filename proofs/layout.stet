@@ -48,13 +48,8 @@ proof fn reordering_keeps_sum(amounts: [Int], numbers: [u32]) {
   spec picks = numbers.map(number => Int(number))
   spec all = range_list(0, amounts.size)
   prove every number in picks + all { picks.count_of(number) == all.count_of(number) } by {
-    prove 0 <= number < amounts.size
     prove all[number] == number
-    prove any own in numbers { own == number }
-    spec at = numbers.find_where(own => own == number) else 0
-    prove picks[at] == number
     appears_once(picks, number)
-    appears_once(all, number)
   }
 
   permutation_sum(picks, all, number => amounts.get(number) else 0)

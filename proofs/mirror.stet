@@ -36,10 +36,6 @@ spec fn is_negated(offsets: Offsets, mirrored: Offsets) -> Bool {
     and mirrored.period.denominator == offsets.period.denominator
 }
 
-proof fn durations_are_within_total(edges: [Edge]) {
-  claim every edge in edges { -edge.duration <= input.total_duration(edges) }
-}
-
 proof fn keeps_totals(deadlines: [Edge], waits: [Edge]) {
   require are_mirrored(deadlines, waits)
   claim input.total_duration(waits) == input.total_duration(deadlines)
@@ -54,16 +50,6 @@ proof fn keeps_cycle(deadlines: [Edge], waits: [Edge], cycle: [Int]) {
   claim is_simple_cycle(deadlines, back)
   claim duration_of(deadlines, back) == -duration_of(waits, cycle)
   claim rounds_of(deadlines, back) == rounds_of(waits, cycle)
-
-  prove duration_of(deadlines, cycle) == -duration_of(waits, cycle)
-  prove rounds_of(deadlines, cycle) == rounds_of(waits, cycle)
-  prove every at in 0..cycle.size {
-    waits[cycle[at]].from == waits[cycle[if at == 0 { cycle.size - 1 } else { at - 1 }]].to
-  }
-
-  prove every at in 0..cycle.size {
-    every before in 0..at { waits[cycle[before]].from != waits[cycle[at]].from }
-  }
 }
 
 proof fn keeps_offsets(
@@ -76,14 +62,4 @@ proof fn keeps_offsets(
   require are_mirrored(deadlines, waits), is_negated(offsets, mirrored)
   require offsets.are_right(node_count, waits, :highest)
   claim mirrored.are_right(node_count, deadlines, :lowest)
-
-  prove every index, edge in deadlines {
-    ticks_needed(edge, mirrored.period) == -ticks_needed(waits[index], offsets.period)
-  }
-
-  prove every other: cycles.Timetable {
-    if other.works(deadlines, mirrored.period, :lowest) {
-      other.works(waits, offsets.period, :highest)
-    }
-  }
 }

@@ -81,27 +81,14 @@ proof fn move_keeps_sound(
 
   claim after.is_sound(edges, period)
 
-  prove after.has_tight_links(edges, period)
   prove every cycle: [Int] {
     if is_cycle(edges, cycle) and every step in cycle { after.has_chosen(edges, step) } {
       beats(edges, cycle, period, :highest)
     }
   } by {
-    prove every step in cycle { step == index or before.has_chosen(edges, step) }
     if cycle.has(index) {
       cycles.cycle_short_of_time_beats(edges, cycle, before.offsets, period)
-    } else {
-      prove every step in cycle { before.has_chosen(edges, step) }
     }
-  }
-
-  prove every other: cycles.Timetable {
-    if other.works(edges, period, :highest) {
-      every node, offset in after.offsets { offset * other.parts_per_tick <= other.offset(node) }
-    }
-  } by {
-    prove before.offsets[edge.from] * other.parts_per_tick <= other.offset(edge.from)
-    prove after.offsets[edge.to] * other.parts_per_tick <= other.offset(edge.to)
   }
 }
 
@@ -116,10 +103,6 @@ proof fn order_is_usable(policy: Policy, edges: [Edge], period: Fraction, nodes:
 
   claim has_no_repeats(order) and every index in order { 0 <= index < edges.size }
   claim if trace.has_parents_first(policy.parents, nodes) { policy.is_in_order(edges, order) }
-
-  prove every at in 0..nodes.size {
-    0 <= order[at] < edges.size and edges[order[at]].to == nodes[at]
-  }
 }
 
 proof fn loop_beats_period(policy: Policy, edges: [Edge], period: Fraction, nodes: [Int]) {

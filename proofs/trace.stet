@@ -15,11 +15,6 @@ spec fn marks_path(before: [Bool], after: [Bool], path: [Int]) -> Bool {
     and every node in 0..before.size { after[node] == (before[node] or path.has(node)) }
 }
 
-proof fn closes_loop(parents: [u32?], path: [Int], at: Int) {
-  require 0 <= at < path.size, is_climb(parents, path, path[at])
-  claim is_loop(parents, path[at..].reversed())
-}
-
 proof fn joins_order(parents: [u32?], before: [Int], path: [Int], end: Int, after: [Int]) {
   require after == before + path.reversed()
   require is_climb(parents, path, end), has_no_repeats(before)
