@@ -102,6 +102,7 @@ fn raise_period(node_count: Size, edges: [Edge]) -> Finding {
     proof bounds.ratio_leaves_room(node_count, edges, cycle, ratio)
     proof raise_is_a_step(period, guess else period, ratio, duration, rounds)
     period = ratio
+    waits.lead_with(cycle, edges, period)
     slowest = cycle
     guess = guesser.next(period)
     proof if guess is some(higher) { bounds.guess_leaves_room(node_count, edges, higher) }

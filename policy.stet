@@ -94,6 +94,49 @@ pub fn Policy.find_slower_cycles(edit self, edges: [Edge], period: Fraction) -> 
   }
 }
 
+// Has the next search evaluate this cycle first, from a node that starts at 0. From any other node,
+// one lap would leave some offsets too low, and improving would then break the cycle into pieces
+// that take many steps to join again.
+pub fn Policy.lead_with(edit self, cycle: [Int], edges: [Edge], period: Fraction) {
+  proved require @is_for(edges) and leaves_room(edges, period)
+  proved require has_no_repeats(cycle) and every index in cycle { 0 <= index < edges.size }
+  claim never panics
+  claim terminates
+  claim @is_for(edges) and @offsets.size == old @offsets.size
+
+  var is_on_cycle = List.filled(edges.size, false)
+  for index in cycle { is_on_cycle[index] = true }
+  first = find_first_edge(cycle, edges, period)
+  rest = @order.filter(index => not is_on_cycle[index])
+  proof leading_repeats_nothing(cycle, first, rest)
+  @order = cycle[first..] + cycle[..first] + rest
+}
+
+// Goes round a cycle, and returns the position that follows the last node to be held at 0.
+fn find_first_edge(cycle: [Int], edges: [Edge], period: Fraction) -> Int {
+  proved require leaves_room(edges, period)
+  proved require has_no_repeats(cycle) and every index in cycle { 0 <= index < edges.size }
+  claim never panics
+  claim 0 <= result <= cycle.size
+
+  var first = 0, offset: i128 = 0
+  for at, index in cycle {
+    invariant 0 <= offset <= bounds.delay_of(edges, cycle[..at], period)
+
+    proof bounds.delay_is_within_total(edges, cycle[..at + 1], period)
+    prove bounds.delay_of(edges, cycle[..at + 1], period)
+      == bounds.delay_of(edges, cycle[..at], period) + delay(edges[index], period)
+    offset += ticks_across(edges[index], period)
+    if offset <= 0 { (first, offset) = (at + 1, 0) }
+  }
+
+  first
+}
+
+inline fn ticks_across(edge: Edge, period: Fraction) -> i128 {
+  i128(edge.duration) * period.denominator - period.numerator * edge.rounds
+}
+
 fn Policy.chosen_edges(self, nodes: [Int]) -> List<Int> {
   claim result == @edges_into(nodes)
 
@@ -184,12 +227,25 @@ inline fn Policy.wait_on(edit self, index: Int, edges: [Edge], period: Fraction)
   claim @offsets[edge.to] == max(ready, (old @offsets)[edge.to])
   claim @offsets == (old @offsets).with_item_at(edge.to, @offsets[edge.to])
 
-  Edge { from, to, duration, rounds } = edges[index]
-  offset = @offsets[from] + (i128(duration) * period.denominator - period.numerator * rounds)
+  Edge { from, to, .. } = edges[index]
+  offset = @offsets[from] + ticks_across(edges[index], period)
   if offset <= @offsets[to] { return false }
   @parents[to] = u32(from)
   @choices[to] = u32(index)
   @offsets[to] = offset
   proof move_keeps_sound(old self, self, index, edges, period)
   true
+}
+
+test "a cycle that leads is evaluated in one lap, from its earliest node" {
+  edges = [
+    Edge { from: 0, to: 1, duration: 2 },
+    Edge { from: 1, to: 2, duration: 1, rounds: 1 },
+    Edge { from: 2, to: 0, duration: 4 },
+  ]
+
+  var waits = Policy.new(3)
+  waits.lead_with([0, 1, 2], edges, Fraction(7))
+  waits.evaluate(edges, Fraction(7))
+  expect waits.offsets == [4, 6, 0]
 }

@@ -130,3 +130,9 @@ proof fn sum_is_bounded(offsets: [i128]) {
 }
 
 spec fn room_to_rise(offsets: [i128]) -> Int { offsets.size * max_ticks - offsets.sum() }
+
+proof fn leading_repeats_nothing(cycle: [Int], first: Int, rest: [Int]) {
+  require 0 <= first <= cycle.size, has_no_repeats(cycle), has_no_repeats(rest)
+  require every index in rest { not cycle.has(index) }
+  claim has_no_repeats(cycle[first..] + cycle[..first] + rest)
+}
