@@ -18,7 +18,8 @@ import ./input { Edge }
 import ./trace { Trace }
 
 // A node that has a parent waits on edges[choices[node]], which comes from that parent. Having the
-// parents in a small list of their own makes them quicker to follow.
+// parents in a small list of their own makes them quicker to follow. A node keeps its parent when a
+// higher period leaves it at 0, since that edge often turns out to be on a slower cycle.
 pub type Policy {
   parents: List<u32?>,
   choices: List<u32>,
@@ -29,15 +30,15 @@ pub type Policy {
 
 // The policy can be used on this graph, at any period.
 pub spec fn Policy.is_for(self, edges: [Edge]) -> Bool {
-  input.is_well_formed(@offsets.size, edges)
-    and @offsets.size <= 1 << 30
-    and edges.size <= 1 << 30
+  input.is_valid(@offsets.size, edges)
+    and @has_real_links(edges)
     and has_no_repeats(@order)
     and every index in @order { 0 <= index < edges.size }
 }
 
 pub fn Policy.new(node_count: Size) -> Policy {
   claim result.offsets.size == node_count and result.order.is_empty()
+  claim every parent in result.parents { parent is none }
 
   Policy {
     parents: List.filled(node_count, none),
@@ -71,19 +72,8 @@ pub fn Policy.find_slower_cycles(edit self, edges: [Edge], period: Fraction) -> 
     proof sum_is_bounded(@offsets)
     spec start = @offsets.sum()
     if not @improve(edges, period) { return [] }
-    traced = Trace.of(@parents)
-    proof order_is_usable(self, edges, period, traced.order)
-    @order = @chosen_edges(traced.order)
-    if not traced.cycles.is_empty() {
-      prove every nodes in traced.cycles {
-        is_simple_cycle(edges, @edges_into(nodes))
-          and beats(edges, @edges_into(nodes), period, :highest)
-      } by {
-        loop_beats_period(self, edges, period, nodes)
-      }
-
-      return traced.cycles.map(nodes => @chosen_edges(nodes))
-    }
+    slower = @follow_parents(edges, period)
+    if not slower.is_empty() { return slower }
 
     spec improved = @offsets
     prove @has_tight_links(edges, period) and @is_in_order(edges, @order)
@@ -137,6 +127,86 @@ inline fn ticks_across(edge: Edge, period: Fraction) -> i128 {
   i128(edge.duration) * period.denominator - period.numerator * edge.rounds
 }
 
+// Puts the chosen edges in order for evaluating, and returns their cycles that beat the period. If
+// none does, it breaks any others, so that the order has no cycle.
+fn Policy.follow_parents(edit self, edges: [Edge], period: Fraction) -> List<List<Int>> {
+  proved require @is_for(edges) and leaves_room(edges, period) and @is_sound(edges, period)
+  claim never panics
+  claim terminates
+  claim @is_for(edges) and @is_sound(edges, period) and @offsets == old @offsets
+  claim every cycle in result {
+    is_simple_cycle(edges, cycle) and beats(edges, cycle, period, :highest)
+  }
+
+  claim if result.is_empty() { @is_in_order(edges, @order) }
+
+  loop {
+    invariant @is_for(edges) and @is_sound(edges, period) and @offsets == old @offsets
+    decreases link_count(@parents)
+
+    traced = Trace.of(@parents)
+    proof order_is_usable(self, edges, traced.order)
+    @order = @chosen_edges(traced.order)
+    if traced.cycles.is_empty() { return [] }
+
+    var slower = List<List<Int>>()
+    for at, nodes in traced.cycles {
+      invariant slower.size <= at
+      invariant every cycle in slower {
+        is_simple_cycle(edges, cycle) and beats(edges, cycle, period, :highest)
+      }
+
+      invariant if at > 0 and slower.is_empty() { @has_idle_node(traced.cycles[0]) }
+
+      proof loop_is_a_cycle(self, edges, period, nodes)
+      cycle = @chosen_edges(nodes)
+      proof cycles.totals_fit(@offsets.size, edges, cycle)
+      if is_slower(cycle, edges, period) { slower.push(cycle) }
+    }
+
+    if not slower.is_empty() { return slower }
+    spec linked = self
+    @unlink_idle_nodes(traced.cycles)
+    proof unlinking_keeps_sound(linked, self, edges, period)
+  }
+}
+
+fn is_slower(cycle: [Int], edges: [Edge], period: Fraction) -> Bool {
+  proved require cycles.has_small_totals(edges, cycle) and bounds.has_small_numerator(period)
+  claim never panics
+  claim result == beats(edges, cycle, period, :highest)
+
+  totals = cycles.totals_of(edges, cycle)
+  i128(totals.duration) * period.denominator > period.numerator * totals.rounds
+}
+
+// Takes the parent from each node of these cycles that starts at 0.
+fn Policy.unlink_idle_nodes(edit self, found: [List<Int>]) {
+  proved require every nodes in found { trace.is_loop(@parents, nodes) }
+  proved require found.size > 0 and @has_idle_node(found[0])
+  claim never panics
+  claim @is_unlinked_from(old self) and link_count(@parents) < link_count(old @parents)
+
+  for at, nodes in found {
+    invariant @is_unlinked_from(old self)
+    invariant if at == 0 {
+      @parents == old @parents
+    } else {
+      link_count(@parents) < link_count(old @parents)
+    }
+
+    for step, node in nodes {
+      invariant @is_unlinked_from(old self)
+      invariant link_count(@parents) < link_count(old @parents)
+        or (at == 0
+          and @parents == old @parents
+          and every done in 0..step { @offsets[nodes[done]] != 0 })
+
+      if @offsets[node] == 0 { @parents[node] = none }
+    }
+  }
+}
+
 fn Policy.chosen_edges(self, nodes: [Int]) -> List<Int> {
   claim result == @edges_into(nodes)
 
@@ -148,7 +218,8 @@ fn Policy.evaluate(edit self, edges: [Edge], period: Fraction) {
   proved require @is_for(edges) and leaves_room(edges, period)
   claim never panics
   claim terminates
-  claim @order == old @order and @offsets.size == old @offsets.size and @is_sound(edges, period)
+  claim @order == old @order and @offsets.size == old @offsets.size
+  claim @has_real_links(edges) and @is_sound(edges, period)
   claim every offset in @offsets { offset <= total_delay(edges, period) }
 
   // Nothing that improving gained is lost, unless it closed a cycle.
@@ -159,7 +230,6 @@ fn Policy.evaluate(edit self, edges: [Edge], period: Fraction) {
   }
 
   @offsets.fill(0)
-  @parents.fill(none)
   for at in 0..@order.size {
     invariant every offset in @offsets { offset <= bounds.delay_of(edges, @order[..at], period) }
     invariant if keeps_gains {
@@ -181,7 +251,8 @@ fn Policy.improve(edit self, edges: [Edge], period: Fraction) -> Bool {
   proved require every offset in @offsets { offset <= total_delay(edges, period) }
   claim never panics
   claim terminates
-  claim @order == old @order and @offsets.size == old @offsets.size and @is_sound(edges, period)
+  claim @order == old @order and @offsets.size == old @offsets.size
+  claim @has_real_links(edges) and @is_sound(edges, period)
   claim if result {
     @offsets.sum() > (old @offsets).sum()
   } else {
@@ -192,6 +263,7 @@ fn Policy.improve(edit self, edges: [Edge], period: Fraction) -> Bool {
   for index in 0..edges.size {
     invariant @order == old @order
       and @offsets.size == old @offsets.size
+      and @has_real_links(edges)
       and @is_sound(edges, period)
     invariant every offset in @offsets {
       offset <= total_delay(edges, period) + total_delay(edges[..index], period)
@@ -222,7 +294,8 @@ inline fn Policy.wait_on(edit self, index: Int, edges: [Edge], period: Fraction)
 
   proved require @offsets[edges[index].from] + delay(edges[index], period) < 2 * max_ticks
   claim never panics
-  claim @order == old @order and @offsets.size == old @offsets.size and @is_sound(edges, period)
+  claim @order == old @order and @offsets.size == old @offsets.size
+  claim @has_real_links(edges) and @is_sound(edges, period)
   claim result == (ready > (old @offsets)[edge.to])
   claim @offsets[edge.to] == max(ready, (old @offsets)[edge.to])
   claim @offsets == (old @offsets).with_item_at(edge.to, @offsets[edge.to])

@@ -10,23 +10,51 @@ spec fn Policy.edges_into(self, nodes: [Int]) -> [Int] {
   nodes.map(node => Int(@choices.get(node) else 0))
 }
 
-// A node starts at 0, or else no later than its edge from its parent makes it.
-spec fn Policy.has_tight_links(self, edges: [Edge], period: Fraction) -> Bool {
+// Each node's choice is an edge to it from its parent.
+spec fn Policy.has_real_links(self, edges: [Edge]) -> Bool {
   every node in 0..@offsets.size {
     if @parents[node] is some(parent) {
       @choices[node] < edges.size
         and edges[@choices[node]].to == node
         and edges[@choices[node]].from == parent
-        and spare_ticks(edges[@choices[node]], @offsets, period, :highest) <= 0
-    } else {
-      @offsets[node] == 0
     }
   }
 }
 
+// A node starts at 0, or else no later than its edge from its parent makes it.
+spec fn Policy.has_tight_links(self, edges: [Edge], period: Fraction) -> Bool {
+  every node in 0..@offsets.size {
+    @offsets[node] == 0
+      or (@parents[node] is not none
+        and @choices[node] < edges.size
+        and spare_ticks(edges[@choices[node]], @offsets, period, :highest) <= 0)
+  }
+}
+
+// The edge is chosen, and holds its node back from 0.
+spec fn Policy.is_held_by(self, edges: [Edge], index: Int) -> Bool {
+  @has_chosen(edges, index) and @offsets[edges[index].to] != 0
+}
+
+spec fn Policy.has_idle_node(self, nodes: [Int]) -> Bool {
+  any node in nodes { 0 <= node < @offsets.size and @offsets[node] == 0 }
+}
+
+spec fn link_count(parents: [u32?]) -> Int { parents.count(parent => parent is not none) }
+
+// All that has changed is that some nodes at 0 have lost their parents.
+spec fn Policy.is_unlinked_from(self, before: Policy) -> Bool {
+  @offsets == before.offsets
+    and @choices == before.choices
+    and @order == before.order
+    and every node in 0..@offsets.size {
+      @parents[node] == before.parents[node] or (@parents[node] is none and @offsets[node] == 0)
+    }
+}
+
 spec fn Policy.has_only_slower_cycles(self, edges: [Edge], period: Fraction) -> Bool {
   every cycle: [Int] {
-    if is_cycle(edges, cycle) and every index in cycle { @has_chosen(edges, index) } {
+    if is_cycle(edges, cycle) and every index in cycle { @is_held_by(edges, index) } {
       beats(edges, cycle, period, :highest)
     }
   }
@@ -79,10 +107,10 @@ proof fn move_keeps_sound(
     }
   }
 
-  claim after.is_sound(edges, period)
+  claim after.has_real_links(edges) and after.is_sound(edges, period)
 
   prove every cycle: [Int] {
-    if is_cycle(edges, cycle) and every step in cycle { after.has_chosen(edges, step) } {
+    if is_cycle(edges, cycle) and every step in cycle { after.is_held_by(edges, step) } {
       beats(edges, cycle, period, :highest)
     }
   } by {
@@ -92,8 +120,8 @@ proof fn move_keeps_sound(
   }
 }
 
-proof fn order_is_usable(policy: Policy, edges: [Edge], period: Fraction, nodes: [Int]) {
-  require policy.is_for(edges), policy.has_tight_links(edges, period)
+proof fn order_is_usable(policy: Policy, edges: [Edge], nodes: [Int]) {
+  require policy.is_for(edges)
   require has_no_repeats(nodes), every node in nodes { trace.has_parent(policy.parents, node) }
   require every node in 0..policy.parents.size {
     if trace.has_parent(policy.parents, node) { nodes.has(node) }
@@ -105,12 +133,13 @@ proof fn order_is_usable(policy: Policy, edges: [Edge], period: Fraction, nodes:
   claim if trace.has_parents_first(policy.parents, nodes) { policy.is_in_order(edges, order) }
 }
 
-proof fn loop_beats_period(policy: Policy, edges: [Edge], period: Fraction, nodes: [Int]) {
+proof fn loop_is_a_cycle(policy: Policy, edges: [Edge], period: Fraction, nodes: [Int]) {
   require policy.is_for(edges), policy.is_sound(edges, period), trace.is_loop(policy.parents, nodes)
 
   spec cycle = policy.edges_into(nodes)
 
-  claim is_simple_cycle(edges, cycle) and beats(edges, cycle, period, :highest)
+  claim is_simple_cycle(edges, cycle)
+  claim policy.has_idle_node(nodes) or beats(edges, cycle, period, :highest)
 
   prove every at in 0..nodes.size {
     policy.has_chosen(edges, cycle[at]) and edges[cycle[at]].to == nodes[at]
@@ -135,4 +164,13 @@ proof fn leading_repeats_nothing(cycle: [Int], first: Int, rest: [Int]) {
   require 0 <= first <= cycle.size, has_no_repeats(cycle), has_no_repeats(rest)
   require every index in rest { not cycle.has(index) }
   claim has_no_repeats(cycle[first..] + cycle[..first] + rest)
+}
+
+proof fn unlinking_keeps_sound(before: Policy, after: Policy, edges: [Edge], period: Fraction) {
+  require before.is_for(edges), before.is_sound(edges, period), after.is_unlinked_from(before)
+  claim after.is_for(edges) and after.is_sound(edges, period)
+
+  prove every index in 0..edges.size {
+    after.is_held_by(edges, index) == before.is_held_by(edges, index)
+  }
 }
