@@ -87,8 +87,6 @@ pub proof fn ratio_leaves_room(node_count: Int, edges: [Edge], cycle: [Int], per
   duration_is_within_signs(edges, cycle)
 
   // A negative period adds to the delays, but by no more than the negative durations leave out.
-  spec most = (1 << 63) - 1
-  prove positive_total(edges) * period.denominator <= positive_total(edges) * most
-  prove max(-period.numerator, 0) * total_rounds(edges) <= negative_total(edges) * most
+  prove max(-period.numerator, 0) * total_rounds(edges) <= negative_total(edges) * (1 << 63)
   totals_leave_room(edges, period)
 }

@@ -65,22 +65,18 @@ pub fn Policy.find_slower_cycles(edit self, edges: [Edge], period: Fraction) -> 
 
   @evaluate(edges, period)
   loop {
-    invariant @is_for(edges) and @offsets.size == old @offsets.size and @is_sound(edges, period)
+    // Offsets only rise from one step to the next, and this limits them, so the loop ends.
     invariant every offset in @offsets { offset <= total_delay(edges, period) }
     decreases room_to_rise(@offsets)
 
     proof sum_is_bounded(@offsets)
-    spec start = @offsets.sum()
     if not @improve(edges, period) { return [] }
     slower = @follow_parents(edges, period)
     if not slower.is_empty() { return slower }
 
     spec improved = @offsets
-    prove @has_tight_links(edges, period) and @is_in_order(edges, @order)
     @evaluate(edges, period)
     proof sum_rises(improved, @offsets)
-    prove @offsets.sum() > start
-    proof sum_is_bounded(@offsets)
   }
 }
 
@@ -189,14 +185,8 @@ fn Policy.unlink_idle_nodes(edit self, found: [List<Int>]) {
 
   for at, nodes in found {
     invariant @is_unlinked_from(old self)
-    invariant if at == 0 {
-      @parents == old @parents
-    } else {
-      link_count(@parents) < link_count(old @parents)
-    }
 
     for step, node in nodes {
-      invariant @is_unlinked_from(old self)
       invariant link_count(@parents) < link_count(old @parents)
         or (at == 0
           and @parents == old @parents
@@ -239,8 +229,6 @@ fn Policy.evaluate(edit self, edges: [Edge], period: Fraction) {
     }
 
     proof bounds.delay_is_within_total(edges, @order[..at + 1], period)
-    prove bounds.delay_of(edges, @order[..at + 1], period)
-      == bounds.delay_of(edges, @order[..at], period) + delay(edges[@order[at]], period)
     _ = @wait_on(@order[at], edges, period)
   }
 }

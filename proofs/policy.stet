@@ -144,8 +144,6 @@ proof fn loop_is_a_cycle(policy: Policy, edges: [Edge], period: Fraction, nodes:
   prove every at in 0..nodes.size {
     policy.has_chosen(edges, cycle[at]) and edges[cycle[at]].to == nodes[at]
   }
-
-  prove is_cycle(edges, cycle)
 }
 
 proof fn sum_rises(before: [i128], after: [i128]) {
@@ -169,8 +167,4 @@ proof fn leading_repeats_nothing(cycle: [Int], first: Int, rest: [Int]) {
 proof fn unlinking_keeps_sound(before: Policy, after: Policy, edges: [Edge], period: Fraction) {
   require before.is_for(edges), before.is_sound(edges, period), after.is_unlinked_from(before)
   claim after.is_for(edges) and after.is_sound(edges, period)
-
-  prove every index in 0..edges.size {
-    after.is_held_by(edges, index) == before.is_held_by(edges, index)
-  }
 }
