@@ -33,18 +33,7 @@ pub fn validate(node_count: Size, edges: [Edge]) fails GraphError {
   claim succeeds == (is_well_formed(node_count, edges) and is_within_limits(node_count, edges))
   claim never panics
   claim terminates
-
-  // A refusal says something true.
-  claim if fails :no_such_node(index) {
-    0 <= index < edges.size
-      and not (0 <= edges[index].from < node_count and 0 <= edges[index].to < node_count)
-  }
-
-  claim if fails :negative_rounds(index) { 0 <= index < edges.size and edges[index].rounds < 0 }
-  claim if fails :too_many_items { node_count > 1 << 30 or edges.size > 1 << 30 }
-  claim if fails :totals_too_large {
-    total_duration(edges) >= 1 << 63 or edges.sum(edge => edge.rounds) >= 1 << 63
-  }
+  claim if fails problem { problem.is_true_of(node_count, edges) }
 
   if node_count > max_items or edges.size > max_items { fail :too_many_items }
 
@@ -57,6 +46,17 @@ pub fn validate(node_count: Size, edges: [Edge]) fails GraphError {
   }
 
   if durations > Int.max_value() or rounds > Int.max_value() { fail :totals_too_large }
+}
+
+pub spec fn GraphError.is_true_of(self, node_count: Int, edges: [Edge]) -> Bool {
+  match self {
+    :no_such_node(index) => edges.get(index) is some(edge)
+      and not (0 <= edge.from < node_count and 0 <= edge.to < node_count)
+    :negative_rounds(index) => edges.get(index) is some(edge) and edge.rounds < 0
+    :too_many_items => node_count > 1 << 30 or edges.size > 1 << 30
+    :totals_too_large =>
+      total_duration(edges) >= 1 << 63 or edges.sum(edge => edge.rounds) >= 1 << 63
+  }
 }
 
 pub spec fn is_valid(node_count: Int, edges: [Edge]) -> Bool {

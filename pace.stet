@@ -61,6 +61,8 @@ pub fn solve(node_count: Size, edges: [Edge], goal: Goal = :highest) -> Outcome 
 
   claim if succeeds and every path: [Int] { not is_cycle(edges, path) } { result is :unconstrained }
 
+  claim if fails problem { problem.is_true_of(node_count, edges) }
+
   input.validate(node_count, edges)
   answer = howard.search(node_count, edges, goal)
   proof if answer is :paced(cycle, _) | :deadlock(cycle) {
