@@ -19,6 +19,11 @@
 5. I'm told of a deadlock when there is one, with a loop that shows it, and never otherwise.
 6. I'm told "unconstrained" only when no loop limits the period, and always if there are no loops.
 7. A graph is refused only if it's malformed or too large for exact arithmetic. Nothing is rounded.
+8. Every other graph gets an answer, with an offset for every node and a slack for every edge.
+9. Nothing starts before 0, or later than the edges make it.
+10. The loop that I'm given visits no node twice, and begins at its lowest edge.
+11. Two fractions are `==` exactly when they have the same value.
 
 ## Other rules
 - If several loops tie, any one of them may be returned, but the same input gives the same one.
+- If a graph has several faults, the error names one of them.

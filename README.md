@@ -61,30 +61,42 @@ there are over 2^30 nodes or edges, or if the durations (ignoring signs) or the 
 or more. Asking a schedule about a node or an edge that isn't in the graph panics.
 
 ## Speed
-In bench/main.stet, graphs of a million nodes and up to five million edges take 0.5 to 5 seconds on
-one core, and under 500 MB. One that's built to mislead the search takes about 35 seconds. Each
-iteration takes linear time, and a few dozen are usual, but no good bound is known for Howard's method.
+In bench/main.stet, graphs of a million nodes and up to five million edges take 1 to 15 seconds on
+one core of a slow machine, and under 600 MB. One that's built to mislead the search takes two to
+four minutes there. Each iteration takes linear time, and a few dozen are usual, but no good bound
+is known for Howard's method.
+
+If the period only creeps up, as on a chain whose links get slower one by one, the search starts to
+guess at it by halving, and needs about a hundred iterations. A guess has some 18 digits or decimal
+places, so such a chain is still slow if its ratios agree to more than that.
 
 ## What's proved
-The search itself isn't proved. Its answer is **checked on every call** against your edges, and
-`solve` panics if that fails. It's proved, for both goals, that any answer which passes is right:
-- The cycle is in your graph, and the period is exactly its duration per round.
-- No cycle has a higher ratio (or a lower one, for `:lowest`).
+These hold for every graph and both goals:
+- `solve` fails only for the reasons above, and always does for those. Every other graph gets an
+  answer: the search ends, nothing overflows, and it never panics.
+- The period is exactly the duration per round of the cycle, and no cycle has a higher ratio (or a
+  lower one, for `:lowest`).
+- A cycle that's returned is in your graph, visits no node twice, and begins at its lowest edge.
+- Every node has an offset and a start in any round, and every edge has a slack.
 - The starts satisfy every edge in every round. Each slack is exactly the edge's spare time, and the
   cycle's edges have none.
+- No offset is negative, and no other offsets from 0 that work at that period start any node sooner.
+  A node that starts after 0 is held there by an edge with no slack.
 - A deadlock is reported exactly when there is one, with a cycle that shows it.
 - A graph without cycles is unconstrained, and one that's called unconstrained has no simple cycle
   that reaches back a round.
+- A `GraphError` is true of your graph, and any edge that it names is at fault.
+- A `Fraction` keeps its value, is in lowest terms, compares exactly by `==` and `is_less_than`, and
+  rounds down and up correctly.
 
-It's also proved that `solve` fails only for the reasons above, and always does for those, and that
-a `Fraction` keeps its value, is in lowest terms, compares exactly by `==` and `is_less_than`, and
-rounds down and up correctly.
+The proofs say nothing of how long a call takes or how much memory it needs, and they assume that
+memory doesn't run out. They take the claims of Stet's own libraries as given.
+
+The search's answer is also checked against your edges on every call. It's proved to pass.
 
 ## What's only tested
-- That the search ends, passes its check, and doesn't overflow within the limits.
-- That the offsets are the earliest from 0, and that the cycle visits no node twice and begins at its
-  lowest edge.
-- A fraction's text and float, and which `GraphError` you get.
+- Speed. test/large.stet gives graphs of 100,000 nodes a time limit, including such chains.
+- The text of a fraction or an error, and `to_float`.
 
-The tests compare `solve` with a model that lists every cycle, on small graphs and on ones at the
-limits of the totals. test/large.stet checks graphs of 100,000 nodes.
+The tests also compare `solve` with a model that lists every cycle, on small graphs and on ones at
+the limits of the totals.
