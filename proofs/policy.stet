@@ -144,6 +144,11 @@ proof fn loop_is_a_cycle(policy: Policy, edges: [Edge], period: Fraction, nodes:
   prove every at in 0..nodes.size {
     policy.has_chosen(edges, cycle[at]) and edges[cycle[at]].to == nodes[at]
   }
+
+  // With no node at 0, every edge holds its node back, and a sound policy's cycles of those beat
+  // the period.
+  prove is_cycle(edges, cycle)
+    and (policy.has_idle_node(nodes) or every index in cycle { policy.is_held_by(edges, index) })
 }
 
 proof fn sum_rises(before: [i128], after: [i128]) {
