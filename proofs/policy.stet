@@ -145,6 +145,9 @@ proof fn loop_is_a_cycle(policy: Policy, edges: [Edge], period: Fraction, nodes:
     policy.has_chosen(edges, cycle[at]) and edges[cycle[at]].to == nodes[at]
   }
 
+  // `has_only_slower_cycles` only speaks of lists that are short enough for code to hold.
+  pigeonhole_in_range(nodes, node => node, 0, policy.parents.size)
+
   // With no node at 0, every edge holds its node back, and a sound policy's cycles of those beat
   // the period.
   prove is_cycle(edges, cycle)
