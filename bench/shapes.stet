@@ -12,6 +12,7 @@ pub type Shape =
   | tangle
   | hidden
   | ramp
+  | fine_ramp
   | ridge
   | acyclic
 
@@ -29,6 +30,7 @@ pub fn Shape.edges(self, node_count: Size) -> List<Edge> {
     :tangle => tangle(node_count, edit rng)
     :hidden => hidden(node_count, edit rng)
     :ramp => ramp(node_count)
+    :fine_ramp => fine_ramp(node_count)
     :ridge => ridge(node_count, edit rng)
     :acyclic => tangle(node_count, edit rng).filter(edge => edge.from < edge.to)
   }
@@ -150,6 +152,11 @@ pub fn ramp(n: Size) -> List<Edge> {
   }
 
   edges
+}
+
+// A ramp whose links have ratios that differ only in the 24th decimal place.
+fn fine_ramp(n: Size) -> List<Edge> {
+  ramp(n).map(edge => Edge { ..edge, duration: -1, rounds: 1_000_000_000_000 + edge.duration })
 }
 
 // A chain that's slowest in the middle, so it doesn't help to start from either end. Time is moved
