@@ -6,6 +6,7 @@
 
 import ./bounds { has_small_numerator }
 import ./fraction { Fraction }
+import ./ratios { Ratios }
 
 // Most graphs need fewer raises than this, and guessing would slow them down.
 const patience = 32
@@ -14,15 +15,14 @@ const patience = 32
 const max_part = 1 << 62
 
 pub type Guesser {
-  ceiling: Fraction,  // No cycle beats this.
+  pub readonly possible: Ratios,
+  ceiling: Fraction,  // No cycle with any rounds beats this.
   patience_left: Size = patience,
 }
   claim has_small_numerator(@ceiling)
 
-pub fn Guesser.new(ceiling: Fraction) -> Guesser {
-  proved require has_small_numerator(ceiling)
-
-  Guesser { ceiling }
+pub fn Guesser.new(possible: Ratios) -> Guesser {
+  Guesser { possible, ceiling: Fraction(possible.most_duration) }
 }
 
 // Call this each time that the period is raised. It may return a higher one to try.
@@ -31,6 +31,11 @@ pub fn Guesser.next(edit self, period: Fraction) -> Fraction? {
   claim never panics
   claim terminates
   claim if result is some(guess) { has_small_parts(guess) and period.is_below(guess) }
+
+  // Once patience has run out, what's tried next halves the range, however narrow that is.
+  claim if old @patience_left == 0 and period.is_below(@ceiling) {
+    @possible.is_halfway(result else period, period, @ceiling)
+  }
 
   if @patience_left > 0 {
     @patience_left -= 1
@@ -67,7 +72,7 @@ expect about_halfway(Fraction(-7), Fraction(2)) == Fraction(-5, 2)
 expect about_halfway(Fraction(Int.max_value()), Fraction(i128(1) << 63)) == Fraction(max_part)
 
 test "guesses begin when patience runs out, and end when the range is too small to halve" {
-  var guesser = Guesser.new(Fraction(7))
+  var guesser = Guesser.new(Ratios { least_duration: 0, most_duration: 7 })
   for _ in 0..patience { expect guesser.next(Fraction(1)) is none }
   expect guesser.next(Fraction(1)) == Fraction(4)
   guesser.rule_out_above(Fraction(4))

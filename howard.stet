@@ -13,6 +13,7 @@ import ./input { Edge, Goal, is_valid }
 import ./layout { Layout }
 import ./mirror
 import ./policy { Policy }
+import ./ratios { Ratios }
 
 pub fn search(node_count: Size, edges: [Edge], goal: Goal) -> Finding {
   proved require is_valid(node_count, edges)
@@ -77,7 +78,7 @@ fn raise_period(node_count: Size, edges: [Edge]) -> Finding {
 
   var waits = Policy.new(node_count), slowest: List<Int>? = none
   var period = input.unreachable_period(edges, :highest)
-  var guesser = Guesser.new(input.unreachable_period(edges, :lowest)), guess: Fraction? = none
+  var guesser = Guesser.new(Ratios.of(edges)), guess: Fraction? = none
   proof bounds.first_period_leaves_room(node_count, edges, period)
   loop {
     invariant leaves_room(edges, period) and is_set_by(period, slowest, edges)

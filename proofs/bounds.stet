@@ -1,12 +1,12 @@
 part of bounds
 
-spec fn positive_total(edges: [Edge]) -> Int {
+pub spec fn positive_total(edges: [Edge]) -> Int {
   claim result >= 0
 
   edges.sum(edge => max(edge.duration, 0))
 }
 
-spec fn negative_total(edges: [Edge]) -> Int {
+pub spec fn negative_total(edges: [Edge]) -> Int {
   claim result >= 0
 
   edges.sum(edge => max(-edge.duration, 0))
@@ -14,11 +14,11 @@ spec fn negative_total(edges: [Edge]) -> Int {
 
 spec fn total_rounds(edges: [Edge]) -> Int { edges.sum(edge => edge.rounds) }
 
-proof fn signs_add_up(edges: [Edge]) {
+pub proof fn signs_add_up(edges: [Edge]) {
   claim positive_total(edges) + negative_total(edges) == total_duration(edges)
 }
 
-proof fn duration_is_within_signs(edges: [Edge], path: [Int]) {
+pub proof fn duration_is_within_signs(edges: [Edge], path: [Int]) {
   require has_no_repeats(path), every index in path { 0 <= index < edges.size }
   claim -negative_total(edges) <= duration_of(edges, path) <= positive_total(edges)
   decreases path.size
