@@ -67,8 +67,7 @@ four minutes there. Each iteration takes linear time, and a few dozen are usual,
 is known for Howard's method.
 
 If the period only creeps up, as on a chain whose links get slower one by one, the search starts to
-guess at it by halving, and needs about a hundred iterations. A guess has some 18 digits or decimal
-places, so such a chain is still slow if its ratios agree to more than that.
+guess at it by halving, and needs under 200 guesses, however close the links' ratios are.
 
 ## What's proved
 These hold for every graph and both goals:

@@ -56,7 +56,7 @@ pub proof fn delay_is_within_total(edges: [Edge], path: [Int], period: Fraction)
   cycles.picks_are_within_total(edges.map(edge => delay(edge, period)), path)
 }
 
-// The three kinds of period that the search tries all leave room.
+// The two kinds of period that the search tries both leave room.
 
 pub proof fn first_period_leaves_room(node_count: Int, edges: [Edge], period: Fraction) {
   require is_valid(node_count, edges)
@@ -67,24 +67,14 @@ pub proof fn first_period_leaves_room(node_count: Int, edges: [Edge], period: Fr
   totals_leave_room(edges, period)
 }
 
-pub proof fn guess_leaves_room(node_count: Int, edges: [Edge], guess: Fraction) {
+// This is for a cycle's ratio, and for a guess. Either one's duration is within the graph's own, so
+// no duration is counted twice here.
+pub proof fn ratio_leaves_room(node_count: Int, edges: [Edge], period: Fraction) {
   require is_valid(node_count, edges)
-  require -(1 << 62) <= guess.numerator <= 1 << 62, guess.denominator <= 1 << 62
-  claim leaves_room(edges, guess)
-
-  signs_add_up(edges)
-  totals_leave_room(edges, guess)
-}
-
-// A cycle's duration is made of the graph's own, so no duration is counted twice here.
-pub proof fn ratio_leaves_room(node_count: Int, edges: [Edge], cycle: [Int], period: Fraction) {
-  require is_valid(node_count, edges)
-  require has_no_repeats(cycle), every index in cycle { 0 <= index < edges.size }
-  require min(duration_of(edges, cycle), 0) <= period.numerator <= max(duration_of(edges, cycle), 0)
+  require -negative_total(edges) <= period.numerator <= positive_total(edges)
   claim leaves_room(edges, period)
 
   signs_add_up(edges)
-  duration_is_within_signs(edges, cycle)
 
   // A negative period adds to the delays, but by no more than the negative durations leave out.
   prove max(-period.numerator, 0) * total_rounds(edges) <= negative_total(edges) * (1 << 63)

@@ -4,22 +4,18 @@
 // for a cycle that beats a guess halves the range that the period is in, whatever the answer. A
 // guess is never returned, so a bad one only costs time.
 
-import ./bounds { has_small_numerator }
 import ./fraction { Fraction }
 import ./ratios { Ratios }
 
 // Most graphs need fewer raises than this, and guessing would slow them down.
 const patience = 32
 
-// With both its parts within this, a guess can't make the search overflow.
-const max_part = 1 << 62
-
 pub type Guesser {
   pub readonly possible: Ratios,
   ceiling: Fraction,  // No cycle with any rounds beats this.
   patience_left: Size = patience,
 }
-  claim has_small_numerator(@ceiling)
+  claim @possible.has(@ceiling)
 
 pub fn Guesser.new(possible: Ratios) -> Guesser {
   Guesser { possible, ceiling: Fraction(possible.most_duration) }
@@ -27,10 +23,11 @@ pub fn Guesser.new(possible: Ratios) -> Guesser {
 
 // Call this each time that the period is raised. It may return a higher one to try.
 pub fn Guesser.next(edit self, period: Fraction) -> Fraction? {
-  proved require has_small_numerator(period)
+  proved require @possible.has(period)
   claim never panics
   claim terminates
-  claim if result is some(guess) { has_small_parts(guess) and period.is_below(guess) }
+  claim @possible == old @possible
+  claim if result is some(guess) { @possible.has(guess) and period.is_below(guess) }
 
   // Once patience has run out, what's tried next halves the range, however narrow that is.
   claim if old @patience_left == 0 and period.is_below(@ceiling) {
@@ -42,34 +39,16 @@ pub fn Guesser.next(edit self, period: Fraction) -> Fraction? {
     return none
   }
 
-  guess = about_halfway(period, @ceiling)
+  if not period.is_less_than(@ceiling) { return none }
+  guess = @possible.halfway(period, @ceiling)
   if period.is_less_than(guess) { guess } else { none }
 }
 
 pub fn Guesser.rule_out_above(edit self, guess: Fraction) {
-  proved require has_small_numerator(guess)
+  proved require @possible.has(guess)
 
   @ceiling = guess
 }
-
-pub spec fn has_small_parts(guess: Fraction) -> Bool {
-  -max_part <= guess.numerator <= max_part and guess.denominator <= max_part
-}
-
-fn about_halfway(low: Fraction, high: Fraction) -> Fraction {
-  size = max(low.floor().abs(), high.floor().abs()) + 1
-  denominator = Int(max(max_part / size, 1))
-  middle = (rescaled(low, denominator) + rescaled(high, denominator)) / 2
-  Fraction(max(-max_part, min(middle, max_part)), denominator)
-}
-
-// The numerator that a fraction would have over this denominator, roughly.
-fn rescaled(value: Fraction, denominator: Int) -> i128 {
-  value.numerator * denominator / value.denominator
-}
-
-expect about_halfway(Fraction(-7), Fraction(2)) == Fraction(-5, 2)
-expect about_halfway(Fraction(Int.max_value()), Fraction(i128(1) << 63)) == Fraction(max_part)
 
 test "guesses begin when patience runs out, and end when the range is too small to halve" {
   var guesser = Guesser.new(Ratios { least_duration: 0, most_duration: 7 })

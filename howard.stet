@@ -84,7 +84,10 @@ fn raise_period(node_count: Size, edges: [Edge]) -> Finding {
     invariant leaves_room(edges, period) and is_set_by(period, slowest, edges)
 
     // A guess is above the period, so a cycle that beats either one raises the period.
-    invariant if guess is some(higher) { leaves_room(edges, higher) and period.is_below(higher) }
+    invariant if guess is some(higher) {
+      guesser.possible.has(higher) and leaves_room(edges, higher) and period.is_below(higher)
+    }
+
     decreases (steps_left(period), Int(guess is not none))
 
     found = waits.find_slower_cycles(edges, guess else period)
@@ -100,13 +103,14 @@ fn raise_period(node_count: Size, edges: [Edge]) -> Finding {
     if rounds == 0 { return :deadlock(cycle) }
 
     ratio = Fraction(duration, rounds)
-    proof bounds.ratio_leaves_room(node_count, edges, cycle, ratio)
+    proof bounds.duration_is_within_signs(edges, cycle)
+    proof bounds.ratio_leaves_room(node_count, edges, ratio)
     proof raise_is_a_step(period, guess else period, ratio, duration, rounds)
     period = ratio
     waits.lead_with(cycle, edges, period)
     slowest = cycle
     guess = guesser.next(period)
-    proof if guess is some(higher) { bounds.guess_leaves_room(node_count, edges, higher) }
+    proof if guess is some(higher) { bounds.ratio_leaves_room(node_count, edges, higher) }
   }
 
   offsets = Offsets { period, ticks: waits.offsets }

@@ -1,4 +1,6 @@
-// The ratios that a graph's cycles could have, and what it means to halve a range of them.
+// The ratios that a graph's cycles could have, and how to halve a range of them.
+
+part proofs/ratios
 
 import ./bounds { negative_total, positive_total }
 import ./cycles { Totals }
@@ -46,5 +48,71 @@ pub spec fn Ratios.rounds_down_to(self, top: Int, bottom: Int, value: Fraction) 
         and other.duration * value.denominator > value.numerator * other.rounds {
       other.duration * bottom > top * other.rounds
     }
+  }
+}
+
+// Returns the highest ratio that isn't above the middle of this range.
+pub fn Ratios.halfway(self, low: Fraction, high: Fraction) -> Fraction {
+  proved require @has(low) and @has(high) and low.is_below(high)
+  claim never panics
+  claim terminates
+  claim @has(result) and @is_halfway(result, low, high)
+
+  proof cross_product_fits(low, high)
+  proof cross_product_fits(high, low)
+  top = low.numerator * high.denominator + high.numerator * low.denominator
+  @round_down(top, 2 * i128(low.denominator) * high.denominator)
+}
+
+// Closes in on top / bottom from both sides, as a continued fraction does. Whatever lies between
+// the two sides has at least the sum of their totals, so once that's too large, no ratio does.
+fn Ratios.round_down(self, top: i128, bottom: i128) -> Fraction {
+  proved require bottom > 0 and @least_duration * bottom <= top < @most_duration * bottom
+  claim never panics
+  claim terminates
+  claim @has(result) and @rounds_down_to(top, bottom, result)
+
+  whole = Int(top.floor_div(bottom))
+  var below = Totals { duration: whole, rounds: 1 }, under = top.floor_mod(bottom)
+  var above = Totals { duration: whole + 1, rounds: 1 }, over = bottom - under
+  while under > 0 and @room(below, above) > 0 {
+    invariant @are_neighbors(below, above)
+    invariant under >= 0 and under == top * below.rounds - bottom * below.duration
+    invariant over > 0 and over == bottom * above.duration - top * above.rounds
+    decreases under + over
+
+    if under >= over {
+      times = min(under / over, @room(below, above))
+      below = add_times(below, above, times)
+      under -= times * over
+    } else {
+      times = min((over - 1) / under, @room(above, below))
+      above = add_times(above, below, times)
+      over -= times * under
+    }
+  }
+
+  proof nothing_is_between(self, below, above, top, bottom)
+  Fraction(below.duration, below.rounds)
+}
+
+// How many times a step can be added to these totals before they pass a limit.
+fn Ratios.room(self, start: Totals, step: Totals) -> i128 {
+  proved require @allows(start.duration, start.rounds) and @allows(step.duration, step.rounds)
+  claim never panics
+  claim result >= 0
+  claim (result > 0) == @allows(start.duration + step.duration, start.rounds + step.rounds)
+  claim @allows(start.duration + result * step.duration, start.rounds + result * step.rounds)
+
+  by_rounds = (Int.max_value() - start.rounds) / step.rounds
+  if step.duration == 0 { return by_rounds }
+  limit = if step.duration > 0 { @most_duration } else { @least_duration }
+  min(by_rounds, (i128(limit) - start.duration) / step.duration)
+}
+
+fn add_times(start: Totals, step: Totals, times: i128) -> Totals {
+  Totals {
+    duration: Int(start.duration + times * step.duration),
+    rounds: Int(start.rounds + times * step.rounds),
   }
 }

@@ -219,3 +219,23 @@ test "chains of ever slower links get a real cycle and the earliest offsets" (
   expect found.period == Fraction(sign * (base + node_count - 1), rounds)
   expect_right_schedule(node_count, edges, goal, found)
 }
+
+// Here the links differ by a round in very many, so the guesses have to be as fine as the ratios.
+test "chains of barely slower links get a real cycle and the earliest offsets" (
+  seed: Int,
+  goal: Goal,
+) {
+  var rng = random.new(seed)
+  node_count = rng.between(50, 90)
+  base = 1 << rng.between(30, 55)
+  duration = (if goal == :highest { -1 } else { 1 }) * rng.between(1, 1 << rng.below(56))
+  var edges = List<Edge>()
+  for at in 1..node_count {
+    edges.push(Edge { from: at - 1, to: at, duration, rounds: base + at })
+    edges.push(Edge { from: at, to: at - 1, duration, rounds: base + at })
+  }
+
+  :paced(found) = pace.solve(node_count, edges, goal) else panic("expected a schedule")
+  expect found.period == Fraction(duration, base + node_count - 1)
+  expect_right_schedule(node_count, edges, goal, found)
+}
