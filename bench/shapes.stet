@@ -6,6 +6,7 @@ pub type Shape =
   | ring
   | line
   | backlog
+  | kanban
   | stages
   | shop
   | grid
@@ -24,6 +25,7 @@ pub fn Shape.edges(self, node_count: Size) -> List<Edge> {
     :ring => ring(node_count, edit rng)
     :line => line(node_count, edit rng)
     :backlog => backlog(node_count)
+    :kanban => kanban(node_count)
     :stages => stages(node_count, edit rng)
     :shop => shop(node_count, edit rng)
     :grid => grid(node_count, edit rng)
@@ -74,6 +76,20 @@ fn backlog(n: Size) -> List<Edge> {
   }
 
   edges.push(Edge { from: 0, to: n - 1, duration: 3 * n })
+  edges
+}
+
+// A balanced line whose loops of cards overlap, with a late delivery near its end. That delay has
+// to zigzag all the way back: three stations against the work, and then one with it.
+fn kanban(n: Size) -> List<Edge> {
+  var edges: List<Edge> = [Edge { from: 0, to: n - 3, duration: 3 * n }]
+  for at in 1..n - 1 {
+    edges.push(Edge { from: at, to: at + 1, duration: 1 })
+    if at % 2 == 0 and at > 3 {
+      edges.push(Edge { from: at, to: at - 3, duration: 1, rounds: 1 })
+    }
+  }
+
   edges
 }
 
