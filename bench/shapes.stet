@@ -187,3 +187,27 @@ fn ridge(n: Size, edit rng: Rng) -> List<Edge> {
 
   edges
 }
+
+// A line that repeats a few random stations and links, with late deliveries to its ends or its
+// middle. A delay may have to take any route through it. The last node makes the deliveries.
+pub fn drawn_line(n: Size, edit rng: Rng) -> List<Edge> {
+  width = rng.between(1, 4)
+  depot = n - 1
+  var edges: List<Edge> = [Edge { from: depot, to: depot, duration: 5, rounds: 1 }]
+  for _ in 0..rng.between(width + 1, 3 * width + 1) {
+    (first, reach) = (rng.below(width), rng.between(-3 * width, 3 * width))
+    (duration, rounds) = (rng.below(10), rng.between(Int(reach <= 0), 2))
+    for from in first..depot by width {
+      if 0 <= from + reach < depot {
+        edges.push(Edge { from, to: from + reach, duration, rounds })
+      }
+    }
+  }
+
+  for _ in 0..rng.between(1, 2) {
+    to = rng.below(3) * (depot - 10) / 2 + rng.below(10)
+    edges.push(Edge { from: depot, to, duration: 100 * n })
+  }
+
+  edges
+}
