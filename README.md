@@ -61,10 +61,14 @@ there are over 2^30 nodes or edges, or if the durations (ignoring signs) or the 
 or more. Asking a schedule about a node or an edge that isn't in the graph panics.
 
 ## Speed
-In bench/main.stet, graphs of a million nodes and up to five million edges take 1 to 15 seconds on
-one core of a slow machine, and under 600 MB. One that's built to mislead the search takes two to
-four minutes there. Each iteration takes linear time, and a few dozen are usual, but no good bound
-is known for Howard's method.
+In bench/main.stet, graphs of a million nodes and up to five million edges take up to 10 seconds on
+one core of a slow machine, and under 600 MB. One that's built to mislead the search takes half a
+minute there. Each iteration takes linear time, and a few dozen are usual.
+
+No good bound is known for Howard's method, and **some graphs take time that grows with the square
+of their size.** Those that we know of are long lines whose links skip stations in both directions.
+Few such lines are slow, and the worst have durations that grow along the line: one of 24,000 nodes
+took 15 seconds. So put a time limit around `solve` if strangers supply the graphs.
 
 If the period only creeps up, as on a chain whose links get slower one by one, the search starts to
 guess at it by halving, and needs under 200 guesses, however close the links' ratios are.

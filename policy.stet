@@ -4,10 +4,13 @@
 // - Evaluating the policy works out the earliest offsets that its edges allow.
 // - Improving it moves each node to the edge that would hold it back the longest.
 //
+// If that takes many turns, it also chases the delays that improving leaves behind.
+//
 // Offsets are counted in ticks of 1 / the period's denominator, which makes them whole numbers.
 
 part proofs/policy
 
+import graph { Network }
 import ./bounds { are_small, leaves_room, max_ticks, total_delay, delay }
 import ./cycles {
   are_earliest, beats, has_no_repeats, is_cycle, is_simple_cycle, meets_every_edge, spare_ticks,
@@ -16,6 +19,9 @@ import ./cycles {
 import ./fraction { Fraction }
 import ./input { Edge }
 import ./trace { Trace }
+
+// Most searches end sooner than this. A chase takes as long as a few sweeps, and may not help.
+const sweeps_per_chase = 8
 
 // A node that has a parent waits on edges[choices[node]], which comes from that parent. Having the
 // parents in a small list of their own makes them quicker to follow. A node keeps its parent when a
@@ -64,6 +70,7 @@ pub fn Policy.find_slower_cycles(edit self, edges: [Edge], period: Fraction) -> 
   }
 
   @evaluate(edges, period)
+  var sweeps = 0
   loop {
     // Offsets only rise from one step to the next, and this limits them, so the loop ends.
     invariant every offset in @offsets { offset <= total_delay(edges, period) }
@@ -71,6 +78,8 @@ pub fn Policy.find_slower_cycles(edit self, edges: [Edge], period: Fraction) -> 
 
     proof sum_is_bounded(@offsets)
     if not @improve(edges, period) { return [] }
+    sweeps = (sweeps + 1) % sweeps_per_chase
+    if sweeps == 0 { @chase(edges, period) }
     slower = @follow_parents(edges, period)
     if not slower.is_empty() { return slower }
 
@@ -272,6 +281,53 @@ fn Policy.improve(edit self, edges: [Edge], period: Fraction) -> Bool {
   has_risen
 }
 
+// A sweep carries a delay only as far as its next change of direction. This follows the broken
+// edges wherever they lead. It goes on from each node at most once, so it takes linear time too.
+fn Policy.chase(edit self, edges: [Edge], period: Fraction) {
+  proved require @is_for(edges) and leaves_room(edges, period) and @is_sound(edges, period)
+  claim never panics
+  claim terminates
+  claim @order == old @order and @offsets.size == old @offsets.size
+  claim @has_real_links(edges) and @is_sound(edges, period)
+  claim @offsets.sum() >= (old @offsets).sum()
+
+  network = Network.from_edges(@offsets.size, edges.map(edge => (edge.from, edge.to)))
+    else panic("the graph was validated")
+  var queue = Queue { is_added: List.filled(@offsets.size, false) }
+  for edge in edges {
+    if @can_chase(edge, period) { queue.add_once(edge.from) }
+  }
+
+  for at in 0..@offsets.size {
+    invariant @is_raised_from(old self, edges, period) and queue.is_added.size == @offsets.size
+
+    for index in network.out_edges(queue.nodes.get(at) else break) {
+      invariant @is_raised_from(old self, edges, period) and queue.is_added.size == @offsets.size
+
+      if @can_chase(edges[index], period) {
+        _ = @wait_on(index, edges, period)
+        queue.add_once(edges[index].to)
+      }
+    }
+  }
+}
+
+// Whether an edge is broken, and there's room to mend it. An offset that leaves none has been round
+// a slower cycle, and what's left undone here is done by a later sweep.
+inline fn Policy.can_chase(self, edge: Edge, period: Fraction) -> Bool {
+  start = @offsets[edge.from]
+  start < max_ticks and start + ticks_across(edge, period) > @offsets[edge.to]
+}
+
+type Queue { nodes: List<Size> = [], is_added: List<Bool> }
+  claim every node in @nodes { node < @is_added.size }
+
+fn Queue.add_once(edit self, node: Size) {
+  if @is_added[node] { return }
+  @is_added[node] = true
+  @nodes.push(node)
+}
+
 // Moves a node to this edge if it would hold the node back further, and returns whether it did.
 inline fn Policy.wait_on(edit self, index: Int, edges: [Edge], period: Fraction) -> Bool {
   proved require @is_for(edges) and leaves_room(edges, period) and @is_sound(edges, period)
@@ -309,4 +365,19 @@ test "a cycle that leads is evaluated in one lap, from its earliest node" {
   waits.lead_with([0, 1, 2], edges, Fraction(7))
   waits.evaluate(edges, Fraction(7))
   expect waits.offsets == [4, 6, 0]
+}
+
+test "one chase carries a delay all the way, though it zigzags against the order of the edges" {
+  edges = [(2, 0), (4, 2), (1, 4), (3, 1)].map(((from, to)) => Edge { from, to, duration: 0 })
+    + [Edge { from: 5, to: 3, duration: 9 }]
+  var waits = Policy.new(6)
+  waits.chase(edges, Fraction(1))
+  expect waits.offsets == [9, 9, 9, 9, 9, 0]
+}
+
+test "a chase round a slower cycle stops after one lap" {
+  edges = [Edge { from: 0, to: 1, duration: 5 }, Edge { from: 1, to: 0, duration: 0, rounds: 1 }]
+  var waits = Policy.new(2)
+  waits.chase(edges, Fraction(1))
+  expect waits.offsets == [4, 5] and waits.follow_parents(edges, Fraction(1)).size == 1
 }

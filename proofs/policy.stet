@@ -67,6 +67,15 @@ spec fn Policy.is_sound(self, edges: [Edge], period: Fraction) -> Bool {
     and are_earliest(edges, @offsets, period, :highest)
 }
 
+// It's still sound, and its offsets add up to no less than before.
+spec fn Policy.is_raised_from(self, before: Policy, edges: [Edge], period: Fraction) -> Bool {
+  @order == before.order
+    and @offsets.size == before.offsets.size
+    and @has_real_links(edges)
+    and @is_sound(edges, period)
+    and @offsets.sum() >= before.offsets.sum()
+}
+
 // The order has just the chosen edges, and each comes after the one that leads to it.
 spec fn Policy.is_in_order(self, edges: [Edge], order: [Int]) -> Bool {
   (every node in 0..@offsets.size {

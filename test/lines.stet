@@ -6,7 +6,7 @@ import ../bench/shapes
 
 const node_count = 30_000
 
-// A line takes about a tenth of a second, or ten and more if the time grows with its square.
+// The slowest line takes under a second. With a sweep for every few stations, it takes many.
 const time_limit = 5s
 
 fn main() -> u8 {

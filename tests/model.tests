@@ -2,6 +2,7 @@
 import big { Integer }
 import pace { Edge, Fraction, Goal, Schedule }
 import random
+import ../bench/shapes
 
 data Totals { duration: Int, rounds: Int }
 
@@ -237,5 +238,17 @@ test "chains of barely slower links get a real cycle and the earliest offsets" (
 
   :paced(found) = pace.solve(node_count, edges, goal) else panic("expected a schedule")
   expect found.period == Fraction(duration, base + node_count - 1)
+  expect_right_schedule(node_count, edges, goal, found)
+}
+
+// On some of these a delay zigzags for so many sweeps that the search starts to chase it.
+test "lines with late deliveries get a real cycle and the earliest offsets" (
+  seed: Int,
+  goal: Goal,
+) {
+  var rng = random.new(seed)
+  node_count = rng.between(60, 120)
+  edges = shapes.drawn_line(node_count, edit rng)
+  :paced(found) = pace.solve(node_count, edges, goal) else panic("expected a schedule")
   expect_right_schedule(node_count, edges, goal, found)
 }
