@@ -103,6 +103,8 @@ fn raise_period(node_count: Size, edges: [Edge]) -> Finding {
     if rounds == 0 { return :deadlock(cycle) }
 
     ratio = Fraction(duration, rounds)
+
+    // The ratio is made of the graph's own durations, so the next search can't overflow.
     proof bounds.duration_is_within_signs(edges, cycle)
     proof bounds.ratio_leaves_room(node_count, edges, ratio)
     proof raise_is_a_step(period, guess else period, ratio, duration, rounds)

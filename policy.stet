@@ -302,8 +302,6 @@ fn Policy.chase(edit self, edges: [Edge], period: Fraction) {
     invariant @is_raised_from(old self, edges, period) and queue.is_added.size == @offsets.size
 
     for index in network.out_edges(queue.nodes.get(at) else break) {
-      invariant @is_raised_from(old self, edges, period) and queue.is_added.size == @offsets.size
-
       if @can_chase(edges[index], period) {
         _ = @wait_on(index, edges, period)
         queue.add_once(edges[index].to)

@@ -17,7 +17,6 @@ pub fn Ratios.of(edges: [Edge]) -> Ratios {
   claim result.least_duration == -negative_total(edges)
   claim result.most_duration == positive_total(edges)
 
-  proof bounds.signs_add_up(edges)
   Ratios {
     least_duration: -Int(edges.sum(edge => max(-i128(edge.duration), 0))),
     most_duration: Int(edges.sum(edge => max(i128(edge.duration), 0))),
@@ -58,6 +57,7 @@ pub fn Ratios.halfway(self, low: Fraction, high: Fraction) -> Fraction {
   claim terminates
   claim @has(result) and @is_halfway(result, low, high)
 
+  // Each product is within half of an i128, so their sum fits.
   proof cross_product_fits(low, high)
   proof cross_product_fits(high, low)
   top = low.numerator * high.denominator + high.numerator * low.denominator

@@ -18,6 +18,8 @@ proof fn nothing_is_between(possible: Ratios, below: Totals, above: Totals, top:
       other.duration * bottom > top * other.rounds
     }
   } by {
+    // A ratio between the two is a whole number of each, so it has at least the sum of their
+    // totals.
     spec past = other.duration * below.rounds - below.duration * other.rounds
     spec short = above.duration * other.rounds - other.duration * above.rounds
     prove other.duration == short * below.duration + past * above.duration
