@@ -4,11 +4,19 @@
 1. **What do offsets and deadlock mean for the lowest ratio?** SPEC.md describes them only for the
    highest, and no offsets can meet every wait at a shorter period than that. So for the lowest
    ratio everything is mirrored: an edge is a deadline ("at most this long after") and not a wait.
-   There the deadlock is a loop with *negative* duration that reaches back zero rounds. One with
-   positive duration has an infinite ratio, which is never the lowest, so it's passed over.
+   There the deadlock is a loop with *negative* duration that reaches back zero rounds.
+
+   **This departs from SPEC.md if its sentence on deadlock is meant for both goals.** A loop of
+   duration 5 and zero rounds is a deadlock for the highest ratio, but for the lowest it's passed
+   over, and alone it gives "unconstrained". The alternative is to report it for both. That would
+   warn someone who asks for the fastest loop of a line that can't run, but would refuse deadlines
+   that can be met, such as "A and B start within 5 minutes of each other".
 2. **What about a loop that reaches back zero rounds, and isn't a deadlock?** It has no ratio, and
    holds at every period. Offsets still satisfy its edges, but it's never the returned loop, and a
-   graph that has only such loops is unconstrained.
+   graph that has only such loops is unconstrained. The alternative is an outcome of its own.
+3. **Does every graph have to be fast?** SPEC.md names Howard's method and no time. A few kinds of
+   graph take time that grows with the square of their size (README.md, Speed), and `solve` works
+   until it's done. The alternative is a limit on its work, past which it fails.
 
 ## Rules that must always hold
 1. The period that I'm given is exactly the duration per round of the loop that I'm given, and that

@@ -54,7 +54,8 @@ Each time is a `Fraction` in lowest terms. It prints as `25/2`, and has `numerat
 
 **The lowest ratio** is `solve(node_count, edges, :lowest)`. There each edge is a deadline: `to`
 starts at *most* `duration` after `from` did, and its slack is the formula above with the sign
-flipped. So a deadlock is then a zero-round cycle with *negative* duration.
+flipped. So a deadlock is then a zero-round cycle with *negative* duration. One with positive
+duration isn't reported: if your edges are waits, ask for the highest ratio to find it.
 
 **`solve` fails** with a `GraphError` if an edge names a missing node or has negative rounds, if
 there are over 2^30 nodes or edges, or if the durations (ignoring signs) or the rounds add up to 2^63
@@ -98,7 +99,9 @@ memory doesn't run out. They take the claims of Stet's own libraries as given.
 The search's answer is also checked against your edges on every call. It's proved to pass.
 
 ## What's only tested
-- Speed. test/large.stet gives graphs of 100,000 nodes a time limit, including such chains.
+- Speed. test/large.stet gives graphs of 100,000 nodes a time limit, including such chains, and
+  test/lines.stet does the same for random lines. A guess is proved to halve the range that it's
+  given, but that the search uses its guesses well is only timed.
 - The text of a fraction or an error, and `to_float`.
 
 The tests also compare `solve` with a model that lists every cycle, on small graphs and on ones at
