@@ -100,8 +100,8 @@ The search's answer is also checked against your edges on every call. It's prove
 
 ## What's only tested
 - Speed. test/large.stet gives graphs of 100,000 nodes a time limit, including such chains, and
-  test/lines.stet does the same for random lines. A guess is proved to halve the range that it's
-  given, but that the search uses its guesses well is only timed.
+  test/lines.stet times random lines of 30,000 whose durations don't grow. A guess is proved to
+  halve the range that it's given, but that the search uses its guesses well is only timed.
 - The text of a fraction or an error, and `to_float`.
 
 The tests also compare `solve` with a model that lists every cycle, on small graphs and on ones at
