@@ -1,24 +1,10 @@
 # Notes
 
 ## Open questions about the spec
-1. **What do offsets and deadlock mean for the lowest ratio?** SPEC.md describes them only for the
-   highest, and no offsets can meet every wait at a shorter period than that. So for the lowest
-   ratio everything is mirrored: an edge is a deadline ("at most this long after") and not a wait.
-   There the deadlock is a loop with *negative* duration that reaches back zero rounds.
-
-   **This departs from SPEC.md if its sentence on deadlock is meant for both goals.** A loop of
-   duration 5 and zero rounds is a deadlock for the highest ratio, but for the lowest it's passed
-   over, and alone it gives "unconstrained". The alternative is to report it for both. That would
-   warn someone who asks for the fastest loop of a line that can't run, but would refuse deadlines
-   that can be met, such as "A and B start within 5 minutes of each other".
-2. **What about a loop that reaches back zero rounds, and isn't a deadlock?** It has no ratio, and
-   holds at every period. Offsets still satisfy its edges, but it's never the returned loop, and a
-   graph that has only such loops is unconstrained. The alternative is an outcome of its own.
-3. **Does every graph have to be fast?** SPEC.md names Howard's method and no time. A few kinds of
-   graph take time that grows with the square of their size (README.md, Speed), and `solve` works
-   until it's done. The alternative is a limit on its work, past which it fails.
+None.
 
 ## Rules that must always hold
+When I ask for the period:
 1. The period that I'm given is exactly the duration per round of the loop that I'm given, and that
    loop is really in my graph.
 2. No loop in my graph has a higher ratio (or a lower one, if I asked for the lowest).
@@ -32,6 +18,24 @@
 10. The loop that I'm given visits no node twice, and begins at its lowest edge.
 11. Two fractions are `==` exactly when they have the same value.
 
+When I plan at a period of my own, a timetable *works* if it has that period, keeps every edge and
+fixed start, and has no negative offset:
+
+12. I get a timetable exactly when one works, and it does work. Otherwise the loop or chain that I'm
+    shown really rules one out.
+13. An edge can use its whole margin, and no more. The critical edges are all whose margin is 0.
+14. A node can take any offset from its earliest to its latest, and no other.
+15. A deadlock, or a period that can't be met, comes with the loop that I'd get by asking for the
+    period.
+16. A chain is listed in the edges' own direction, visits no node twice, and pushes a fixed node
+    past its time by exactly as much as I'm told.
+17. A request is refused only if it's malformed or too large for exact arithmetic. The graph's own
+    period with no fixed starts is never too large, and nor is a request whose totals, fixed starts,
+    numerator and denominator are each under 2^60 in size.
+
 ## Other rules
-- If several loops tie, any one of them may be returned, but the same input gives the same one.
-- If a graph has several faults, the error names one of them.
+- A loop that reaches back zero rounds and isn't a deadlock limits no period. Offsets still satisfy
+  its edges, and it can limit their margins.
+- If several loops tie, or several chains clash, any one of them may be returned, but the same input
+  gives the same one.
+- If a graph or a request has several faults, the error names one of them.
