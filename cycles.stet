@@ -112,12 +112,12 @@ pub spec fn ticks_needed(edge: Edge, period: Fraction) -> Int {
 }
 
 // Any offsets at all, as long as they're fractions. They're counted in parts of a tick.
-pub spec data Timetable { offsets: List<Int>, parts_per_tick: Int }
+pub spec data Candidate { offsets: List<Int>, parts_per_tick: Int }
 
-pub spec fn Timetable.offset(self, node: Int) -> Int { @offsets.get(node) else 0 }
+pub spec fn Candidate.offset(self, node: Int) -> Int { @offsets.get(node) else 0 }
 
 // It starts nothing before 0, and satisfies every edge at this period.
-pub spec fn Timetable.works(self, edges: [Edge], period: Fraction, goal: Goal) -> Bool {
+pub spec fn Candidate.works(self, edges: [Edge], period: Fraction, goal: Goal) -> Bool {
   @parts_per_tick > 0 and (every offset in @offsets { offset >= 0 }) and every edge in edges {
     not is_beyond(
       @offset(edge.from) + ticks_needed(edge, period) * @parts_per_tick,
@@ -129,7 +129,7 @@ pub spec fn Timetable.works(self, edges: [Edge], period: Fraction, goal: Goal) -
 
 // No offset is negative, and no timetable that works could start any node sooner.
 pub spec fn are_earliest(edges: [Edge], offsets: [i128], period: Fraction, goal: Goal) -> Bool {
-  (every offset in offsets { offset >= 0 }) and every other: Timetable {
+  (every offset in offsets { offset >= 0 }) and every other: Candidate {
     if other.works(edges, period, goal) {
       every node, offset in offsets { offset * other.parts_per_tick <= other.offset(node) }
     }

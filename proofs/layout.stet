@@ -97,12 +97,12 @@ proof fn keeps_earliest(laid_out: Layout, original: [Edge], offsets: Offsets, ti
   require laid_out.has_translated(offsets, ticks)
   claim cycles.are_earliest(original, ticks, offsets.period, :highest)
 
-  prove every other: cycles.Timetable {
+  prove every other: cycles.Candidate {
     if other.works(original, offsets.period, :highest) {
       every node, offset in ticks { offset * other.parts_per_tick <= other.offset(node) }
     }
   } by {
-    spec moved = cycles.Timetable {
+    spec moved = cycles.Candidate {
       offsets: range_list(0, ticks.size).map(
         wanted => other.offset(laid_out.positions.find_where(position => position == wanted) else 0)
       ),

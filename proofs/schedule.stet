@@ -54,7 +54,7 @@ pub proof fn late_node_is_held(
   }
 
   spec ticks = found.offset_ticks
-  spec sooner = cycles.Timetable {
+  spec sooner = cycles.Candidate {
     offsets: range_list(0, node_count)
       .map(each => if each == node { ticks[each] - 1 } else { ticks[each] + 0 }),
     parts_per_tick: 1,
