@@ -34,6 +34,23 @@ pub fn search(node_count: Size, edges: [Edge], goal: Goal) -> Finding {
   }
 }
 
+// Returns the earliest offsets at a period that no cycle beats.
+pub fn offsets_at(node_count: Size, edges: [Edge], period: Fraction, goal: Goal) -> List<i128> {
+  match goal {
+    :highest => offsets_of_waits(node_count, edges, period)
+    :lowest =>
+      offsets_of_waits(node_count, mirror.as_waits(node_count, edges), mirror.negated(period))
+  }
+}
+
+fn offsets_of_waits(node_count: Size, edges: [Edge], period: Fraction) -> List<i128> {
+  laid_out = Layout(node_count, edges)
+  var waits = Policy.new(node_count)
+  slower = waits.find_slower_cycles(laid_out.edges, period)
+  if not slower.is_empty() { panic("no cycle beats the period") }
+  laid_out.callers_offsets(Offsets { period, ticks: waits.offsets }, proof_only(edges)).ticks
+}
+
 fn lowest_first(cycle: [Int], edges: ProofOnly<[Edge]>) -> List<Int> {
   proved require is_simple_cycle(edges, cycle)
   claim never panics

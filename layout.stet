@@ -62,7 +62,7 @@ fn Layout.callers_cycle(self, cycle: [Int], original: ProofOnly<[Edge]>) -> List
   cycle.map(index => Int(@indexes[index]))
 }
 
-fn Layout.callers_offsets(self, offsets: Offsets, original: ProofOnly<[Edge]>) -> Offsets {
+pub fn Layout.callers_offsets(self, offsets: Offsets, original: ProofOnly<[Edge]>) -> Offsets {
   proved require @is_copy_of(@positions.size, original)
   proved require offsets.are_right(@positions.size, @edges, :highest)
   claim never panics

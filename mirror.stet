@@ -33,9 +33,15 @@ fn with_period_negated(take offsets: Offsets) -> Offsets {
   claim is_negated(old offsets, result)
 
   Offsets { period, ticks } = take offsets
-  negated = Fraction(-period.numerator, period.denominator)
-  proof fraction.negating_keeps_denominator(period, negated)
-  Offsets { period: negated, ticks }
+  Offsets { period: negated(period), ticks }
+}
+
+pub fn negated(period: Fraction) -> Fraction {
+  claim result.numerator == -period.numerator and result.denominator == period.denominator
+
+  opposite = Fraction(-period.numerator, period.denominator)
+  proof fraction.negating_keeps_denominator(period, opposite)
+  opposite
 }
 
 pub spec fn are_mirrored(deadlines: [Edge], waits: [Edge]) -> Bool {

@@ -1,20 +1,27 @@
-// Finds the cycle that sets the pace of a repeating process.
+// Finds the cycle that sets the pace of a repeating process, and plans one at a chosen pace.
 
 pub module
 
 import ./checks
 import ./cycles { beats, begins_at_lowest, is_cycle, is_deadlock, is_simple_cycle }
+import ./earliest
 import ./finding { Finding }
 import ./fraction
 import ./howard
 import ./input
+import ./request
 import ./schedule
+import ./timetable
 
+pub type Clash = earliest.Clash
 pub type Edge = input.Edge
+pub type FixedStart = request.FixedStart
 pub type Fraction = fraction.Fraction
 pub type Goal = input.Goal
 pub type GraphError = input.GraphError
+pub type PlanError = request.PlanError
 pub type Schedule = schedule.Schedule
+pub type Timetable = timetable.Timetable
 
 pub type Outcome =
   | paced(Schedule)
@@ -99,5 +106,43 @@ fn checked(take answer: Finding, edges: [Edge], goal: Goal) -> Outcome fails che
       checks.unconstrained(edges, offsets, goal)
       :unconstrained
     }
+  }
+}
+
+pub type Plan =
+  | planned(Timetable)
+  | deadlock(List<Int>)
+  | period_not_met(Fraction, List<Int>)  // The period and the cycle that `solve` gives.
+  | clash(Clash)
+
+// Plans the earliest timetable that has this period and keeps these fixed starts, or shows what
+// rules one out.
+pub fn plan(
+  node_count: Size,
+  edges: [Edge],
+  period: Fraction,
+  goal: Goal = :highest,
+  fixed: [FixedStart] = [],
+) -> Plan fails PlanError uses nothing {
+  request.validate(node_count, edges, period, fixed)
+  match howard.search(node_count, edges, goal) {
+    :deadlock(cycle) => :deadlock(cycle)
+    :paced(cycle, best) if rules_out(best.period, period, goal) =>
+      :period_not_met(best.period, cycle)
+    :paced(_, _) | :unconstrained(_) => {
+      base = howard.offsets_at(node_count, edges, period, goal)
+      offsets = earliest.with_fixed_starts(edges, period, goal, fixed, base) catch clash {
+        return :clash(clash)
+      }
+
+      :planned(Timetable(edges, period, goal, offsets))
+    }
+  }
+}
+
+fn rules_out(ratio: Fraction, period: Fraction, goal: Goal) -> Bool {
+  match goal {
+    :highest => period.is_less_than(ratio)
+    :lowest => ratio.is_less_than(period)
   }
 }

@@ -1,0 +1,117 @@
+// Worked examples of planning a timetable.
+import pace { Clash, Edge, FixedStart, Fraction, Goal, Plan, Timetable }
+
+fn edges_of(items: [(Int, Int, Int, Int)]) -> List<Edge> {
+  items.map(((from, to, duration, rounds)) => Edge { from, to, duration, rounds })
+}
+
+const tram = edges_of([(0, 1, 12, 0), (1, 0, 13, 2), (0, 0, 10, 1)])
+
+fn at(node: Int, offset: Int) -> FixedStart { FixedStart { node, offset } }
+
+fn timetable_of(outcome: Plan) -> Timetable {
+  :planned(found) = outcome else panic("expected a timetable")
+  found
+}
+
+fn clash_of(outcome: Plan) -> Clash {
+  :clash(found) = outcome else panic("expected a clash")
+  found
+}
+
+fn listed(count: Size, time_of: fn(Int) -> Fraction?) -> Text {
+  List.filled_by(count, index => time_of(index).map(time => "{time}") else "none").join(" ")
+}
+
+test "the tram has time to spare at a longer period" {
+  found = timetable_of(pace.plan(2, tram, Fraction(15)))
+  expect found.period == Fraction(15)
+  expect listed(2, node => found.offset(node)) == "0 12"
+  expect listed(3, edge => found.slack(edge)) == "0 5 5"
+}
+
+test "the tram can run at its own period" {
+  found = timetable_of(pace.plan(2, tram, Fraction(25, 2)))
+  expect listed(2, node => found.offset(node)) == "0 12"
+  expect listed(3, edge => found.slack(edge)) == "0 0 5/2"
+}
+
+test "a period that can't be met is reported before a clash" {
+  for fixed in [List<FixedStart>(), [at(1, 10)]] {
+    expect pace.plan(2, tram, Fraction(12), fixed: fixed) is :period_not_met(needed, [0, 1])
+      and needed == Fraction(25, 2)
+  }
+}
+
+test "a late fixed start pushes the other nodes" {
+  found = timetable_of(pace.plan(2, tram, Fraction(15), fixed: [at(1, 20)]))
+  expect listed(2, node => found.offset(node)) == "3 20"
+  expect listed(3, edge => found.slack(edge)) == "5 0 5"
+  expect found.start(0, 2) == Fraction(33)
+}
+
+test "a node can be fixed at its earliest" {
+  found = timetable_of(pace.plan(2, tram, Fraction(15), fixed: [at(1, 12)]))
+  expect listed(2, node => found.offset(node)) == "0 12"
+}
+
+test "a clash shows the chain, and how far it pushes" {
+  period = Fraction(15)
+  expect clash_of(pace.plan(2, tram, period, fixed: [at(0, 5), at(1, 15)]))
+    == Clash { chain: [0], node: 1, excess: Fraction(2) }
+  expect clash_of(pace.plan(2, tram, period, fixed: [at(1, 10)]))
+    == Clash { chain: [0], node: 1, excess: Fraction(2) }
+  expect clash_of(pace.plan(2, tram, period, fixed: [at(0, 0), at(1, 20)]))
+    == Clash { chain: [1], node: 0, excess: Fraction(3) }
+}
+
+test "two loops tie" {
+  edges = edges_of([
+    (0, 1, 4, 0),
+    (1, 0, 6, 1),
+    (2, 3, 7, 0),
+    (3, 2, 13, 2),
+    (1, 2, 3, 0),
+    (3, 0, 1, 2),
+    (3, 4, 2, 0),
+  ])
+
+  found = timetable_of(pace.plan(5, edges, Fraction(10)))
+  expect listed(5, node => found.offset(node)) == "0 4 7 14 16"
+  expect listed(7, edge => found.slack(edge)) == "0 0 0 0 0 5 0"
+}
+
+const unconstrained = edges_of([(0, 1, 5, 0), (1, 0, -8, 0), (1, 2, 9, 1)])
+
+test "an unconstrained graph has a timetable at a negative period" {
+  found = timetable_of(pace.plan(4, unconstrained, Fraction(-1)))
+  expect listed(4, node => found.offset(node)) == "0 5 15 0"
+}
+
+test "an unconstrained graph keeps a fixed start" {
+  found = timetable_of(pace.plan(4, unconstrained, Fraction(7, 2), fixed: [at(2, 12)]))
+  expect listed(4, node => found.offset(node)) == "0 5 12 0"
+  expect listed(3, edge => found.slack(edge)) == "0 3 3/2"
+}
+
+test "for the lowest ratio, each edge is a deadline" {
+  found = timetable_of(pace.plan(2, tram, Fraction(8), :lowest, [at(0, 4)]))
+  expect listed(2, node => found.offset(node)) == "4 7"
+  expect listed(3, edge => found.slack(edge)) == "9 0 2"
+
+  expect clash_of(pace.plan(2, tram, Fraction(8), :lowest, [at(0, 4), at(1, 20)]))
+    == Clash { chain: [0], node: 0, excess: Fraction(4) }
+  expect pace.plan(2, tram, Fraction(11), :lowest) is :period_not_met(allowed, [2])
+    and allowed == Fraction(10)
+}
+
+test "a deadlock is reported before a clash, but after a refusal" {
+  edges = edges_of([(0, 1, 12, 0), (1, 0, 13, 0)])
+  period = Fraction(100)
+  expect pace.plan(2, edges, period, fixed: [at(1, 10)]) is :deadlock([0, 1])
+  expect pace.plan(2, edges, period, fixed: [at(2, 0)]) fails :no_such_node(0)
+  expect pace.plan(2, edges, period, fixed: [at(1, -1)]) fails :negative_start(0)
+  expect pace.plan(2, edges, period, fixed: [at(1, 10), at(1, 10)]) fails :fixed_twice(1)
+}
+
+expect pace.plan(0, [], Fraction(0), each(Goal.all)) is :planned(_)
