@@ -1,0 +1,220 @@
+// Compares `plan` with a slow model, which delays nodes until no rule is broken, in big integers.
+import big { Integer }
+import pace { Clash, Edge, FixedStart, Fraction, Goal, Timetable }
+import random { Rng }
+
+data Request {
+  node_count: Size,
+  edges: List<Edge>,
+  period: Fraction,
+  goal: Goal,
+  fixed: List<FixedStart>,
+}
+
+// The model counts in halves of 1 / the period's denominator, so that it can go just past a limit.
+fn Request.whole(self, time: Int) -> Integer {
+  Integer.from_int(time).mul_int(@period.denominator).mul_int(2)
+}
+
+fn Request.scaled(self, time: Fraction) -> Integer {
+  expect @period.denominator % time.denominator == 0
+  Integer.from_i128(time.numerator).mul_int(@period.denominator / time.denominator).mul_int(2)
+}
+
+// `later` starts at least `gap` after `earlier`.
+data Rule { earlier: Int, later: Int, gap: Integer }
+
+// What a timetable has to keep. There's a rule for each edge, in order.
+data Model { node_count: Size, rules: List<Rule>, pins: List<(Int, Integer)> }
+
+fn Request.model(self) -> Model {
+  rules = @edges.map(edge => {
+    gap = @whole(edge.duration).sub(@scaled(@period).mul_int(edge.rounds))
+    match @goal {
+      :highest => Rule { earlier: edge.from, later: edge.to, gap }
+      :lowest => Rule { earlier: edge.to, later: edge.from, gap: gap.neg() }
+    }
+  })
+
+  Model {
+    node_count: @node_count,
+    rules,
+    pins: @fixed.map(start => (start.node, @whole(start.offset))),
+  }
+}
+
+fn Rule.spare_time(self, offsets: [Integer]) -> Integer {
+  offsets[@later].sub(offsets[@earlier]).sub(@gap)
+}
+
+// The earliest offsets that work, if any do.
+fn Model.earliest(self) -> List<Integer>? {
+  var offsets = List.filled(@node_count, Integer.from_int(0))
+  for (node, time) in @pins {
+    if offsets[node].compare(time) < 0 { offsets[node] = time }
+  }
+
+  for _ in 0..=@node_count {
+    for rule in @rules {
+      spare = rule.spare_time(offsets)
+      if spare.negative { offsets[rule.later] = offsets[rule.later].sub(spare) }
+    }
+  }
+
+  works = @rules.all(rule => not rule.spare_time(offsets).negative)
+    and @pins.all(((node, time)) => offsets[node] == time)
+  if works { offsets } else { none }
+}
+
+fn expect_right_timetable(request: Request, found: Timetable) {
+  model = request.model()
+  offsets = model.earliest() else panic("no timetable works")
+  expect found.period == request.period
+  for node, offset in offsets {
+    expect request.scaled(found.offset(node)) == offset
+    for round in [Int.min_value(), 2, Int.max_value()] {
+      expect request.scaled(found.start(node, round))
+        == offset.add(request.scaled(request.period).mul_int(round))
+    }
+  }
+
+  for index, rule in model.rules {
+    expect request.scaled(found.slack(index)) == rule.spare_time(offsets)
+  }
+}
+
+fn expect_real_clash(request: Request, clash: Clash) {
+  steps = clash.chain.map(index => request.edges[index])
+  nodes = [steps[0].from] + steps.map(step => step.to)
+  for at, step in steps { expect step.from == nodes[at] }
+  expect Set.of(nodes).size == nodes.size
+
+  ends = if request.goal == :highest { nodes } else { nodes.reversed() }
+  expect ends.last() == clash.node
+  time = request.fixed.first_where(start => start.node == clash.node)?.offset
+    else panic("the node isn't fixed")
+  var pushed =
+    request.whole(request.fixed.first_where(start => start.node == ends[0])?.offset else 0)
+  model = request.model()
+  for index in clash.chain { pushed = pushed.add(model.rules[index].gap) }
+  expect clash.excess.numerator > 0
+  expect request.scaled(clash.excess) == pushed.sub(request.whole(time))
+}
+
+fn expect_model_agrees(request: Request) {
+  Request { node_count, edges, period, goal, fixed } = request
+  outcome = pace.plan(node_count, edges, period, goal, fixed)
+  today = pace.solve(node_count, edges, goal)
+  model = request.model()
+  expect (outcome is :planned(_)) == (model.earliest() is not none)
+  is_period_possible = Model { ..model, pins: [] }.earliest() is not none
+  match outcome {
+    :deadlock(cycle) => expect today is :deadlock(same) and same == cycle
+    :period_not_met(needed, cycle) => {
+      expect not is_period_possible
+      expect today is :paced(best) and best.period == needed and best.cycle == cycle
+    }
+    :clash(clash) => {
+      expect is_period_possible
+      expect_real_clash(request, clash)
+    }
+    :planned(found) => expect_right_timetable(request, found)
+  }
+}
+
+// The ranges are small so that ties, parallel edges and zero-round cycles are common.
+type Node = Int where 0 <= it < 4
+type Small = Int where -4 <= it <= 6
+type Few = Int where 0 <= it <= 2
+
+test "small requests agree with the model" (
+  items: [(Node, Node, Small, Few)],
+  period: (Small, Few),
+  goal: Goal,
+  starts: [(Node, Small)],
+) {
+  expect_model_agrees(Request {
+    node_count: 4,
+    edges: items.map(((from, to, duration, rounds)) => Edge { from, to, duration, rounds }),
+    period: Fraction(3 * period.0, period.1 + 1),
+    goal,
+    fixed: Map.of_pairs(starts.map(((node, offset)) => (Int(node), offset + 4)))
+      .map((node, offset) => FixedStart { node, offset }),
+  })
+}
+
+// A graph whose durations and rounds are each up to these limits, and that seldom has a deadlock.
+fn drawn_edges(node_count: Size, longest: Int, most_rounds: Int, edit rng: Rng) -> List<Edge> {
+  List.filled_by(rng.below(2 * node_count + 1), _ => {
+    (from, to) = (rng.below(node_count), rng.below(node_count))
+    rounds = if from < to and rng.chance(0.7) { 0 } else { rng.between(1, most_rounds) }
+    Edge { from, to, duration: rng.between(-longest, longest), rounds }
+  })
+}
+
+fn drawn_starts(node_count: Size, latest: Int, edit rng: Rng) -> List<FixedStart> {
+  var nodes = List.filled_by(node_count, node => node)
+  rng.shuffle(edit nodes)
+  nodes.first_items(rng.below(4)).map(node => FixedStart { node, offset: rng.between(0, latest) })
+}
+
+test "requests near the graph's own period agree with the model" (seed: Int, goal: Goal) {
+  var rng = random.new(seed)
+  for _ in 0..10 {
+    node_count = rng.between(1, 9)
+    edges = drawn_edges(node_count, rng.between(1, 9), 3, edit rng)
+    own = if pace.solve(node_count, edges, goal) is :paced(best) {
+      best.period
+    } else {
+      Fraction(0)
+    }
+
+    parts = rng.between(1, 3)
+    period = Fraction(own.numerator * parts + rng.between(-3, 3), own.denominator * parts)
+    fixed = drawn_starts(node_count, 20, edit rng)
+    expect_model_agrees(Request { node_count, edges, period, goal, fixed })
+  }
+}
+
+test "requests whose numbers are each under 2^60 agree with the model" (seed: Int, goal: Goal) {
+  var rng = random.new(seed)
+  for _ in 0..10 {
+    sizes = List.filled_by(5, _ => (1 << if rng.chance(0.7) { 60 } else { rng.between(4, 60) }) - 1)
+    node_count = rng.between(1, 4)
+    expect_model_agrees(Request {
+      node_count,
+      edges: drawn_edges(node_count, sizes[0] / 8, sizes[1] / 8, edit rng),
+      period: Fraction(rng.between(-sizes[2], sizes[2]), rng.between(1, sizes[3])),
+      goal,
+      fixed: drawn_starts(node_count, sizes[4], edit rng),
+    })
+  }
+}
+
+test "a graph whose totals are at the limit can be planned at its own period" (goal: Goal) {
+  most = Int.max_value()
+  (loop_time, loop_rounds) = (each(1, most / 2, most - 1), each(2, most / 2 + 1, most - 2))
+  edges = [
+    Edge { from: 0, to: 0, duration: each(-1, 1) * loop_time, rounds: loop_rounds },
+    Edge { from: 0, to: 1, duration: each(-1, 1) * (most - loop_time) },
+    Edge { from: 1, to: 2, duration: 0, rounds: most - loop_rounds },
+  ]
+
+  :paced(best) = pace.solve(3, edges, goal) else panic("expected a schedule")
+  expect_model_agrees(Request { node_count: 3, edges, period: best.period, goal, fixed: [] })
+}
+
+test "the largest requests that are allowed agree with the model" (goal: Goal) {
+  most = Int.max_value()
+  numerator = each(0, most / 2, most - 2)
+  expect_model_agrees(Request {
+    node_count: 3,
+    edges: [
+      Edge { from: 0, to: 1, duration: -1, rounds: most },
+      Edge { from: 1, to: 2, duration: 1 },
+    ],
+    period: Fraction(each(-1, 1) * numerator, most),
+    goal,
+    fixed: [FixedStart { node: each(0..3), offset: most - 2 - numerator }],
+  })
+}
