@@ -135,7 +135,7 @@ pub fn plan(
         return :clash(clash)
       }
 
-      :planned(Timetable(edges, period, goal, offsets))
+      :planned(Timetable(edges, period, goal, fixed, offsets))
     }
   }
 }

@@ -1,26 +1,51 @@
-// The earliest timetable at a chosen period.
+// The earliest timetable at a chosen period, and how far it can be stretched.
+//
+// A timetable *works* if it has this period, keeps every edge and fixed start, and has no negative
+// offset.
 
 import ./fraction { Fraction }
 import ./input { Edge, Goal }
-import ./links { Links }
+import ./links { Links, unreached }
 import ./pushes
+import ./request { FixedStart }
 
 // Times are kept as ticks: numerators over the period's denominator, not yet in lowest terms.
-pub type Timetable { pub readonly period: Fraction, offset_ticks: List<i128>, slack_links: Links }
+pub type Timetable {
+  pub readonly period: Fraction,
+  offset_ticks: List<i128>,
+  room_ticks: List<i128>,  // How far each node can be put off.
+  slack_links: Links,      // From each edge's follower back to its leader.
+}
 
 internal fn Timetable.new(
   edges: [Edge],
   period: Fraction,
   goal: Goal,
+  fixed: [FixedStart],
   take offset_ticks: List<i128>,
 ) -> Timetable {
-  slack_links = pushes.forward(edges, offset_ticks, period, goal)
-  Timetable { period, offset_ticks, slack_links }
+  slack_links = pushes.backward(edges, offset_ticks, period, goal)
+  room_ticks = room_with(fixed.map(start => start.node), slack_links)
+  Timetable { period, offset_ticks, room_ticks, slack_links }
+}
+
+// How far each node can be put off before it pushes a pinned node. That's the least slack along any
+// chain of edges to one, or `unreached` if there's no such chain.
+fn room_with(pinned: [Int], slack_links: Links) -> List<i128> {
+  var starts = List.filled(slack_links.node_count, unreached)
+  for node in pinned { starts[node] = 0 }
+  slack_links.shortest_routes(starts).distances
 }
 
 // When a node starts in round 0. It's the earliest that any timetable that works could give it.
 pub fn Timetable.offset(self, node: Size) -> Fraction {
   Fraction(@offset_ticks[node], @period.denominator)
+}
+
+// The latest offset that a node has in any timetable that works, or none if there's no limit.
+pub fn Timetable.latest_offset(self, node: Size) -> Fraction? {
+  room = @room_ticks[node]
+  if room == unreached { none } else { Fraction(@offset_ticks[node] + room, @period.denominator) }
 }
 
 // When a node starts in any round: its offset, plus that many periods.

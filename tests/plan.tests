@@ -27,6 +27,7 @@ test "the tram has time to spare at a longer period" {
   found = timetable_of(pace.plan(2, tram, Fraction(15)))
   expect found.period == Fraction(15)
   expect listed(2, node => found.offset(node)) == "0 12"
+  expect listed(2, node => found.latest_offset(node)) == "none none"
   expect listed(3, edge => found.slack(edge)) == "0 5 5"
 }
 
@@ -46,6 +47,7 @@ test "a period that can't be met is reported before a clash" {
 test "a late fixed start pushes the other nodes" {
   found = timetable_of(pace.plan(2, tram, Fraction(15), fixed: [at(1, 20)]))
   expect listed(2, node => found.offset(node)) == "3 20"
+  expect listed(2, node => found.latest_offset(node)) == "8 20"
   expect listed(3, edge => found.slack(edge)) == "5 0 5"
   expect found.start(0, 2) == Fraction(33)
 }
@@ -53,6 +55,7 @@ test "a late fixed start pushes the other nodes" {
 test "a node can be fixed at its earliest" {
   found = timetable_of(pace.plan(2, tram, Fraction(15), fixed: [at(1, 12)]))
   expect listed(2, node => found.offset(node)) == "0 12"
+  expect listed(2, node => found.latest_offset(node)) == "0 12"
 }
 
 test "a clash shows the chain, and how far it pushes" {
@@ -91,12 +94,14 @@ test "an unconstrained graph has a timetable at a negative period" {
 test "an unconstrained graph keeps a fixed start" {
   found = timetable_of(pace.plan(4, unconstrained, Fraction(7, 2), fixed: [at(2, 12)]))
   expect listed(4, node => found.offset(node)) == "0 5 12 0"
+  expect listed(4, node => found.latest_offset(node)) == "3/2 13/2 12 none"
   expect listed(3, edge => found.slack(edge)) == "0 3 3/2"
 }
 
 test "for the lowest ratio, each edge is a deadline" {
   found = timetable_of(pace.plan(2, tram, Fraction(8), :lowest, [at(0, 4)]))
   expect listed(2, node => found.offset(node)) == "4 7"
+  expect listed(2, node => found.latest_offset(node)) == "4 16"
   expect listed(3, edge => found.slack(edge)) == "9 0 2"
 
   expect clash_of(pace.plan(2, tram, Fraction(8), :lowest, [at(0, 4), at(1, 20)]))

@@ -66,12 +66,28 @@ fn Model.earliest(self) -> List<Integer>? {
   if works { offsets } else { none }
 }
 
+fn Model.allows_offset(self, node: Int, offset: Integer) -> Bool {
+  Model { ..self, pins: @pins + [(node, offset)] }.earliest() is not none
+}
+
+// This is beyond any limit that a request could set.
+fn very_long() -> Integer { Integer.from_int(1).shl(200) }
+
+fn expect_right_range(model: Model, node: Int, earliest: Integer, latest: Integer?) {
+  expect not model.allows_offset(node, earliest.sub_int(1))
+  expect model.allows_offset(node, latest else very_long())
+  expect model.allows_offset(node, earliest.add(latest else very_long()).shr(1))
+  if latest is some(limit) { expect not model.allows_offset(node, limit.add_int(1)) }
+}
+
 fn expect_right_timetable(request: Request, found: Timetable) {
   model = request.model()
   offsets = model.earliest() else panic("no timetable works")
   expect found.period == request.period
   for node, offset in offsets {
     expect request.scaled(found.offset(node)) == offset
+    latest = found.latest_offset(node).map(time => request.scaled(time))
+    expect_right_range(model, node, offset, latest)
     for round in [Int.min_value(), 2, Int.max_value()] {
       expect request.scaled(found.start(node, round))
         == offset.add(request.scaled(request.period).mul_int(round))
