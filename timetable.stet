@@ -5,13 +5,14 @@
 
 import ./fraction { Fraction }
 import ./input { Edge, Goal }
-import ./links { Links, unreached }
+import ./links { Link, Links, unreached }
 import ./pushes
 import ./request { FixedStart }
 
 // Times are kept as ticks: numerators over the period's denominator, not yet in lowest terms.
 pub type Timetable {
   pub readonly period: Fraction,
+  fixed_nodes: List<Int>,
   offset_ticks: List<i128>,
   room_ticks: List<i128>,  // How far each node can be put off.
   slack_links: Links,      // From each edge's follower back to its leader.
@@ -25,8 +26,9 @@ internal fn Timetable.new(
   take offset_ticks: List<i128>,
 ) -> Timetable {
   slack_links = pushes.backward(edges, offset_ticks, period, goal)
-  room_ticks = room_with(fixed.map(start => start.node), slack_links)
-  Timetable { period, offset_ticks, room_ticks, slack_links }
+  fixed_nodes = fixed.map(start => start.node)
+  room_ticks = room_with(fixed_nodes, slack_links)
+  Timetable { period, fixed_nodes, offset_ticks, room_ticks, slack_links }
 }
 
 // How far each node can be put off before it pushes a pinned node. That's the least slack along any
@@ -56,4 +58,14 @@ pub fn Timetable.start(self, node: Size, round: Int) -> Fraction {
 // How much time an edge has to spare under these offsets.
 pub fn Timetable.slack(self, edge: Size) -> Fraction {
   Fraction(@slack_links.all[edge].length, @period.denominator)
+}
+
+// The most that an edge's duration alone can grow (or shrink, for the lowest ratio) while some
+// timetable still works, or none if there's no limit. Each call searches the graph.
+pub fn Timetable.margin(self, edge: Size) -> Fraction? {
+  // The leader is already at its earliest, so all that can be gained is by putting off the
+  // follower.
+  Link { from: follower, to: leader, length: slack } = @slack_links.all[edge]
+  room = room_with(@fixed_nodes + [leader], @slack_links)[follower]
+  if room == unreached { none } else { Fraction(slack + room, @period.denominator) }
 }

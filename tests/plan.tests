@@ -1,5 +1,7 @@
 // Worked examples of planning a timetable.
 import pace { Clash, Edge, FixedStart, Fraction, Goal, Plan, Timetable }
+import sim
+import tasks
 
 fn edges_of(items: [(Int, Int, Int, Int)]) -> List<Edge> {
   items.map(((from, to, duration, rounds)) => Edge { from, to, duration, rounds })
@@ -29,12 +31,14 @@ test "the tram has time to spare at a longer period" {
   expect listed(2, node => found.offset(node)) == "0 12"
   expect listed(2, node => found.latest_offset(node)) == "none none"
   expect listed(3, edge => found.slack(edge)) == "0 5 5"
+  expect listed(3, edge => found.margin(edge)) == "5 5 5"
 }
 
 test "the tram can run at its own period" {
   found = timetable_of(pace.plan(2, tram, Fraction(25, 2)))
   expect listed(2, node => found.offset(node)) == "0 12"
   expect listed(3, edge => found.slack(edge)) == "0 0 5/2"
+  expect listed(3, edge => found.margin(edge)) == "0 0 5/2"
 }
 
 test "a period that can't be met is reported before a clash" {
@@ -49,6 +53,7 @@ test "a late fixed start pushes the other nodes" {
   expect listed(2, node => found.offset(node)) == "3 20"
   expect listed(2, node => found.latest_offset(node)) == "8 20"
   expect listed(3, edge => found.slack(edge)) == "5 0 5"
+  expect listed(3, edge => found.margin(edge)) == "5 5 5"
   expect found.start(0, 2) == Fraction(33)
 }
 
@@ -56,6 +61,7 @@ test "a node can be fixed at its earliest" {
   found = timetable_of(pace.plan(2, tram, Fraction(15), fixed: [at(1, 12)]))
   expect listed(2, node => found.offset(node)) == "0 12"
   expect listed(2, node => found.latest_offset(node)) == "0 12"
+  expect listed(3, edge => found.margin(edge)) == "0 5 5"
 }
 
 test "a clash shows the chain, and how far it pushes" {
@@ -82,6 +88,7 @@ test "two loops tie" {
   found = timetable_of(pace.plan(5, edges, Fraction(10)))
   expect listed(5, node => found.offset(node)) == "0 4 7 14 16"
   expect listed(7, edge => found.slack(edge)) == "0 0 0 0 0 5 0"
+  expect listed(7, edge => found.margin(edge)) == "0 0 0 0 5 5 none"
 }
 
 const unconstrained = edges_of([(0, 1, 5, 0), (1, 0, -8, 0), (1, 2, 9, 1)])
@@ -89,6 +96,7 @@ const unconstrained = edges_of([(0, 1, 5, 0), (1, 0, -8, 0), (1, 2, 9, 1)])
 test "an unconstrained graph has a timetable at a negative period" {
   found = timetable_of(pace.plan(4, unconstrained, Fraction(-1)))
   expect listed(4, node => found.offset(node)) == "0 5 15 0"
+  expect listed(3, edge => found.margin(edge)) == "3 3 none"
 }
 
 test "an unconstrained graph keeps a fixed start" {
@@ -96,6 +104,7 @@ test "an unconstrained graph keeps a fixed start" {
   expect listed(4, node => found.offset(node)) == "0 5 12 0"
   expect listed(4, node => found.latest_offset(node)) == "3/2 13/2 12 none"
   expect listed(3, edge => found.slack(edge)) == "0 3 3/2"
+  expect listed(3, edge => found.margin(edge)) == "3/2 3 3/2"
 }
 
 test "for the lowest ratio, each edge is a deadline" {
@@ -103,6 +112,7 @@ test "for the lowest ratio, each edge is a deadline" {
   expect listed(2, node => found.offset(node)) == "4 7"
   expect listed(2, node => found.latest_offset(node)) == "4 16"
   expect listed(3, edge => found.slack(edge)) == "9 0 2"
+  expect listed(3, edge => found.margin(edge)) == "9 9 2"
 
   expect clash_of(pace.plan(2, tram, Fraction(8), :lowest, [at(0, 4), at(1, 20)]))
     == Clash { chain: [0], node: 0, excess: Fraction(4) }
@@ -120,3 +130,13 @@ test "a deadlock is reported before a clash, but after a refusal" {
 }
 
 expect pace.plan(0, [], Fraction(0), each(Goal.all)) is :planned(_)
+
+test "asking about a missing node or edge panics" {
+  sim.allow_panics(5)
+  found = timetable_of(pace.plan(2, tram, Fraction(15)))
+  expect tasks.isolated(() => found.offset(2)) fails tasks.StopReport { .. }
+  expect tasks.isolated(() => found.latest_offset(2)) fails tasks.StopReport { .. }
+  expect tasks.isolated(() => found.start(2, 0)) fails tasks.StopReport { .. }
+  expect tasks.isolated(() => found.slack(3)) fails tasks.StopReport { .. }
+  expect tasks.isolated(() => found.margin(3)) fails tasks.StopReport { .. }
+}

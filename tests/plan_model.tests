@@ -70,6 +70,12 @@ fn Model.allows_offset(self, node: Int, offset: Integer) -> Bool {
   Model { ..self, pins: @pins + [(node, offset)] }.earliest() is not none
 }
 
+fn Model.allows_growth(self, edge: Int, growth: Integer) -> Bool {
+  var grown = copy self
+  grown.rules[edge].gap = @rules[edge].gap.add(growth)
+  grown.earliest() is not none
+}
+
 // This is beyond any limit that a request could set.
 fn very_long() -> Integer { Integer.from_int(1).shl(200) }
 
@@ -96,6 +102,9 @@ fn expect_right_timetable(request: Request, found: Timetable) {
 
   for index, rule in model.rules {
     expect request.scaled(found.slack(index)) == rule.spare_time(offsets)
+    margin = found.margin(index).map(time => request.scaled(time))
+    expect model.allows_growth(index, margin else very_long())
+    if margin is some(limit) { expect not model.allows_growth(index, limit.add_int(1)) }
   }
 }
 
