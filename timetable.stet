@@ -3,6 +3,7 @@
 // A timetable *works* if it has this period, keeps every edge and fixed start, and has no negative
 // offset.
 
+import graph { Graph }
 import ./fraction { Fraction }
 import ./input { Edge, Goal }
 import ./links { Link, Links, unreached }
@@ -12,6 +13,7 @@ import ./request { FixedStart }
 // Times are kept as ticks: numerators over the period's denominator, not yet in lowest terms.
 pub type Timetable {
   pub readonly period: Fraction,
+  pub readonly critical_edges: List<Int>,  // All whose margin is 0, in rising order.
   fixed_nodes: List<Int>,
   offset_ticks: List<i128>,
   room_ticks: List<i128>,  // How far each node can be put off.
@@ -28,7 +30,8 @@ internal fn Timetable.new(
   slack_links = pushes.backward(edges, offset_ticks, period, goal)
   fixed_nodes = fixed.map(start => start.node)
   room_ticks = room_with(fixed_nodes, slack_links)
-  Timetable { period, fixed_nodes, offset_ticks, room_ticks, slack_links }
+  critical_edges = find_critical(slack_links, room_ticks)
+  Timetable { period, critical_edges, fixed_nodes, offset_ticks, room_ticks, slack_links }
 }
 
 // How far each node can be put off before it pushes a pinned node. That's the least slack along any
@@ -37,6 +40,24 @@ fn room_with(pinned: [Int], slack_links: Links) -> List<i128> {
   var starts = List.filled(slack_links.node_count, unreached)
   for node in pinned { starts[node] = 0 }
   slack_links.shortest_routes(starts).distances
+}
+
+// An edge has no margin if it has no slack, and edges without slack lead on from its follower to a
+// fixed node, or back round to its leader.
+fn find_critical(slack_links: Links, room_ticks: [i128]) -> List<Int> {
+  pairs =
+    slack_links.all.filter_map(link => if link.length == 0 { (link.from, link.to) } else { none })
+  tight = Graph.from_edges(slack_links.node_count, pairs) else panic("the graph was validated")
+  loops = tight.strongly_connected_components().labels
+
+  var critical = List<Int>()
+  for index, link in slack_links.all {
+    if link.length == 0 and (room_ticks[link.from] == 0 or loops[link.from] == loops[link.to]) {
+      critical.push(index)
+    }
+  }
+
+  critical
 }
 
 // When a node starts in round 0. It's the earliest that any timetable that works could give it.

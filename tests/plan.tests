@@ -32,6 +32,7 @@ test "the tram has time to spare at a longer period" {
   expect listed(2, node => found.latest_offset(node)) == "none none"
   expect listed(3, edge => found.slack(edge)) == "0 5 5"
   expect listed(3, edge => found.margin(edge)) == "5 5 5"
+  expect found.critical_edges == []
 }
 
 test "the tram can run at its own period" {
@@ -39,6 +40,7 @@ test "the tram can run at its own period" {
   expect listed(2, node => found.offset(node)) == "0 12"
   expect listed(3, edge => found.slack(edge)) == "0 0 5/2"
   expect listed(3, edge => found.margin(edge)) == "0 0 5/2"
+  expect found.critical_edges == [0, 1]
 }
 
 test "a period that can't be met is reported before a clash" {
@@ -62,6 +64,7 @@ test "a node can be fixed at its earliest" {
   expect listed(2, node => found.offset(node)) == "0 12"
   expect listed(2, node => found.latest_offset(node)) == "0 12"
   expect listed(3, edge => found.margin(edge)) == "0 5 5"
+  expect found.critical_edges == [0]
 }
 
 test "a clash shows the chain, and how far it pushes" {
@@ -74,7 +77,7 @@ test "a clash shows the chain, and how far it pushes" {
     == Clash { chain: [1], node: 0, excess: Fraction(3) }
 }
 
-test "two loops tie" {
+test "two loops that tie are both critical, but not the edge between them" {
   edges = edges_of([
     (0, 1, 4, 0),
     (1, 0, 6, 1),
@@ -89,6 +92,7 @@ test "two loops tie" {
   expect listed(5, node => found.offset(node)) == "0 4 7 14 16"
   expect listed(7, edge => found.slack(edge)) == "0 0 0 0 0 5 0"
   expect listed(7, edge => found.margin(edge)) == "0 0 0 0 5 5 none"
+  expect found.critical_edges == [0, 1, 2, 3]
 }
 
 const unconstrained = edges_of([(0, 1, 5, 0), (1, 0, -8, 0), (1, 2, 9, 1)])

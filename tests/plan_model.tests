@@ -106,6 +106,10 @@ fn expect_right_timetable(request: Request, found: Timetable) {
     expect model.allows_growth(index, margin else very_long())
     if margin is some(limit) { expect not model.allows_growth(index, limit.add_int(1)) }
   }
+
+  indexes = List.filled_by(model.rules.size, index => index)
+  expect found.critical_edges
+    == indexes.filter(index => not model.allows_growth(index, Integer.from_int(1)))
 }
 
 fn expect_real_clash(request: Request, clash: Clash) {
