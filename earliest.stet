@@ -1,5 +1,8 @@
 // Finds the earliest offsets that keep the fixed starts, or a chain of edges that rules them out.
 
+import ./bounds { max_ticks }
+import ./checks
+import ./finding { Offsets }
 import ./fraction { Fraction }
 import ./input { Edge, Goal }
 import ./pushes
@@ -9,6 +12,21 @@ import ./request { FixedStart }
 // direction, so the node is at the chain's end, or for the lowest ratio, at its beginning. The push
 // comes from the other end, at that node's fixed time, or at 0 if it has none.
 pub data Clash { chain: List<Int>, node: Int, excess: Fraction }
+
+// Offsets that satisfy every edge at one period do at any easier one, even when they're rounded
+// down to its ticks. That saves a second search, which could be much slower than the first. This is
+// none if they don't fit, or if the period is even harder than `input.unreachable_period`.
+pub fn reused(known: Offsets, edges: [Edge], period: Fraction, goal: Goal) -> List<i128>? {
+  var offsets = List<i128>()
+  for ticks in known.ticks {
+    offset = try ticks.mul_div(period.denominator, known.period.denominator, :floor)
+    if offset >= max_ticks { return none }
+    offsets.push(offset)
+  }
+
+  _ = checks.slack_ticks(edges, offsets, period, goal) catch _ { return none }
+  offsets
+}
 
 // `base` is any offsets that satisfy every edge. They're put off until no node is before its fixed
 // time. Each node can then come forward by its own lead, or by another's plus the slack between

@@ -129,8 +129,9 @@ pub fn plan(
     :deadlock(cycle) => :deadlock(cycle)
     :paced(cycle, best) if rules_out(best.period, period, goal) =>
       :period_not_met(best.period, cycle)
-    :paced(_, _) | :unconstrained(_) => {
-      base = howard.offsets_at(node_count, edges, period, goal)
+    :paced(_, known) | :unconstrained(known) => {
+      base = earliest.reused(known, edges, period, goal)
+        else howard.offsets_at(node_count, edges, period, goal)
       offsets = earliest.with_fixed_starts(edges, period, goal, fixed, base) catch clash {
         return :clash(clash)
       }

@@ -1,5 +1,5 @@
 // Times the package on each shape of graph and each goal, with as many nodes as its argument says.
-import pace { Edge, Goal }
+import pace { Edge, FixedStart, Fraction, Goal }
 import ./shapes { Shape }
 
 fn main() -> u8 {
@@ -12,7 +12,10 @@ fn main() -> u8 {
   for shape in Shape.all {
     edges = shape.edges(node_count)
     Console.print("{shape.name}, with {edges.size} edges")
-    for goal in Goal.all { time_search(node_count, edges, goal) }
+    for goal in Goal.all {
+      time_search(node_count, edges, goal)
+      time_plan(node_count, edges, goal)
+    }
   }
 
   0
@@ -27,4 +30,20 @@ fn time_search(node_count: Size, edges: [Edge], goal: Goal) {
   }
 
   Console.print("  {goal.name} in {(Clock.monotonic() - start).ms()} ms: {answer}")
+}
+
+// Plans at a period that's a little easier than the graph's own, with one node fixed late.
+fn time_plan(node_count: Size, edges: [Edge], goal: Goal) {
+  own = if pace.solve(node_count, edges, goal) is :paced(best) { best.period } else { Fraction(0) }
+  period = Fraction(if goal == :highest { 3 * own.ceil() + 1 } else { 3 * own.floor() - 1 }, 3)
+  start = Clock.monotonic()
+  :planned(found) = pace.plan(node_count, edges, period, goal, [
+    FixedStart { node: 0, offset: 1 << 40 },
+  ]) else panic("expected a timetable")
+  planned = Clock.monotonic()
+  _ = found.margin(0)
+  margin_time = Clock.monotonic() - planned
+  Console.print(
+    "    a timetable in {(planned - start).ms()} ms, and a margin in {margin_time.ms()} ms"
+  )
 }
