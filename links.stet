@@ -2,6 +2,7 @@
 // `graph` has that too, but only for lengths of 32 bits.
 
 import graph { Network }
+import ./visits { Visit, Visits }
 
 // The distance of a node that no route leads to.
 pub const unreached = i128.max_value()
@@ -20,27 +21,24 @@ pub fn Links.new(node_count: Size, take all: List<Link>) -> Links {
 // Each node's distance, and the last link of its route, unless that begins at the node itself.
 pub type Routes { pub readonly distances: List<i128>, arrivals: List<u32?> }
 
-data Visit { distance: i128, node: Int }
-
-fn is_nearer(a: Visit, b: Visit) -> Bool { a.distance < b.distance }
-
 // Finds the shortest route to each node. A route may begin at any node, at the distance that
 // `starts` gives it.
 pub fn Links.shortest_routes(self, starts: [i128]) -> Routes {
   var routes = Routes { distances: starts, arrivals: List.filled(starts.size, none) }
-  var waiting = Heap<Visit>()
+  var first = List<Visit>()
   for node, distance in starts {
-    if distance < unreached { waiting.push(Visit { distance, node }, is_nearer) }
+    if distance < unreached { first.push(Visit { distance, node }) }
   }
 
-  while waiting.pop(is_nearer) is some(visit) {
+  var waiting = Visits.of(first)
+  while waiting.pop() is some(visit) {
     if visit.distance != routes.distances[visit.node] { continue }
     for index in @network.out_edges(visit.node) {
       Link { to, length, .. } = @all[index]
       if length < routes.distances[to] - visit.distance {
         routes.distances[to] = visit.distance + length
         routes.arrivals[to] = index
-        waiting.push(Visit { distance: visit.distance + length, node: to }, is_nearer)
+        waiting.push(Visit { distance: visit.distance + length, node: to })
       }
     }
   }
