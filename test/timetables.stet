@@ -1,0 +1,91 @@
+// Plans timetables of 200,000 nodes, and checks them against the edges, and the time taken.
+import pace { Edge, FixedStart, Fraction, Goal, Timetable }
+import random
+import ../bench/shapes { Shape }
+
+const node_count = 200_000
+
+fn main() -> u8 {
+  var is_right = check_ring()
+  for shape in [Shape.line, Shape.backlog, Shape.kanban, Shape.shop, Shape.acyclic] {
+    edges = shape.edges(node_count)
+    for goal in Goal.all {
+      if not check(shape.name, edges, goal) { is_right = false }
+    }
+  }
+
+  // This line's period is quick to find, but a search at a slightly longer one takes many seconds.
+  var rng = random.new(46)
+  if check("line 46", shapes.drawn_line(node_count, edit rng), :highest) and is_right {
+    0
+  } else {
+    1
+  }
+}
+
+fn check_ring() -> Bool {
+  last = node_count - 1
+  edges = List.filled_by(node_count, node => Edge {
+    from: node,
+    to: (node + 1) % node_count,
+    duration: 3,
+    rounds: if node == last { 1000 } else { 0 },
+  })
+
+  fixed = [FixedStart { node: 0, offset: 0 }]
+  tight = planned(edges, Fraction(600), :highest, fixed)
+  loose = planned(edges, Fraction(601), :highest, fixed)
+  is_right = tight.critical_edges == List.filled_by(node_count, index => index)
+    and loose.critical_edges.is_empty()
+    and loose.margin(7) == Fraction(1000)
+    and loose.offset(last) == Fraction(599_997)
+    and loose.latest_offset(last) == Fraction(600_997)
+  if not is_right { Log.line("the ring's timetable is wrong") }
+  is_right
+}
+
+fn planned(edges: [Edge], period: Fraction, goal: Goal, fixed: [FixedStart]) -> Timetable {
+  outcome = pace.plan(node_count, edges, period, goal, fixed) catch problem { panic("{problem}") }
+  :planned(found) = outcome else panic("expected a timetable")
+  found
+}
+
+// Plans at a period that's a third easier than a whole number, so every time is in thirds.
+fn check(name: Str, edges: [Edge], goal: Goal) -> Bool {
+  start = Clock.monotonic()
+  outcome = pace.solve(node_count, edges, goal) catch problem { panic("{problem}") }
+  solved = Clock.monotonic()
+  own = if outcome is :paced(best) { best.period } else { Fraction(0) }
+  period = Fraction(if goal == :highest { 3 * own.ceil() + 1 } else { 3 * own.floor() - 1 }, 3)
+  found = planned(edges, period, goal, [FixedStart { node: 0, offset: 1 << 40 }])
+  is_right = works(edges, goal, found)
+  _ = found.margin(0)
+  taken = Clock.monotonic() - solved
+
+  // It takes three to five times as long as the search. The rest allows for a busy machine.
+  is_fast = taken < (solved - start) * 10 + 2s
+  if not (is_right and is_fast) {
+    Log.line("{name}: {if is_right { "right" } else { "wrong" }} {goal.name} timetable in {taken}")
+  }
+
+  is_right and is_fast
+}
+
+fn thirds(time: Fraction) -> i128 { time.numerator * (3 / time.denominator) }
+
+fn works(edges: [Edge], goal: Goal, found: Timetable) -> Bool {
+  for node in 0..node_count {
+    offset = thirds(found.offset(node))
+    if offset < 0 or found.latest_offset(node) is some(latest) and thirds(latest) < offset {
+      return false
+    }
+  }
+
+  for index, edge in edges {
+    gap = thirds(found.start(edge.to, edge.rounds)) - thirds(found.offset(edge.from))
+    spare = if goal == :highest { gap - 3 * edge.duration } else { 3 * edge.duration - gap }
+    if spare < 0 or spare != thirds(found.slack(index)) { return false }
+  }
+
+  found.offset(0) == Fraction(1 << 40) and found.latest_offset(0) == found.offset(0)
+}
