@@ -9,14 +9,34 @@ pub type Visits {
   heap: Heap<Visit> = Heap(),
 }
 
+pub spec fn Visits.items(self) -> [Visit] { @sorted + @heap.items() }
+
 pub fn Visits.of(take first: List<Visit>) -> Visits {
+  claim never panics
+  claim terminates
+  claim is_permutation(result.items(), old first)
+
   first.sort_with((a, b) => is_nearer(b, a))
   Visits { sorted: first }
 }
 
-pub fn Visits.push(edit self, visit: Visit) { @heap.push(visit, is_nearer) }
+pub fn Visits.push(edit self, visit: Visit) {
+  claim never panics
+  claim terminates
+  claim is_permutation(@items(), (old self).items() + [visit])
+
+  @heap.push(visit, is_nearer)
+}
 
 pub fn Visits.pop(edit self) -> Visit? {
+  claim never panics
+  claim terminates
+  claim if result is some(visit) {
+    is_permutation(@items() + [visit], (old self).items())
+  } else {
+    (old self).items().is_empty()
+  }
+
   if @sorted.last() is some(last) and not (@heap.peek() is some(top) and is_nearer(top, last)) {
     return @sorted.pop()
   }
