@@ -49,6 +49,12 @@ pub spec fn are_small(offsets: [i128]) -> Bool {
   every offset in offsets { 0 <= offset < max_ticks }
 }
 
+// The positive durations and the negative ones, in size. The period's numerator takes the place of
+// those that have its sign, if it's larger.
+pub spec fn spread(edges: [Edge], period: Fraction) -> Int {
+  max(positive_total(edges), period.numerator) + max(negative_total(edges), -period.numerator)
+}
+
 pub proof fn delay_is_within_total(edges: [Edge], path: [Int], period: Fraction) {
   require has_no_repeats(path), every index in path { 0 <= index < edges.size }
   claim delay_of(edges, path, period) <= total_delay(edges, period)
@@ -79,4 +85,31 @@ pub proof fn ratio_leaves_room(node_count: Int, edges: [Edge], period: Fraction)
   // A negative period adds to the delays, but by no more than the negative durations leave out.
   prove max(-period.numerator, 0) * total_rounds(edges) <= negative_total(edges) * (1 << 63)
   totals_leave_room(edges, period)
+}
+
+// So does a period that the caller chooses, even with a fixed start added to any chain of edges.
+
+pub proof fn chosen_period_leaves_room(node_count: Int, edges: [Edge], period: Fraction) {
+  require is_valid(node_count, edges), spread(edges, period) < 1 << 63
+  claim leaves_room(edges, period)
+
+  spec rounds = total_rounds(edges)
+  products_fit(positive_total(edges), period.denominator, max(-period.numerator, 0), rounds)
+  products_fit(negative_total(edges), period.denominator, max(period.numerator, 0), rounds)
+  totals_leave_room(edges, period)
+}
+
+pub proof fn chain_fits(node_count: Int, edges: [Edge], period: Fraction, path: [Int], start: Int) {
+  require is_valid(node_count, edges), start >= 0, spread(edges, period) + start < 1 << 63
+  require has_no_repeats(path), every index in path { 0 <= index < edges.size }
+  claim start * period.denominator + cycles.ticks_along(edges, path, period) < max_ticks
+  claim start * period.denominator - cycles.ticks_along(edges, path, period) < max_ticks
+
+  duration_is_within_signs(edges, path)
+  cycles.picks_are_within_total(edges.map(edge => edge.rounds), path)
+  spec duration = duration_of(edges, path)
+  spec rounds = rounds_of(edges, path)
+  prove 0 <= rounds < 1 << 63
+  products_fit(max(start + duration, 0), period.denominator, max(-period.numerator, 0), rounds)
+  products_fit(max(start - duration, 0), period.denominator, max(period.numerator, 0), rounds)
 }

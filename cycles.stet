@@ -111,6 +111,11 @@ pub spec fn ticks_needed(edge: Edge, period: Fraction) -> Int {
   edge.duration * period.denominator - edge.rounds * period.numerator
 }
 
+// The same, for a whole path.
+pub spec fn ticks_along(edges: [Edge], path: [Int], period: Fraction) -> Int {
+  duration_of(edges, path) * period.denominator - rounds_of(edges, path) * period.numerator
+}
+
 // Any offsets at all, as long as they're fractions. They're counted in parts of a tick.
 pub spec data Candidate { offsets: List<Int>, parts_per_tick: Int }
 
@@ -195,4 +200,25 @@ pub proof fn cycle_at_period_is_tight(
   claim every index in cycle { spare_ticks(edges[index], offsets, period, goal) == 0 }
 
   spare_time_adds_up(edges, cycle, offsets, period, goal)
+}
+
+// Offsets that keep each edge of a path keep the whole of it.
+pub proof fn candidate_keeps_path(
+  other: Candidate,
+  edges: [Edge],
+  path: [Int],
+  period: Fraction,
+  goal: Goal,
+) {
+  require other.works(edges, period, goal), is_path(edges, path), path.size > 0
+  claim not is_beyond(
+    other.offset(edges[path[0]].from) + ticks_along(edges, path, period) * other.parts_per_tick,
+    other.offset(edges[path[path.size - 1]].to),
+    goal,
+  )
+
+  spec rest = path[..path.size - 1]
+  prove ticks_along(edges, path, period)
+    == ticks_along(edges, rest, period) + ticks_needed(edges[path[path.size - 1]], period)
+  if path.size > 1 { candidate_keeps_path(other, edges, rest, period, goal) }
 }

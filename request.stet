@@ -1,7 +1,11 @@
 // What callers ask of a timetable, and what makes that acceptable.
 
+part proofs/request
+
+import ./bounds
+import ./cycles { Candidate }
 import ./fraction { Fraction }
-import ./input { Edge, GraphError }
+import ./input { Edge, Goal, GraphError }
 import ./ratios { Ratios }
 
 // The node has to start at exactly this time in round 0.
@@ -30,10 +34,20 @@ pub PlanError is Shown {
 // Refuses a request that's malformed, or too large to plan exactly.
 pub fn validate(node_count: Size, edges: [Edge], period: Fraction, fixed: [FixedStart])
     fails PlanError {
+  claim never panics
+  claim terminates
+  claim succeeds == is_valid(node_count, edges, period, fixed)
+  claim if fails problem { problem.is_true_of(node_count, edges, period, fixed) }
+
   input.validate(node_count, edges) catch problem { fail :bad_graph(problem) }
 
   var is_fixed = List.filled(node_count, false)
   for index, start in fixed {
+    invariant are_well_formed(node_count, fixed[..index]) and is_fixed.size == node_count
+    invariant every node in 0..node_count {
+      is_fixed[node] == any before in 0..index { fixed[before].node == node }
+    }
+
     if start.offset < 0 { fail :negative_start(index) }
     if not (0 <= start.node < node_count) { fail :no_such_node(index) }
     if is_fixed[start.node] { fail :fixed_twice(index) }
@@ -48,4 +62,93 @@ pub fn validate(node_count: Size, edges: [Edge], period: Fraction, fixed: [Fixed
 }
 
 // The latest time that any node is fixed at, or 0.
-pub fn last_start(fixed: [FixedStart]) -> Int { fixed.map(start => start.offset).max() else 0 }
+pub fn last_start(fixed: [FixedStart]) -> Int {
+  claim result == latest_of(fixed)
+
+  fixed.map(start => start.offset).max() else 0
+}
+
+pub spec fn latest_of(fixed: [FixedStart]) -> Int {
+  claim every start in fixed { start.offset <= result }
+  claim if fixed.is_empty() {
+    result == 0
+  } else {
+    any start in fixed { start.offset == result }
+  }
+
+  if fixed.size <= 1 { return fixed.first()?.offset else 0 }
+  max(latest_of(fixed[..fixed.size - 1]), fixed[fixed.size - 1].offset)
+}
+
+pub spec fn PlanError.is_true_of(
+  self,
+  node_count: Int,
+  edges: [Edge],
+  period: Fraction,
+  fixed: [FixedStart],
+) -> Bool {
+  match self {
+    :bad_graph(problem) => problem.is_true_of(node_count, edges)
+    :negative_start(index) => fixed.get(index) is some(start) and start.offset < 0
+    :no_such_node(index) => fixed.get(index) is some(start) and not (0 <= start.node < node_count)
+    :fixed_twice(index) => fixed.get(index) is some(start)
+      and any before in 0..index { fixed[before].node == start.node }
+    :too_large => bounds.spread(edges, period) + latest_of(fixed) >= 1 << 63
+  }
+}
+
+pub spec fn is_valid(
+  node_count: Int,
+  edges: [Edge],
+  period: Fraction,
+  fixed: [FixedStart],
+) -> Bool {
+  input.is_valid(node_count, edges)
+    and are_well_formed(node_count, fixed)
+    and bounds.spread(edges, period) + latest_of(fixed) < 1 << 63
+}
+
+pub spec fn are_well_formed(node_count: Int, fixed: [FixedStart]) -> Bool {
+  (every start in fixed { 0 <= start.node < node_count and start.offset >= 0 })
+    and every at in 0..fixed.size {
+      every before in 0..at { fixed[before].node != fixed[at].node }
+    }
+}
+
+// The arguments of `plan`. What follows says what they ask for, and its claims are in these terms.
+pub spec data Request {
+  node_count: Int,
+  edges: List<Edge>,
+  period: Fraction,
+  goal: Goal,
+  fixed: List<FixedStart>,
+}
+
+pub spec fn Request.is_valid(self) -> Bool { is_valid(@node_count, @edges, @period, @fixed) }
+
+// The candidate works: it keeps every edge and fixed start, and has no negative offset.
+pub spec fn Request.allows(self, other: Candidate) -> Bool {
+  other.works(@edges, @period, @goal) and every start in @fixed {
+    other.offset(start.node) == start.offset * @period.denominator * other.parts_per_tick
+  }
+}
+
+// These offsets work, and none that work start any node sooner.
+pub spec fn Request.has_earliest(self, offsets: [i128]) -> Bool {
+  offsets.size == @node_count
+    and bounds.are_small(offsets)
+    and cycles.meets_every_edge(@edges, offsets, @period, @goal)
+    and (every start in @fixed {
+      (offsets.get(start.node) else 0) == start.offset * @period.denominator
+    })
+    and every other: Candidate {
+      if @allows(other) {
+        every node, offset in offsets { offset * other.parts_per_tick <= other.offset(node) }
+      }
+    }
+}
+
+// The time that a node can't start before: its fixed time, or else 0.
+pub spec fn floor_of(fixed: [FixedStart], node: Int) -> Int {
+  fixed.first_where(start => start.node == node)?.offset else 0
+}

@@ -59,3 +59,9 @@ proof fn totals_bound_ticks(edges: [Edge], period: Fraction) {
     totals_bound_ticks(rest, period)
   }
 }
+
+proof fn products_fit(duration: Int, denominator: Int, numerator: Int, rounds: Int) {
+  require duration >= 0, numerator >= 0, duration + numerator < 1 << 63
+  require 0 <= denominator < 1 << 63, 0 <= rounds < 1 << 63
+  claim duration * denominator + numerator * rounds < max_ticks
+}

@@ -1,0 +1,28 @@
+part of request
+
+pub proof fn floors_are_bounded(
+  node_count: Int,
+  edges: [Edge],
+  period: Fraction,
+  fixed: [FixedStart],
+) {
+  require is_valid(node_count, edges, period, fixed)
+  claim 0 <= latest_of(fixed) * period.denominator < bounds.max_ticks
+  claim every node in 0..node_count { 0 <= floor_of(fixed, node) <= latest_of(fixed) }
+  claim every node in 0..node_count {
+    0 <= floor_of(fixed, node) * period.denominator <= latest_of(fixed) * period.denominator
+  }
+
+  claim every start in fixed { floor_of(fixed, start.node) == start.offset }
+
+  bounds.chain_fits(node_count, edges, period, [], latest_of(fixed))
+}
+
+pub proof fn keeps_floor(asked: Request, other: Candidate, node: Int) {
+  require asked.allows(other)
+
+  spec floor = floor_of(asked.fixed, node) * asked.period.denominator * other.parts_per_tick
+
+  claim other.offset(node) >= floor
+  claim if any start in asked.fixed { start.node == node } { other.offset(node) == floor }
+}
