@@ -78,6 +78,12 @@ pub spec fn beats(edges: [Edge], cycle: [Int], period: Fraction, goal: Goal) -> 
   )
 }
 
+pub spec fn is_unbeaten(edges: [Edge], period: Fraction, goal: Goal) -> Bool {
+  every cycle: [Int] {
+    if is_simple_cycle(edges, cycle) { not beats(edges, cycle, period, goal) }
+  }
+}
+
 pub spec fn is_deadlock(edges: [Edge], cycle: [Int], goal: Goal) -> Bool {
   is_cycle(edges, cycle)
     and rounds_of(edges, cycle) == 0
@@ -221,4 +227,12 @@ pub proof fn candidate_keeps_path(
   prove ticks_along(edges, path, period)
     == ticks_along(edges, rest, period) + ticks_needed(edges[path[path.size - 1]], period)
   if path.size > 1 { candidate_keeps_path(other, edges, rest, period, goal) }
+}
+
+// No offsets work at a period that a cycle beats. A deadlock beats every period.
+pub proof fn beaten_period_cannot_work(edges: [Edge], cycle: [Int], period: Fraction, goal: Goal) {
+  require is_cycle(edges, cycle), beats(edges, cycle, period, goal)
+  claim every other: Candidate { not other.works(edges, period, goal) } by {
+    if other.works(edges, period, goal) { candidate_keeps_path(other, edges, cycle, period, goal) }
+  }
 }

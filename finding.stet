@@ -41,3 +41,64 @@ pub spec fn is_period_of(period: Fraction, edges: [Edge], cycle: [Int]) -> Bool 
     and rounds_of(edges, cycle) > 0
     and period.is_ratio_of(duration_of(edges, cycle), rounds_of(edges, cycle))
 }
+
+// Whether a is strictly further toward the goal than b.
+pub spec fn is_beyond(a: Fraction, b: Fraction, goal: Goal) -> Bool {
+  cycles.is_beyond(a.numerator * b.denominator, b.numerator * a.denominator, goal)
+}
+
+// The search's answer also says whether a cycle beats any other period.
+pub proof fn settles_period(
+  found: Finding,
+  node_count: Int,
+  edges: [Edge],
+  period: Fraction,
+  goal: Goal,
+) {
+  require input.is_valid(node_count, edges), found.is_right(node_count, edges, goal)
+  claim match found {
+    :deadlock(cycle) => cycles.beats(edges, cycle, period, goal)
+    :paced(cycle, best) => if is_beyond(best.period, period, goal) {
+      cycles.beats(edges, cycle, period, goal)
+    } else {
+      cycles.is_unbeaten(edges, period, goal)
+    }
+    :unconstrained(_) => cycles.is_unbeaten(edges, period, goal)
+  }
+
+  if found is :paced(cycle, best) {
+    keeps_order(duration_of(edges, cycle), rounds_of(edges, cycle), best.period, period)
+  }
+
+  if found is :paced(_, offsets) | :unconstrained(offsets) {
+    cycles.offsets_limit_every_cycle(edges, offsets.ticks, offsets.period, goal)
+    prove every cycle: [Int] {
+      if is_simple_cycle(edges, cycle)
+          and (found is :unconstrained(_) or not is_beyond(offsets.period, period, goal)) {
+        not cycles.beats(edges, cycle, period, goal)
+      }
+    } by {
+      cycles.totals_fit(node_count, edges, cycle)
+      cycles.duration_is_within_total(edges, cycle)
+      prove not cycles.beats(edges, cycle, offsets.period, goal)
+      prove if found is :unconstrained(_) { rounds_of(edges, cycle) == 0 }
+      keeps_order(duration_of(edges, cycle), rounds_of(edges, cycle), offsets.period, period)
+    }
+  }
+}
+
+proof fn keeps_order(duration: Int, rounds: Int, middle: Fraction, period: Fraction) {
+  require rounds >= 0
+
+  spec to_middle = duration * middle.denominator - middle.numerator * rounds
+  spec to_period = duration * period.denominator - period.numerator * rounds
+  spec between = middle.numerator * period.denominator - period.numerator * middle.denominator
+
+  claim if to_middle <= 0 and between <= 0 { to_period <= 0 }
+  claim if to_middle >= 0 and between >= 0 { to_period >= 0 }
+  claim if to_middle == 0 and rounds > 0 {
+    (between > 0) == (to_period > 0) and (between < 0) == (to_period < 0)
+  }
+
+  prove to_period * middle.denominator == to_middle * period.denominator + between * rounds
+}

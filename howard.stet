@@ -36,18 +36,40 @@ pub fn search(node_count: Size, edges: [Edge], goal: Goal) -> Finding {
 
 // Returns the earliest offsets at a period that no cycle beats.
 pub fn offsets_at(node_count: Size, edges: [Edge], period: Fraction, goal: Goal) -> List<i128> {
+  proved require is_valid(node_count, edges) and bounds.spread(edges, period) < 1 << 63
+  proved require cycles.is_unbeaten(edges, period, goal)
+  claim never panics
+  claim terminates
+  claim result.size == node_count and bounds.are_small(result)
+  claim cycles.meets_every_edge(edges, result, period, goal)
+
   match goal {
     :highest => offsets_of_waits(node_count, edges, period)
-    :lowest =>
-      offsets_of_waits(node_count, mirror.as_waits(node_count, edges), mirror.negated(period))
+    :lowest => {
+      (waits, opposite) = (mirror.as_waits(node_count, edges), mirror.negated(period))
+      proof mirror.keeps_period(edges, waits, period, opposite)
+      offsets_of_waits(node_count, waits, opposite)
+    }
   }
 }
 
 fn offsets_of_waits(node_count: Size, edges: [Edge], period: Fraction) -> List<i128> {
+  proved require is_valid(node_count, edges) and bounds.spread(edges, period) < 1 << 63
+  proved require cycles.is_unbeaten(edges, period, :highest)
+  claim never panics
+  claim terminates
+  claim result.size == node_count and bounds.are_small(result)
+  claim cycles.meets_every_edge(edges, result, period, :highest)
+
   laid_out = Layout(node_count, edges)
+  proof bounds.chosen_period_leaves_room(node_count, edges, period)
+  proof layout.keeps_room(laid_out, node_count, edges, period)
   var waits = Policy.new(node_count)
-  slower = waits.find_slower_cycles(laid_out.edges, period)
-  if not slower.is_empty() { panic("no cycle beats the period") }
+  if waits.find_slower_cycles(laid_out.edges, period).first() is some(cycle) {
+    slower = laid_out.callers_cycle(cycle, proof_only(edges))
+    panic("edges {slower} beat the period")
+  }
+
   laid_out.callers_offsets(Offsets { period, ticks: waits.offsets }, proof_only(edges)).ticks
 }
 

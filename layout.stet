@@ -10,6 +10,7 @@ import graph { Graph }
 import ./bounds
 import ./cycles { duration_of, is_simple_cycle, rounds_of }
 import ./finding { Finding, Offsets }
+import ./fraction { Fraction }
 import ./input { Edge, is_valid }
 
 pub type Layout {
@@ -52,7 +53,7 @@ pub fn Layout.translate(self, found: Finding, original: ProofOnly<[Edge]>) -> Fi
   }
 }
 
-fn Layout.callers_cycle(self, cycle: [Int], original: ProofOnly<[Edge]>) -> List<Int> {
+pub fn Layout.callers_cycle(self, cycle: [Int], original: ProofOnly<[Edge]>) -> List<Int> {
   proved require @is_copy_of(@positions.size, original) and is_simple_cycle(@edges, cycle)
   claim never panics
   claim is_simple_cycle(original, result)

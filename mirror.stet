@@ -5,6 +5,7 @@
 
 part proofs/mirror
 
+import ./bounds
 import ./cycles { duration_of, is_simple_cycle, rounds_of, ticks_needed }
 import ./finding { Finding, Offsets }
 import ./fraction { Fraction }

@@ -2,14 +2,15 @@
 
 pub module
 
+import ./bounds
 import ./checks
-import ./cycles { beats, begins_at_lowest, is_cycle, is_deadlock, is_simple_cycle }
+import ./cycles { Candidate, beats, begins_at_lowest, is_cycle, is_deadlock, is_simple_cycle }
 import ./earliest
-import ./finding { Finding }
+import ./finding { Finding, Offsets }
 import ./fraction
 import ./howard
 import ./input
-import ./request
+import ./request { Request }
 import ./schedule
 import ./timetable
 
@@ -124,26 +125,92 @@ pub fn plan(
   goal: Goal = :highest,
   fixed: [FixedStart] = [],
 ) -> Plan fails PlanError uses nothing {
-  request.validate(node_count, edges, period, fixed)
-  match howard.search(node_count, edges, goal) {
-    :deadlock(cycle) => :deadlock(cycle)
-    :paced(cycle, best) if rules_out(best.period, period, goal) =>
-      :period_not_met(best.period, cycle)
-    :paced(_, known) | :unconstrained(known) => {
-      base = earliest.reused(known, edges, period, goal)
-        else howard.offsets_at(node_count, edges, period, goal)
-      offsets = earliest.with_fixed_starts(edges, period, goal, fixed, base) catch clash {
-        return :clash(clash)
-      }
+  spec asked = Request { node_count, edges, period, goal, fixed }
 
-      :planned(Timetable(edges, period, goal, fixed, offsets))
+  // Every valid request gets an answer, and it's a timetable exactly when one works.
+  claim never panics
+  claim terminates
+  claim succeeds == asked.is_valid()
+  claim if succeeds {
+    (result is :planned(_)) == any other: Candidate { asked.allows(other) }
+  }
+
+  // timetable.stet says what a Timetable's methods return, in terms of what was asked.
+  claim if succeeds and result is :planned(found) { found.asked == asked }
+
+  claim if succeeds and result is :deadlock(cycle) {
+    is_deadlock(edges, cycle, goal) and is_simple_cycle(edges, cycle) and begins_at_lowest(cycle)
+  }
+
+  claim if succeeds and result is :period_not_met(ratio, cycle) {
+    finding.is_period_of(ratio, edges, cycle)
+      and finding.is_beyond(ratio, period, goal)
+      and cycles.is_unbeaten(edges, ratio, goal)
+      and is_simple_cycle(edges, cycle)
+      and begins_at_lowest(cycle)
+  }
+
+  // A clash isn't reported in place of a deadlock or a period that can't be met.
+  claim if succeeds and result is :clash(clash) {
+    clash.is_true_of(asked) and cycles.is_unbeaten(edges, period, goal)
+  }
+
+  claim if fails problem { problem.is_true_of(node_count, edges, period, fixed) }
+
+  request.validate(node_count, edges, period, fixed)
+  answer = howard.search(node_count, edges, goal)
+  proof finding.settles_period(answer, node_count, edges, period, goal)
+  match answer {
+    :deadlock(cycle) => {
+      proof cycles.beaten_period_cannot_work(edges, cycle, period, goal)
+      :deadlock(cycle)
     }
+    :paced(cycle, best) if rules_out(best.period, period, goal) => {
+      proof cycles.beaten_period_cannot_work(edges, cycle, period, goal)
+      proof cycles.offsets_limit_every_cycle(edges, best.ticks, best.period, goal)
+      :period_not_met(best.period, cycle)
+    }
+    :paced(_, known) | :unconstrained(known) => plan_from(known, edges, period, goal, fixed)
   }
 }
 
 fn rules_out(ratio: Fraction, period: Fraction, goal: Goal) -> Bool {
+  claim result == finding.is_beyond(ratio, period, goal)
+
   match goal {
     :highest => period.is_less_than(ratio)
     :lowest => ratio.is_less_than(period)
   }
+}
+
+// Plans at a period that no cycle beats, given the offsets that the search ended with.
+fn plan_from(
+  known: Offsets,
+  edges: [Edge],
+  period: Fraction,
+  goal: Goal,
+  fixed: [FixedStart],
+) -> Plan {
+  spec asked = Request { node_count: known.ticks.size, edges, period, goal, fixed }
+
+  proved require asked.is_valid() and bounds.are_small(known.ticks)
+  proved require cycles.is_unbeaten(edges, period, goal)
+  claim never panics
+  claim terminates
+  claim match result {
+    :planned(found) => found.asked == asked and any other: Candidate { asked.allows(other) }
+    :clash(clash) => clash.is_true_of(asked) and every other: Candidate { not asked.allows(other) }
+    else => false
+  }
+
+  proof bounds.chosen_period_leaves_room(known.ticks.size, edges, period)
+  base = earliest.reused(known, edges, period, goal)
+    else howard.offsets_at(known.ticks.size, edges, period, goal)
+  offsets = earliest.with_fixed_starts(edges, period, goal, fixed, base) catch clash {
+    proof earliest.clash_cannot_work(clash, asked)
+    return :clash(clash)
+  }
+
+  proof request.earliest_work(asked, offsets)
+  :planned(Timetable(edges, period, goal, fixed, offsets))
 }

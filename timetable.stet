@@ -3,12 +3,13 @@
 // A timetable *works* if it has this period, keeps every edge and fixed start, and has no negative
 // offset.
 
-import graph { Graph }
+import ./bounds
+import ./components
 import ./fraction { Fraction }
 import ./input { Edge, Goal }
-import ./links { Link, Links, unreached }
+import ./links { Link, Links, Routes, unreached }
 import ./pushes
-import ./request { FixedStart }
+import ./request { FixedStart, Request }
 
 // Times are kept as ticks: numerators over the period's denominator, not yet in lowest terms.
 pub type Timetable {
@@ -16,9 +17,15 @@ pub type Timetable {
   pub readonly critical_edges: List<Int>,  // All whose margin is 0, in rising order.
   fixed_nodes: List<Int>,
   offset_ticks: List<i128>,
-  room_ticks: List<i128>,  // How far each node can be put off.
-  slack_links: Links,      // From each edge's follower back to its leader.
+  room: Routes,        // How far each node can be put off.
+  slack_links: Links,  // From each edge's follower back to its leader.
+  internal readonly asked: ProofOnly<Request>,
 }
+  claim @asked.is_valid() and @period == @asked.period and @asked.has_earliest(@offset_ticks)
+  claim @slack_links.node_count == @asked.node_count
+  claim pushes.are_backward(@slack_links.all, @asked.edges, @offset_ticks, @period, @asked.goal)
+  claim @fixed_nodes == @asked.fixed.map(start => start.node)
+  claim is_room(@room, @fixed_nodes, @slack_links)
 
 internal fn Timetable.new(
   edges: [Edge],
@@ -27,29 +34,66 @@ internal fn Timetable.new(
   fixed: [FixedStart],
   take offset_ticks: List<i128>,
 ) -> Timetable {
+  spec asked = Request { node_count: (old offset_ticks).size, edges, period, goal, fixed }
+
+  proved require asked.is_valid() and asked.has_earliest(offset_ticks)
+  claim never panics
+  claim terminates
+  claim result.asked == asked
+
+  proof bounds.chosen_period_leaves_room(offset_ticks.size, edges, period)
   slack_links = pushes.backward(edges, offset_ticks, period, goal)
   fixed_nodes = fixed.map(start => start.node)
-  room_ticks = room_with(fixed_nodes, slack_links)
-  critical_edges = find_critical(slack_links, room_ticks)
-  Timetable { period, critical_edges, fixed_nodes, offset_ticks, room_ticks, slack_links }
+  room = room_with(fixed_nodes, slack_links)
+  critical_edges = find_critical(slack_links, room.distances)
+  Timetable {
+    period,
+    critical_edges,
+    fixed_nodes,
+    offset_ticks,
+    room,
+    slack_links,
+    asked: proof_only(asked),
+  }
 }
 
 // How far each node can be put off before it pushes a pinned node. That's the least slack along any
 // chain of edges to one, or `unreached` if there's no such chain.
-fn room_with(pinned: [Int], slack_links: Links) -> List<i128> {
+fn room_with(pinned: [Int], slack_links: Links) -> Routes {
+  proved require every node in pinned { 0 <= node < slack_links.node_count }
+  claim never panics
+  claim terminates
+  claim is_room(result, pinned, slack_links)
+
   var starts = List.filled(slack_links.node_count, unreached)
-  for node in pinned { starts[node] = 0 }
-  slack_links.shortest_routes(starts).distances
+  for at, node in pinned {
+    invariant starts.size == slack_links.node_count
+    invariant every each in 0..starts.size {
+      starts[each] == if pinned[..at].has(each) { 0 } else { unreached }
+    }
+
+    starts[node] = 0
+  }
+
+  slack_links.shortest_routes(starts)
+}
+
+spec fn is_room(room: Routes, pinned: [Int], slack_links: Links) -> Bool {
+  room.are_shortest(slack_links) and every node in 0..slack_links.node_count {
+    room.starts[node] == if pinned.has(node) { 0 } else { unreached }
+  }
 }
 
 // An edge has no margin if it has no slack, and edges without slack lead on from its follower to a
 // fixed node, or back round to its leader.
 fn find_critical(slack_links: Links, room_ticks: [i128]) -> List<Int> {
-  pairs =
-    slack_links.all.filter_map(link => if link.length == 0 { (link.from, link.to) } else { none })
-  tight = Graph.from_edges(slack_links.node_count, pairs) else panic("the graph was validated")
-  loops = tight.strongly_connected_components().labels
+  proved require room_ticks.size == slack_links.node_count
+  claim never panics
+  claim terminates
 
+  tight =
+    slack_links.all.filter_map(link => if link.length == 0 { (link.from, link.to) } else { none })
+  loops = components.label(slack_links.node_count, tight)
   var critical = List<Int>()
   for index, link in slack_links.all {
     if link.length == 0 and (room_ticks[link.from] == 0 or loops[link.from] == loops[link.to]) {
@@ -67,7 +111,7 @@ pub fn Timetable.offset(self, node: Size) -> Fraction {
 
 // The latest offset that a node has in any timetable that works, or none if there's no limit.
 pub fn Timetable.latest_offset(self, node: Size) -> Fraction? {
-  room = @room_ticks[node]
+  room = @room.distances[node]
   if room == unreached { none } else { Fraction(@offset_ticks[node] + room, @period.denominator) }
 }
 
@@ -87,6 +131,6 @@ pub fn Timetable.margin(self, edge: Size) -> Fraction? {
   // The leader is already at its earliest, so all that can be gained is by putting off the
   // follower.
   Link { from: follower, to: leader, length: slack } = @slack_links.all[edge]
-  room = room_with(@fixed_nodes + [leader], @slack_links)[follower]
+  room = room_with(@fixed_nodes + [leader], @slack_links).distances[follower]
   if room == unreached { none } else { Fraction(slack + room, @period.denominator) }
 }

@@ -116,3 +116,13 @@ proof fn keeps_earliest(laid_out: Layout, original: [Edge], offsets: Offsets, ti
     prove moved.works(laid_out.edges, offsets.period, :highest)
   }
 }
+
+pub proof fn keeps_room(laid_out: Layout, node_count: Int, original: [Edge], period: Fraction) {
+  require laid_out.is_copy_of(node_count, original), bounds.leaves_room(original, period)
+  claim bounds.leaves_room(laid_out.edges, period)
+
+  spec delays = original.map(edge => bounds.delay(edge, period))
+  reordering_keeps_sum(delays, laid_out.indexes)
+  prove laid_out.edges.map(edge => bounds.delay(edge, period))
+    == laid_out.indexes.map(index => delays.get(index) else 0)
+}

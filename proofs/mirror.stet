@@ -63,3 +63,18 @@ proof fn keeps_offsets(
   require offsets.are_right(node_count, waits, :highest)
   claim mirrored.are_right(node_count, deadlines, :lowest)
 }
+
+pub proof fn keeps_period(deadlines: [Edge], waits: [Edge], period: Fraction, opposite: Fraction) {
+  require are_mirrored(deadlines, waits), cycles.is_unbeaten(deadlines, period, :lowest)
+  require opposite.numerator == -period.numerator, opposite.denominator == period.denominator
+  claim bounds.spread(waits, opposite) == bounds.spread(deadlines, period)
+  claim cycles.is_unbeaten(waits, opposite, :highest)
+
+  prove bounds.positive_total(waits) == bounds.negative_total(deadlines)
+  prove bounds.negative_total(waits) == bounds.positive_total(deadlines)
+  prove every cycle: [Int] {
+    if is_simple_cycle(waits, cycle) { not cycles.beats(waits, cycle, opposite, :highest) }
+  } by {
+    keeps_cycle(deadlines, waits, cycle)
+  }
+}

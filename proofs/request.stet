@@ -26,3 +26,11 @@ pub proof fn keeps_floor(asked: Request, other: Candidate, node: Int) {
   claim other.offset(node) >= floor
   claim if any start in asked.fixed { start.node == node } { other.offset(node) == floor }
 }
+
+pub proof fn earliest_work(asked: Request, offsets: [i128]) {
+  require asked.has_earliest(offsets)
+  claim any other: Candidate { asked.allows(other) }
+
+  spec own = Candidate { offsets: offsets.map(offset => offset + 0), parts_per_tick: 1 }
+  prove asked.allows(own)
+}
