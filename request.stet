@@ -148,6 +148,33 @@ pub spec fn Request.has_earliest(self, offsets: [i128]) -> Bool {
     }
 }
 
+// Some timetable that works gives the node this offset.
+pub spec fn Request.allows_offset(self, node: Int, time: Fraction) -> Bool {
+  any other: Candidate {
+    @allows(other)
+      and time.is_ratio_of(other.offset(node), @period.denominator * other.parts_per_tick)
+  }
+}
+
+// Some timetable that works has this much to spare on the edge, so its duration could grow by that
+// (or shrink, for the lowest ratio).
+pub spec fn Request.allows_growth(self, edge: Edge, growth: Fraction) -> Bool {
+  any other: Candidate {
+    @allows(other)
+      and @spare_parts(other, edge) * growth.denominator
+        >= growth.numerator * @period.denominator * other.parts_per_tick
+  }
+}
+
+// The time that an edge has to spare under a candidate, in its parts of a tick.
+pub spec fn Request.spare_parts(self, other: Candidate, edge: Edge) -> Int {
+  ready = other.offset(edge.from) + cycles.ticks_needed(edge, @period) * other.parts_per_tick
+  match @goal {
+    :highest => other.offset(edge.to) - ready
+    :lowest => ready - other.offset(edge.to)
+  }
+}
+
 // The time that a node can't start before: its fixed time, or else 0.
 pub spec fn floor_of(fixed: [FixedStart], node: Int) -> Int {
   fixed.first_where(start => start.node == node)?.offset else 0

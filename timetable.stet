@@ -3,8 +3,11 @@
 // A timetable *works* if it has this period, keeps every edge and fixed start, and has no negative
 // offset.
 
+part proofs/timetable
+
 import ./bounds
 import ./components
+import ./cycles { Candidate, spare_ticks }
 import ./fraction { Fraction }
 import ./input { Edge, Goal }
 import ./links { Link, Links, Routes, unreached }
@@ -78,12 +81,6 @@ fn room_with(pinned: [Int], slack_links: Links) -> Routes {
   slack_links.shortest_routes(starts)
 }
 
-spec fn is_room(room: Routes, pinned: [Int], slack_links: Links) -> Bool {
-  room.are_shortest(slack_links) and every node in 0..slack_links.node_count {
-    room.starts[node] == if pinned.has(node) { 0 } else { unreached }
-  }
-}
-
 // An edge has no margin if it has no slack, and edges without slack lead on from its follower to a
 // fixed node, or back round to its leader.
 fn find_critical(slack_links: Links, room_ticks: [i128]) -> List<Int> {
@@ -106,31 +103,84 @@ fn find_critical(slack_links: Links, room_ticks: [i128]) -> List<Int> {
 
 // When a node starts in round 0. It's the earliest that any timetable that works could give it.
 pub fn Timetable.offset(self, node: Size) -> Fraction {
+  claim result.is_ratio_of(@offset_ticks[node], @period.denominator)
+
   Fraction(@offset_ticks[node], @period.denominator)
 }
 
 // The latest offset that a node has in any timetable that works, or none if there's no limit.
 pub fn Timetable.latest_offset(self, node: Size) -> Fraction? {
+  require node < @offset_ticks.size
+
+  // The node can take any offset from its earliest to this one, and no other.
+  claim every time: Fraction {
+    @asked.allows_offset(node, time)
+      == (time.numerator * @period.denominator >= @offset_ticks[node] * time.denominator
+        and is_within(time, result))
+  }
+
+  claim never panics
+
   room = @room.distances[node]
-  if room == unreached { none } else { Fraction(@offset_ticks[node] + room, @period.denominator) }
+  proof if room < unreached { latest_fits(self, node) }
+  latest: Fraction? = if room == unreached {
+    none
+  } else {
+    Fraction(@offset_ticks[node] + room, @period.denominator)
+  }
+
+  proof range_is_exact(self, node, latest)
+  latest
 }
 
 // When a node starts in any round: its offset, plus that many periods.
 pub fn Timetable.start(self, node: Size, round: Int) -> Fraction {
+  claim result.is_ratio_of(@offset_ticks[node] + round * @period.numerator, @period.denominator)
+
   Fraction(@offset_ticks[node] + @period.numerator * round, @period.denominator)
 }
 
 // How much time an edge has to spare under these offsets.
 pub fn Timetable.slack(self, edge: Size) -> Fraction {
+  claim result.is_ratio_of(
+    spare_ticks(@asked.edges[edge], @offset_ticks, @period, @asked.goal),
+    @period.denominator,
+  )
+
   Fraction(@slack_links.all[edge].length, @period.denominator)
 }
 
 // The most that an edge's duration alone can grow (or shrink, for the lowest ratio) while some
 // timetable still works, or none if there's no limit. Each call searches the graph.
 pub fn Timetable.margin(self, edge: Size) -> Fraction? {
+  require edge < @slack_links.all.size
+
+  // The edge can use all of it, and no more.
+  claim every growth: Fraction {
+    @asked.allows_growth(@asked.edges[edge], growth) == is_within(growth, result)
+  }
+
+  claim never panics
+  claim terminates
+
   // The leader is already at its earliest, so all that can be gained is by putting off the
   // follower.
   Link { from: follower, to: leader, length: slack } = @slack_links.all[edge]
-  room = room_with(@fixed_nodes + [leader], @slack_links).distances[follower]
-  if room == unreached { none } else { Fraction(slack + room, @period.denominator) }
+  pinned = @fixed_nodes + [leader]
+  routes = room_with(pinned, @slack_links)
+  room = routes.distances[follower]
+  proof if room < unreached { room_fits(self, pinned, routes, edge) }
+  most: Fraction? = if room == unreached {
+    none
+  } else {
+    Fraction(slack + room, @period.denominator)
+  }
+
+  proof margin_is_exact(self, routes, edge, most)
+  most
+}
+
+// The time isn't past the limit, if there is one.
+internal spec fn is_within(time: Fraction, limit: Fraction?) -> Bool {
+  not (limit is some(most) and most.is_below(time))
 }

@@ -110,3 +110,22 @@ pub proof fn route_is_real(routes: Routes, links: Links, end: Int) {
     prove route == routes.route(links.all[index].from, links) + [Int(index)]
   }
 }
+
+// Amounts that grow by no more than each link's length, in some parts of a unit, grow by no more
+// than a whole walk's.
+pub proof fn walk_limits_growth(all: [Link], walk: [Int], end: Int, amounts: [Int], parts: Int) {
+  require is_walk(all, walk, end)
+  require every link in all {
+    (amounts.get(link.to) else 0) <= (amounts.get(link.from) else 0) + link.length * parts
+  }
+
+  claim (amounts.get(end) else 0)
+    <= (amounts.get(origin_of(all, walk, end)) else 0) + length_of(all, walk) * parts
+
+  if walk.size > 0 {
+    spec last = all[walk[walk.size - 1]]
+    spec rest = walk[..walk.size - 1]
+    walk_limits_growth(all, rest, last.from, amounts, parts)
+    prove length_of(all, walk) == length_of(all, rest) + last.length
+  }
+}
