@@ -1,8 +1,12 @@
-// Laws about the harm that a schedule must never do, stated on the fractions that callers read.
-// This file is only here for its proofs, and the package's users can't import it.
+// Laws about the harm that a schedule or a timetable must never do, stated on the fractions that
+// callers read. This file is only here for its proofs, and the package's users can't import it.
 
-import ./pace { Edge, Fraction, Goal }
+import ./bounds
+import ./input
+import ./pace { Edge, FixedStart, Fraction, Goal }
+import ./request
 import ./schedule
+import ./timetable
 
 // In no round does a node start before its wait is over, or for the lowest ratio, after its
 // deadline.
@@ -72,4 +76,145 @@ pub fn late_start_has_a_reason(node_count: Size, edges: [Edge], goal: Goal, node
   }
 
   offset.is_zero()
+}
+
+// Nor is an edge broken in any round of a timetable at a chosen period.
+pub fn planned_edge_is_never_broken(
+  node_count: Size,
+  edges: [Edge],
+  period: Fraction,
+  goal: Goal,
+  fixed: [FixedStart],
+  index: Size,
+  round: Int,
+) -> ProofOnly<Bool> {
+  require index < edges.size
+  claim if succeeds { result }
+
+  :planned(found) = pace.plan(node_count, edges, period, goal, fixed) else return proof_only(true)
+  edge = edges[index]
+  before = found.start(edge.from, round - edge.rounds)
+  after = found.start(edge.to, round)
+  proof timetable.starts_keep_edge(found, index, round, before, after)
+  proof_only(
+    match goal {
+      :highest =>
+        scaled_gap(before, after) >= edge.duration * before.denominator * after.denominator
+      :lowest => scaled_gap(before, after) <= edge.duration * before.denominator * after.denominator
+    }
+  )
+}
+
+// A departure that's been published never moves, and the period is the one that was asked for.
+pub fn fixed_start_is_kept(
+  node_count: Size,
+  edges: [Edge],
+  period: Fraction,
+  goal: Goal,
+  fixed: [FixedStart],
+  index: Size,
+) -> ProofOnly<Bool> {
+  require index < fixed.size
+  claim if succeeds { result }
+
+  :planned(found) = pace.plan(node_count, edges, period, goal, fixed) else return proof_only(true)
+  offset = found.offset(fixed[index].node)
+  proof_only(found.period == period and offset.is_ratio_of(fixed[index].offset, 1))
+}
+
+// A node can take any offset from its earliest to its latest, and no other.
+pub fn range_is_what_works(
+  node_count: Size,
+  edges: [Edge],
+  period: Fraction,
+  goal: Goal,
+  fixed: [FixedStart],
+  node: Size,
+  time: Fraction,
+) -> ProofOnly<Bool> {
+  require node < node_count
+  claim if succeeds { result }
+
+  :planned(found) = pace.plan(node_count, edges, period, goal, fixed) else return proof_only(true)
+  earliest = found.offset(node)
+  is_in_range = not time.is_less_than(earliest)
+    and not (found.latest_offset(node) is some(latest) and latest.is_less_than(time))
+  proof_only(
+    earliest.numerator >= 0
+      and is_in_range
+        == request.Request { node_count, edges, period, goal, fixed }.allows_offset(node, time)
+  )
+}
+
+pub fn every_question_about_a_timetable_is_answered(
+  node_count: Size,
+  edges: [Edge],
+  period: Fraction,
+  goal: Goal,
+  fixed: [FixedStart],
+  round: Int,
+) {
+  claim never panics
+
+  :planned(found) = pace.plan(node_count, edges, period, goal, fixed) else return
+  proof bounds.chosen_period_leaves_room(node_count, edges, period)
+  for node in 0..node_count {
+    _ = found.offset(node)
+    _ = found.latest_offset(node)
+    _ = found.start(node, round)
+  }
+
+  for index in 0..edges.size {
+    _ = found.slack(index)
+    _ = found.margin(index)
+  }
+}
+
+// The limit on a request's size never refuses the graph's own period.
+pub fn own_period_can_be_planned(node_count: Size, edges: [Edge], goal: Goal) -> Bool {
+  claim result
+
+  outcome = pace.solve(node_count, edges, goal) catch _ { return true }
+  :paced(best) = outcome else return true
+  proof request.own_period_is_valid(node_count, edges, best.cycle, best.period)
+  proof schedule.is_best(best, edges, goal)
+  planned = pace.plan(node_count, edges, best.period, goal) catch _ { return false }
+  planned is :planned(_)
+}
+
+// Nor does it refuse numbers that are each under 2^60.
+pub proof fn smaller_request_is_valid(
+  node_count: Int,
+  edges: [Edge],
+  period: Fraction,
+  fixed: [FixedStart],
+) {
+  require input.is_valid(node_count, edges), request.are_well_formed(node_count, fixed)
+  require input.total_duration(edges) < 1 << 60, -(1 << 60) < period.numerator < 1 << 60
+  require every start in fixed { start.offset < 1 << 60 }
+  claim request.is_valid(node_count, edges, period, fixed)
+
+  bounds.signs_add_up(edges)
+}
+
+// A deadlock, or a period that can't be met, comes with just what `solve` says.
+pub fn loop_is_the_same(
+  node_count: Size,
+  edges: [Edge],
+  period: Fraction,
+  goal: Goal,
+  fixed: [FixedStart],
+) -> Bool {
+  claim if succeeds { result }
+
+  planned = pace.plan(node_count, edges, period, goal, fixed)
+  match pace.solve(node_count, edges, goal) {
+    :deadlock(cycle) => planned is :deadlock(same) and same == cycle
+    :paced(best) => match planned {
+      :period_not_met(ratio, cycle) => ratio == best.period and cycle == best.cycle
+      :deadlock(_) => false
+      else => true
+    }
+    :unconstrained => planned is :planned(_) | :clash(_)
+  }
 }

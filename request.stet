@@ -4,6 +4,7 @@ part proofs/request
 
 import ./bounds
 import ./cycles { Candidate }
+import ./finding
 import ./fraction { Fraction }
 import ./input { Edge, Goal, GraphError }
 import ./ratios { Ratios }

@@ -14,7 +14,7 @@ pub spec fn negative_total(edges: [Edge]) -> Int {
 
 spec fn total_rounds(edges: [Edge]) -> Int { edges.sum(edge => edge.rounds) }
 
-proof fn signs_add_up(edges: [Edge]) {
+pub proof fn signs_add_up(edges: [Edge]) {
   claim positive_total(edges) + negative_total(edges) == total_duration(edges)
 }
 

@@ -64,3 +64,10 @@ pub proof fn negating_keeps_denominator(value: Fraction, negated: Fraction) {
   denominator_is_least(value.numerator, value.denominator, -negated.numerator, negated.denominator)
   denominator_is_least(negated.numerator, negated.denominator, -value.numerator, value.denominator)
 }
+
+pub proof fn lowest_terms_are_smallest(value: Fraction, numerator: Int, denominator: Int) {
+  require denominator > 0, value.is_ratio_of(numerator, denominator)
+  claim min(numerator, 0) <= value.numerator <= max(numerator, 0)
+
+  denominator_is_least(value.numerator, value.denominator, numerator, denominator)
+}

@@ -34,3 +34,15 @@ pub proof fn earliest_work(asked: Request, offsets: [i128]) {
   spec own = Candidate { offsets: offsets.map(offset => offset + 0), parts_per_tick: 1 }
   prove asked.allows(own)
 }
+
+pub proof fn own_period_is_valid(node_count: Int, edges: [Edge], cycle: [Int], period: Fraction) {
+  require input.is_valid(node_count, edges), cycles.is_simple_cycle(edges, cycle)
+  require finding.is_period_of(period, edges, cycle)
+  claim is_valid(node_count, edges, period, [])
+
+  spec duration = cycles.duration_of(edges, cycle)
+  cycles.totals_fit(node_count, edges, cycle)
+  bounds.duration_is_within_signs(edges, cycle)
+  bounds.signs_add_up(edges)
+  fraction.lowest_terms_are_smallest(period, duration, cycles.rounds_of(edges, cycle))
+}
