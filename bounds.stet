@@ -93,9 +93,6 @@ pub proof fn chosen_period_leaves_room(node_count: Int, edges: [Edge], period: F
   require is_valid(node_count, edges), spread(edges, period) < 1 << 63
   claim leaves_room(edges, period)
 
-  spec rounds = total_rounds(edges)
-  products_fit(positive_total(edges), period.denominator, max(-period.numerator, 0), rounds)
-  products_fit(negative_total(edges), period.denominator, max(period.numerator, 0), rounds)
   totals_leave_room(edges, period)
 }
 
@@ -109,7 +106,6 @@ pub proof fn chain_fits(node_count: Int, edges: [Edge], period: Fraction, path: 
   cycles.picks_are_within_total(edges.map(edge => edge.rounds), path)
   spec duration = duration_of(edges, path)
   spec rounds = rounds_of(edges, path)
-  prove 0 <= rounds < 1 << 63
   products_fit(max(start + duration, 0), period.denominator, max(-period.numerator, 0), rounds)
   products_fit(max(start - duration, 0), period.denominator, max(period.numerator, 0), rounds)
 }

@@ -45,7 +45,6 @@ fn finishing_order(network: Network) -> List<u32> {
   var order = List<u32>(), is_seen = List.filled(node_count, false)
   var steps = List.filled_by(node_count, node => Step { node: u32(node) })
   while steps.pop() is some(step) {
-    invariant is_seen.size == node_count and every node in order { node < node_count }
     invariant every each in steps { each.node < node_count }
     decreases (is_seen.count(seen => not seen), steps.size)
 

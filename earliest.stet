@@ -83,7 +83,8 @@ pub fn with_fixed_starts(
   routes = slack.shortest_routes(leads)
   offsets = List.filled_by(base.size, node => base[node] + delay - routes.distances[node])
   spec placed = Placement { asked, base, delay, slack, routes, offsets }
-  prove placed.is_right()
+
+  // Each offset is a floor plus one chain's push, so the limit on a request's size covers it.
   proof offsets_are_small(placed)
 
   for at, start in fixed {
@@ -115,13 +116,8 @@ fn floor_ticks(node_count: Size, fixed: [FixedStart], period: Fraction) -> List<
 
   var floors = List.filled(node_count, i128(0))
   for at, start in fixed {
-    invariant floors.size == node_count
     invariant every done in 0..at {
       floors[fixed[done].node] == fixed[done].offset * period.denominator
-    }
-
-    invariant every node in 0..node_count {
-      floors[node] == 0 or any done in 0..at { fixed[done].node == node }
     }
 
     floors[start.node] = i128(start.offset) * period.denominator

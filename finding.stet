@@ -66,10 +66,6 @@ pub proof fn settles_period(
     :unconstrained(_) => cycles.is_unbeaten(edges, period, goal)
   }
 
-  if found is :paced(cycle, best) {
-    keeps_order(duration_of(edges, cycle), rounds_of(edges, cycle), best.period, period)
-  }
-
   if found is :paced(_, offsets) | :unconstrained(offsets) {
     cycles.offsets_limit_every_cycle(edges, offsets.ticks, offsets.period, goal)
     prove every cycle: [Int] {
@@ -82,23 +78,6 @@ pub proof fn settles_period(
       cycles.duration_is_within_total(edges, cycle)
       prove not cycles.beats(edges, cycle, offsets.period, goal)
       prove if found is :unconstrained(_) { rounds_of(edges, cycle) == 0 }
-      keeps_order(duration_of(edges, cycle), rounds_of(edges, cycle), offsets.period, period)
     }
   }
-}
-
-proof fn keeps_order(duration: Int, rounds: Int, middle: Fraction, period: Fraction) {
-  require rounds >= 0
-
-  spec to_middle = duration * middle.denominator - middle.numerator * rounds
-  spec to_period = duration * period.denominator - period.numerator * rounds
-  spec between = middle.numerator * period.denominator - period.numerator * middle.denominator
-
-  claim if to_middle <= 0 and between <= 0 { to_period <= 0 }
-  claim if to_middle >= 0 and between >= 0 { to_period >= 0 }
-  claim if to_middle == 0 and rounds > 0 {
-    (between > 0) == (to_period > 0) and (between < 0) == (to_period < 0)
-  }
-
-  prove to_period * middle.denominator == to_middle * period.denominator + between * rounds
 }

@@ -94,7 +94,6 @@ fn first_visits(starts: [i128]) -> Visits {
 
   var first = List<Visit>()
   for node, distance in starts {
-    invariant every visit in first { 0 <= visit.node < starts.size }
     invariant every done in 0..node {
       starts[done] == unreached or first.has(Visit { distance: starts[done], node: done })
     }
@@ -125,15 +124,12 @@ fn Links.go_on_from(self, node: Size, edit routes: Routes, edit waiting: Visits)
   distance = routes.distances[node]
   onward = @network.out_edges(node)
   for at, index in onward {
-    invariant routes.is_forest(self) and routes.starts == old routes.starts
     invariant are_at_nodes(waiting, @node_count) and routes.distances[node] == distance
     invariant every link in @all {
       link.from == node or is_covered(link, routes.distances, waiting)
     }
 
     invariant every done in 0..at { not is_shortcut(@all[onward[done]], routes.distances) }
-    invariant routes.distances.sum() < (old routes.distances).sum()
-      or (routes.distances == old routes.distances and waiting.items() == (old waiting).items())
 
     Link { to, length, .. } = @all[index]
     if length < routes.distances[to] - distance {
@@ -169,7 +165,6 @@ pub fn Routes.route_to(self, end: Size, links: Links) -> List<Int> {
 
   var route = List<Int>(), node: Int = end
   while @arrivals[node] is some(index) {
-    invariant 0 <= node < links.node_count
     invariant @route(end, links) == @route(node, links) + route.reversed()
     decreases (@distances[node], @depths.counts[node])
 

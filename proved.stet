@@ -157,7 +157,6 @@ pub fn every_question_about_a_timetable_is_answered(
   claim never panics
 
   :planned(found) = pace.plan(node_count, edges, period, goal, fixed) else return
-  proof bounds.chosen_period_leaves_room(node_count, edges, period)
   for node in 0..node_count {
     _ = found.offset(node)
     _ = found.latest_offset(node)
@@ -193,8 +192,6 @@ pub proof fn smaller_request_is_valid(
   require input.total_duration(edges) < 1 << 60, -(1 << 60) < period.numerator < 1 << 60
   require every start in fixed { start.offset < 1 << 60 }
   claim request.is_valid(node_count, edges, period, fixed)
-
-  bounds.signs_add_up(edges)
 }
 
 // A deadlock, or a period that can't be met, comes with just what `solve` says.

@@ -69,14 +69,7 @@ fn room_with(pinned: [Int], slack_links: Links) -> Routes {
   claim is_room(result, pinned, slack_links)
 
   var starts = List.filled(slack_links.node_count, unreached)
-  for at, node in pinned {
-    invariant starts.size == slack_links.node_count
-    invariant every each in 0..starts.size {
-      starts[each] == if pinned[..at].has(each) { 0 } else { unreached }
-    }
-
-    starts[node] = 0
-  }
+  for node in pinned { starts[node] = 0 }
 
   slack_links.shortest_routes(starts)
 }

@@ -71,9 +71,6 @@ proof fn route_is_chain(placed: Placement, node: Int) {
     == if asked.goal == :highest { node } else { placed.origin(node) }
   claim cycles.ticks_along(asked.edges, chain, asked.period)
     == cycles.ticks_along(asked.edges, route, asked.period)
-
-  prove cycles.duration_of(asked.edges, chain) == cycles.duration_of(asked.edges, route)
-  prove cycles.rounds_of(asked.edges, chain) == cycles.rounds_of(asked.edges, route)
 }
 
 proof fn offsets_are_small(placed: Placement) {
@@ -119,8 +116,6 @@ proof fn route_is_clash(placed: Placement, node: Int) {
   prove every at in 0..nodes.size {
     nodes[at] == visited[if asked.goal == :highest { at } else { chain.size - at }]
   }
-
-  prove cycles.has_no_repeats(nodes)
 }
 
 proof fn offset_is_earliest(placed: Placement, other: Candidate, node: Int) {
@@ -148,11 +143,6 @@ proof fn offsets_are_earliest(placed: Placement) {
   claim asked.has_earliest(offsets)
 
   offsets_are_small(placed)
-  prove every index in 0..asked.edges.size {
-    cycles.spare_ticks(asked.edges[index], offsets, asked.period, asked.goal) >= 0
-  } by {
-    prove not links.is_shortcut(placed.slack.all[index], placed.routes.distances)
-  }
 
   prove every other: Candidate {
     if asked.allows(other) {

@@ -105,10 +105,7 @@ pub proof fn route_is_real(routes: Routes, links: Links, end: Int) {
 
   decreases (routes.distances[end], routes.rank(end))
 
-  if routes.arrivals[end] is some(index) {
-    route_is_real(routes, links, links.all[index].from)
-    prove route == routes.route(links.all[index].from, links) + [Int(index)]
-  }
+  if routes.arrivals[end] is some(index) { route_is_real(routes, links, links.all[index].from) }
 }
 
 // Amounts that grow by no more than each link's length, in some parts of a unit, grow by no more
@@ -126,6 +123,5 @@ pub proof fn walk_limits_growth(all: [Link], walk: [Int], end: Int, amounts: [In
     spec last = all[walk[walk.size - 1]]
     spec rest = walk[..walk.size - 1]
     walk_limits_growth(all, rest, last.from, amounts, parts)
-    prove length_of(all, walk) == length_of(all, rest) + last.length
   }
 }

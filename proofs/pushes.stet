@@ -53,8 +53,6 @@ pub proof fn forward_adds_up(
     last = walk[walk.size - 1]
     rest = walk[..walk.size - 1]
     forward_adds_up(all, edges, offsets, period, goal, rest, all[last].from)
-    prove ticks_along(edges, walk, period)
-      == ticks_along(edges, rest, period) + ticks_needed(edges[last], period)
   }
 }
 
@@ -75,7 +73,5 @@ pub proof fn backward_adds_up(
     last = walk[walk.size - 1]
     rest = walk[..walk.size - 1]
     backward_adds_up(all, edges, offsets, period, goal, rest, all[last].from)
-    prove ticks_along(edges, walk, period)
-      == ticks_along(edges, rest, period) + ticks_needed(edges[last], period)
   }
 }

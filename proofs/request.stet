@@ -14,8 +14,6 @@ pub proof fn floors_are_bounded(
   }
 
   claim every start in fixed { floor_of(fixed, start.node) == start.offset }
-
-  bounds.chain_fits(node_count, edges, period, [], latest_of(fixed))
 }
 
 pub proof fn keeps_floor(asked: Request, other: Candidate, node: Int) {
@@ -41,7 +39,6 @@ pub proof fn own_period_is_valid(node_count: Int, edges: [Edge], cycle: [Int], p
   claim is_valid(node_count, edges, period, [])
 
   spec duration = cycles.duration_of(edges, cycle)
-  cycles.totals_fit(node_count, edges, cycle)
   bounds.duration_is_within_signs(edges, cycle)
   bounds.signs_add_up(edges)
   fraction.lowest_terms_are_smallest(period, duration, cycles.rounds_of(edges, cycle))

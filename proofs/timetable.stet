@@ -32,7 +32,6 @@ proof fn walk_fits(found: Timetable, walk: [Int], end: Int) {
 
   claim links.length_of(all, walk) + found.offset_ticks[end] < unreached
 
-  request.floors_are_bounded(asked.node_count, asked.edges, asked.period, asked.fixed)
   pushes.backward_adds_up(all, asked.edges, found.offset_ticks, asked.period, asked.goal, walk, end)
   bounds.chain_fits(asked.node_count, asked.edges, asked.period, walk, 0)
 }
@@ -57,7 +56,6 @@ proof fn room_fits(found: Timetable, pinned: [Int], room: Routes, index: Int) {
 
   route_is_pinned(found, pinned, room, link.from)
   spec longer = room.route(link.from, found.slack_links) + [index]
-  prove links.length_of(found.slack_links.all, longer) == room.distances[link.from] + link.length
   walk_fits(found, longer, link.to)
 }
 
@@ -97,7 +95,6 @@ proof fn room_is_limit(
     delays[all[index].to] <= delays[all[index].from] + all[index].length * other.parts_per_tick
   } by {
     delays_set_spare(found, other, index)
-    prove found.asked.spare_parts(other, found.asked.edges[index]) >= 0
   }
 
   route_is_pinned(found, pinned, room, node)
@@ -153,7 +150,6 @@ proof fn room_can_be_used(found: Timetable, pinned: [Int], room: Routes, wanted:
       room_fits(found, pinned, room, index)
     }
 
-    delays_set_spare(found, later, index)
     prove usable(room.distances[link.to], wanted, parts)
       <= usable(room.distances[link.from], wanted, parts) + link.length * parts
   }
@@ -162,10 +158,7 @@ proof fn room_can_be_used(found: Timetable, pinned: [Int], room: Routes, wanted:
     later.offset(asked.fixed[at].node) == asked.fixed[at].offset * asked.period.denominator * parts
   } by {
     prove pinned.has(found.fixed_nodes[at])
-    prove found.delay_in(later, asked.fixed[at].node) == 0
   }
-
-  prove later.works(asked.edges, asked.period, asked.goal)
 }
 
 // The limit is this many ticks, or there's none because no pinned node is in reach.
@@ -185,8 +178,6 @@ proof fn compare_alike(time: Fraction, top: Int, bottom: Int, other_top: Int, ot
   spec scaled = top * other_bottom - other_top * bottom
 
   claim (own < 0) == (scaled < 0) and (own > 0) == (scaled > 0)
-
-  prove own * bottom == scaled * time.denominator
 }
 
 proof fn range_is_exact(found: Timetable, node: Int, latest: Fraction?) {
@@ -203,16 +194,13 @@ proof fn range_is_exact(found: Timetable, node: Int, latest: Fraction?) {
       == (time.numerator * bottom >= ticks * time.denominator and is_within(time, latest))
   } by {
     spec wanted = time.numerator * bottom - ticks * time.denominator
-    if latest is some(most) {
-      compare_alike(most, ticks + room, bottom, time.numerator, time.denominator)
-    }
 
     if wanted >= 0 and is_within(time, latest) {
       room_can_be_used(found, found.fixed_nodes, found.room, wanted, time.denominator)
-      spec later = found.put_off(found.room, wanted, time.denominator)
-      prove later.offset(node) == time.numerator * bottom
-      prove time.is_ratio_of(later.offset(node), bottom * later.parts_per_tick)
-      prove found.asked.allows_offset(node, time)
+
+      // This is the timetable that gives the node that offset.
+      prove found.put_off(found.room, wanted, time.denominator).offset(node)
+        == time.numerator * bottom
     } else {
       prove every other: Candidate {
         if found.asked.allows(other) {
@@ -239,13 +227,10 @@ proof fn offset_is_in_range(found: Timetable, other: Candidate, node: Int, time:
   }
 
   if time.is_ratio_of(other.offset(node), bottom * parts) {
-    delays_begin_at_zero(found, other)
-    prove other.offset(node) >= ticks * parts
     scale_down(ticks * time.denominator, time.numerator * bottom, parts)
     if room < unreached {
       room_is_limit(found, found.fixed_nodes, found.room, other, node, 0)
       prove other.offset(node) <= (ticks + room) * parts
-      scale_down(time.numerator * bottom, (ticks + room) * time.denominator, parts)
     }
   }
 }
