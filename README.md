@@ -1,7 +1,8 @@
 # pace
 Finds the cycle with the highest or lowest ratio of duration to rounds, which fixes how fast a
 repeating process can run, such as a circular production line or a timetable. It uses Howard's
-policy iteration, and gives the period, start offsets and each edge's slack as exact fractions.
+policy iteration, and gives the period, start offsets and each edge's slack as exact fractions. It
+can also plan a timetable at a period that you choose, and say how much each edge could slip.
 
 Add it to a Stet project with `stet add PATH/TO/THIS/FOLDER local/pace`.
 
@@ -61,6 +62,81 @@ duration isn't reported: if your edges are waits, ask for the highest ratio to f
 there are over 2^30 nodes or edges, or if the durations (ignoring signs) or the rounds add up to 2^63
 or more. Asking a schedule about a node or an edge that isn't in the graph panics.
 
+## Planning at a chosen period
+`plan(node_count, edges, period, goal = :highest, fixed = [])` takes any period, even 0 or a negative
+one, and starts that are already fixed. Each of those sets one node's offset to a whole number.
+
+```stet
+import local/pace { Edge, FixedStart, Fraction }
+
+fn main() {
+  edges = [
+    Edge { from: 0, to: 1, duration: 12 },
+    Edge { from: 1, to: 0, duration: 13, rounds: 2 },
+    Edge { from: 0, to: 0, duration: 10, rounds: 1 },
+  ]
+
+  // The same tram runs every 15 minutes, and is published to leave the far end at 20.
+  match pace.plan(2, edges, Fraction(15), fixed: [FixedStart { node: 1, offset: 20 }]) {
+    :planned(found) => {
+      Console.print("the near end can start at {found.offset(0)}")  // 3
+      if found.latest_offset(0) is some(latest) {
+        Console.print("or as late as {latest}")  // 8
+      }
+
+      if found.margin(1) is some(margin) {
+        Console.print("the trip back could take {margin} longer")  // 5, though it has no slack
+      }
+
+      Console.print("edges {found.critical_edges} can't take any longer")  // []
+    }
+    :clash(clash) => Console.print("edges {clash.chain} make node {clash.node} {clash.excess} late")
+    :period_not_met(needed, cycle) => Console.print("edges {cycle} need a period of {needed}")
+    :deadlock(cycle) => Console.print("edges {cycle} wait on each other")
+  }
+}
+```
+
+A timetable *works* if it has this period, keeps every edge and fixed start, and has no negative
+offset. `plan` returns the first of these that applies:
+
+| `plan` returns | When |
+|-|-|
+| `:deadlock(cycle)` | `solve` would. |
+| `:period_not_met(period, cycle)` | Your period is below the highest ratio (or above the lowest, for `:lowest`). These are the period and the cycle that `solve` gives. |
+| `:clash(clash)` | The edges of `clash.chain` push the fixed `clash.node` past its time, by `clash.excess`. |
+| `:planned(timetable)` | Otherwise, even if the graph is unconstrained. |
+
+A chain is listed in the edges' own direction, and visits no node twice. The pushed node is at its
+end, or for `:lowest`, at its beginning. The push comes from the other end, at that node's fixed
+time, or at 0 if it has none.
+
+| A timetable has | Which is |
+|-|-|
+| `period` | The one that you chose. |
+| `offset(node)` | The node's earliest offset in any timetable that works. |
+| `start(node, round)`, `slack(edge)` | As in a schedule, under those offsets. |
+| `latest_offset(node)` | Its latest offset in any that works, or none if it has no limit. |
+| `margin(edge)` | The most that the edge's duration alone can grow (or shrink, for `:lowest`) while some timetable still works, or none if it has no limit. Other nodes may move to make room, so it can exceed the slack. |
+| `critical_edges` | All the edges whose margin is 0, in rising order. |
+
+**`plan` fails** with a `PlanError`, before any of those answers. Asking a timetable about a node or
+an edge that isn't in the graph panics.
+
+| A `PlanError` is | When |
+|-|-|
+| `:bad_graph(problem)` | `solve` would fail with that `GraphError`. |
+| `:negative_start(index)`, `:no_such_node(index)`, `:fixed_twice(index)` | `fixed[index]` is negative, names a missing node, or names the same node as an earlier one. |
+| `:too_large` | The sum below is 2^63 or more. |
+
+    max(total of the positive durations, numerator)
+      + max(total of the negative durations' sizes, -numerator)
+      + the latest fixed start, if any
+
+The numerator is the period's, in lowest terms, and its denominator can be any size. So the graph's
+own period with no fixed starts is always allowed, and so is any request whose totals, fixed starts
+and numerator are each under 2^60 in size.
+
 ## Speed
 In bench/main.stet, graphs of a million nodes and up to five million edges take up to 10 seconds on
 one core of a slow machine, and under 600 MB. One that's built to mislead the search takes half a
@@ -69,13 +145,22 @@ minute there. Each iteration takes linear time, and a few dozen are usual.
 No good bound is known for Howard's method, and **some graphs take time that grows with the square
 of their size.** Those that we know of are long lines whose links skip stations in both directions.
 Few such lines are slow, and the worst have durations that grow along the line: one of 24,000 nodes
-took 15 seconds. So put a time limit around `solve` if strangers supply the graphs.
+took 15 seconds. So put a time limit around `solve` and `plan` if strangers supply the graphs.
 
 If the period only creeps up, as on a chain whose links get slower one by one, the search starts to
 guess at it by halving, and needs under 200 guesses, however close the links' ratios are.
 
+`plan` takes up to about four times as long as `solve`: half a second for a line of 200,000 nodes
+and 600,000 edges. That covers every offset, latest offset, slack and critical edge. Each call of
+`margin` searches the graph once more, which takes less time than `plan` did.
+
+After the same search as `solve`, the rest of `plan` takes about as long as sorting the edges,
+whatever the graph's shape. But it searches a second time, at your period, if the first search's
+offsets would overflow there, or if an unconstrained graph's period is harder to meet than all its
+durations put together.
+
 ## What's proved
-These hold for every graph and both goals:
+These hold for every graph and both goals. For `solve`:
 - `solve` fails only for the reasons above, and always does for those. Every other graph gets an
   answer: the search ends, nothing overflows, and it never panics.
 - The period is exactly the duration per round of the cycle, and no cycle has a higher ratio (or a
@@ -93,16 +178,34 @@ These hold for every graph and both goals:
 - A `Fraction` keeps its value, is in lowest terms, compares exactly by `==` and `is_less_than`, and
   rounds down and up correctly.
 
+For `plan`:
+- It fails only for the reasons above, and always does for those, with an error that's true of your
+  request. Every other request gets an answer: it ends, nothing overflows, and it never panics.
+- The graph's own period with no fixed starts gets a timetable, and numbers under 2^60 are never too
+  large.
+- You get a timetable exactly when one works. It has your period, keeps every fixed start and every
+  edge in every round, and has no negative offset. Each slack is exactly the edge's spare time.
+- A node can take any offset from its earliest to its latest, and no other.
+- An edge can use its whole margin, and no more.
+- Every node has an offset, a start in any round and an answer about its latest offset, and every
+  edge has a slack and an answer about its margin.
+- A deadlock is reported exactly when `solve` reports one. It and a period that can't be met come
+  with the cycle that `solve` gives, and that cycle rules your period out.
+- A clash is only reported if your period could otherwise be met. Its chain is in your graph, visits
+  no node twice, and pushes a fixed node past its time by exactly `excess`.
+
 The proofs say nothing of how long a call takes or how much memory it needs, and they assume that
 memory doesn't run out. They take the claims of Stet's own libraries as given.
 
-The search's answer is also checked against your edges on every call. It's proved to pass.
+`solve` also checks its search's answer against your edges on every call. It's proved to pass.
 
 ## What's only tested
 - Speed. test/large.stet gives graphs of 100,000 nodes a time limit, including such chains, and
   test/lines.stet times random lines of 30,000 whose durations don't grow. A guess is proved to
   halve the range that it's given, but that the search uses its guesses well is only timed.
+- The speed of `plan`, which test/timetables.stet compares with `solve`'s on 200,000 nodes.
+- That `critical_edges` lists just the edges whose margin is 0, in rising order.
 - The text of a fraction or an error, and `to_float`.
 
 The tests also compare `solve` with a model that lists every cycle, on small graphs and on ones at
-the limits of the totals.
+the limits of the totals. They compare `plan` with one that tries each limit, and a little past it.

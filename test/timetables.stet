@@ -62,7 +62,7 @@ fn check(name: Str, edges: [Edge], goal: Goal) -> Bool {
   _ = found.margin(0)
   taken = Clock.monotonic() - solved
 
-  // It takes three to five times as long as the search. The rest allows for a busy machine.
+  // It takes up to five times as long as the search. The rest allows for a busy machine.
   is_fast = taken < (solved - start) * 10 + 2s
   if not (is_right and is_fast) {
     Log.line("{name}: {if is_right { "right" } else { "wrong" }} {goal.name} timetable in {taken}")
