@@ -63,8 +63,8 @@ there are over 2^30 nodes or edges, or if the durations (ignoring signs) or the 
 or more. Asking a schedule about a node or an edge that isn't in the graph panics.
 
 ## Planning at a chosen period
-`plan(node_count, edges, period, goal = :highest, fixed = [])` takes any period, even 0 or a negative
-one, and starts that are already fixed. Each of those sets one node's offset to a whole number.
+`plan(node_count, edges, period, goal = :highest, fixed = [])` takes any period, even 0 or a
+negative one, and starts that are already fixed. Each sets one node's offset to a whole number.
 
 ```stet
 import local/pace { Edge, FixedStart, Fraction }
@@ -154,10 +154,10 @@ guess at it by halving, and needs under 200 guesses, however close the links' ra
 and 600,000 edges. That covers every offset, latest offset, slack and critical edge. Each call of
 `margin` searches the graph once more, which takes less time than `plan` did.
 
-After the same search as `solve`, the rest of `plan` takes about as long as sorting the edges,
-whatever the graph's shape. But it searches a second time, at your period, if the first search's
-offsets would overflow there, or if an unconstrained graph's period is harder to meet than all its
-durations put together.
+After the same search as `solve`, the rest of `plan` takes time that's nearly linear, whatever the
+graph's shape. In two extreme cases it first searches again, at your period: if the first search's
+offsets would overflow there, or if the graph is unconstrained and the period is larger in size than
+all its durations put together, and negative (positive, for `:lowest`).
 
 ## What's proved
 These hold for every graph and both goals. For `solve`:
