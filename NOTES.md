@@ -1,7 +1,14 @@
 # Notes
 
 ## Open questions about the spec
-None.
+**What should I get when rounding each offset up would break an edge?** The ticket on whole minutes
+asks for each offset rounded up, to publish and run to. But offsets 10 and 55, with an edge of 45
+between them, both become 60, which leaves no time for the trip. That's common, and breaks rule 12.
+
+So on just those inputs, nodes are put off by as few more steps as the edges need (60 and 120 here),
+and I'm refused if no offsets on the step work. The alternatives are to refuse whenever plain
+rounding breaks an edge, which would refuse most large networks, or to give the rounded offsets
+though they can't be run.
 
 ## Rules that must always hold
 When I ask for the period:
@@ -33,9 +40,18 @@ fixed start, and has no negative offset:
     period with no fixed starts is never too large, and nor is a request whose totals, fixed starts,
     numerator and denominator are each under 2^60 in size.
 
+When I ask a timetable for its offsets in steps:
+
+18. Every offset that I get is a multiple of the step, and none is earlier than the exact one.
+19. Those offsets work, as in rule 12, and no others on the step that work start any node sooner. So
+    each is the exact one rounded up, whenever that breaks no edge.
+20. I'm refused exactly when the step is below 1, the period or a fixed start isn't a multiple of
+    it, or no offsets on the step work. The fixed start, loop or chain that I'm shown is at fault.
+21. Asking changes nothing in the timetable.
+
 ## Other rules
 - A loop that reaches back zero rounds and isn't a deadlock limits no period. Offsets still satisfy
   its edges, and it can limit their margins.
 - If several loops tie, or several chains clash, any one of them may be returned, but the same input
   gives the same one.
-- If a graph or a request has several faults, the error names one of them.
+- If a graph, a request or a step has several faults, the error names one of them.
