@@ -22,6 +22,7 @@ pub type Goal = input.Goal
 pub type GraphError = input.GraphError
 pub type PlanError = request.PlanError
 pub type Schedule = schedule.Schedule
+pub type StepError = timetable.StepError
 pub type Timetable = timetable.Timetable
 
 pub type Outcome =
