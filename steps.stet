@@ -1,9 +1,19 @@
 // A timetable's offsets in steps of a whole size, such as whole minutes.
+//
+// Rounding up can break an edge, if it moves the leader further than the follower. So each edge
+// says how many more steps its follower has to be put off than its leader. Those *shortfalls* make
+// a graph with no rounds, whose own earliest offsets are the fewest steps to put each node off.
 
 part of timetable
 
-// A number is the index of the fixed start that's at fault.
-pub type StepError = step_below_one | period_off_step | start_off_step(Int)
+// An Int is the index of the fixed start that's at fault, and a list holds the indexes of edges.
+// The last two cases mean that no offsets on the step work.
+pub type StepError =
+  | step_below_one
+  | period_off_step
+  | start_off_step(Int)
+  | cycle_not_met(List<Int>)      // No offsets on the step keep all of this cycle's edges.
+  | start_pushed(Int, List<Int>)  // On the step, this chain pushes the fixed start past its time.
 
 pub StepError is Shown {
   fn text(self) -> Text {
@@ -11,11 +21,15 @@ pub StepError is Shown {
       :step_below_one => "the step is below 1"
       :period_off_step => "the period isn't a multiple of the step"
       :start_off_step(index) => "fixed start {index} isn't a multiple of the step"
+      :cycle_not_met(cycle) => "at this step and period, the cycle of edges {cycle} can't be kept"
+      :start_pushed(index, chain) =>
+        "at this step, edges {chain} push fixed start {index} past its time"
     }
   }
 }
 
-// Each node's offset, rounded up to a multiple of the step.
+// The earliest offsets that work and are all multiples of the step. Each is the node's offset
+// rounded up, unless an edge needs it to be later.
 pub fn Timetable.offsets_in_steps(self, step: Int) -> List<i128> fails StepError uses nothing {
   if step < 1 { fail :step_below_one }
   if @period.denominator != 1 or @period.numerator % step != 0 { fail :period_off_step }
@@ -25,11 +39,48 @@ pub fn Timetable.offsets_in_steps(self, step: Int) -> List<i128> fails StepError
     fail :start_off_step(index)
   }
 
-  @offset_ticks.map(offset => steps_to_cover(offset, step) * step)
+  rounded = @offset_ticks.map(offset => steps_to_cover(offset, step))
+  shortfalls = @slack_links.all.map(link => @shortfall(link, rounded, step))
+  delays = fewest_delays(rounded.size, shortfalls, @goal, @fixed_nodes)
+  List.filled_by(rounded.size, node => (rounded[node] + delays[node]) * step)
 }
 
 fn steps_to_cover(time: i128, step: Int) -> i128 {
   require step > 0
 
   time.div_round(step, :ceiling) else never
+}
+
+// No shortfall is over one step, and a graph has at most this many edges to add them up along.
+const max_delay = 1 << 30
+
+// An edge in the same direction as the caller's, which makes up for what rounding took from it.
+fn Timetable.shortfall(self, link: Link, rounded: [i128], step: Int) -> Edge {
+  Link { from: follower, to: leader, length: slack } = link
+  leader_moved = rounded[leader] * step - @offset_ticks[leader]
+  follower_moved = rounded[follower] * step - @offset_ticks[follower]
+
+  // No delay could use more slack than this, and the rest might be too large for the search.
+  usable_slack = min(slack, i128(max_delay + 1) * step)
+  steps = Int(steps_to_cover(leader_moved - follower_moved - usable_slack, step))
+  match @goal {
+    :highest => Edge { from: leader, to: follower, duration: steps }
+    :lowest => Edge { from: follower, to: leader, duration: -steps }
+  }
+}
+
+// The fewest steps to put off each node that make up every shortfall, and move no fixed node.
+fn fewest_delays(node_count: Size, shortfalls: [Edge], goal: Goal, fixed_nodes: [Int]) -> List<i128>
+    fails StepError {
+  base = match howard.search(node_count, shortfalls, goal) {
+    :unconstrained(offsets) => offsets.ticks
+    :deadlock(cycle) => fail :cycle_not_met(cycle)
+    :paced(_, _) => panic("no shortfall reaches back a round")
+  }
+
+  unmoved = fixed_nodes.map(node => FixedStart { node, offset: 0 })
+  earliest.with_fixed_starts(shortfalls, Fraction(0), goal, unmoved, base) catch clash {
+    index = fixed_nodes.find(clash.node) else panic("a clash is at a fixed node")
+    fail :start_pushed(index, clash.chain)
+  }
 }

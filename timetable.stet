@@ -8,7 +8,9 @@ part steps, proofs/timetable
 import ./bounds
 import ./components
 import ./cycles { Candidate, spare_ticks }
+import ./earliest
 import ./fraction { Fraction }
+import ./howard
 import ./input { Edge, Goal }
 import ./links { Link, Links, Routes, unreached }
 import ./pushes
@@ -18,6 +20,7 @@ import ./request { FixedStart, Request }
 pub type Timetable {
   pub readonly period: Fraction,
   pub readonly critical_edges: List<Int>,  // All whose margin is 0, in rising order.
+  goal: Goal,
   fixed_nodes: List<Int>,
   offset_ticks: List<i128>,
   room: Routes,        // How far each node can be put off.
@@ -25,7 +28,7 @@ pub type Timetable {
   internal readonly asked: ProofOnly<Request>,
 }
   claim @asked.is_valid() and @period == @asked.period and @asked.has_earliest(@offset_ticks)
-  claim @slack_links.node_count == @asked.node_count
+  claim @goal == @asked.goal and @slack_links.node_count == @asked.node_count
   claim pushes.are_backward(@slack_links.all, @asked.edges, @offset_ticks, @period, @asked.goal)
   claim @fixed_nodes == @asked.fixed.map(start => start.node)
   claim is_room(@room, @fixed_nodes, @slack_links)
@@ -52,6 +55,7 @@ internal fn Timetable.new(
   Timetable {
     period,
     critical_edges,
+    goal,
     fixed_nodes,
     offset_ticks,
     room,
