@@ -1,6 +1,7 @@
-// Compares `plan` with a slow model, which delays nodes until no rule is broken, in big integers.
+// Compares `plan`, and a timetable's offsets in steps, with a slow model. That delays nodes until
+// no rule is broken, in big integers.
 import big { Integer }
-import pace { Clash, Edge, FixedStart, Fraction, Goal, Timetable }
+import pace { Clash, Edge, FixedStart, Fraction, Goal, StepError, Timetable }
 import random { Rng }
 
 data Request {
@@ -246,4 +247,123 @@ test "the largest requests that are allowed agree with the model" (goal: Goal) {
     goal,
     fixed: [FixedStart { node: each(0..3), offset: most - 2 - numerator }],
   })
+}
+
+fn rounded_up(time: Integer, step: Integer) -> Integer {
+  (time.div_rounded(step, :ceiling) else panic("the step is 0")).mul(step)
+}
+
+// The earliest multiples of the step that work and aren't before these offsets, if any do.
+fn Model.earliest_on(self, step: Integer, exact: [Integer]) -> List<Integer>? {
+  var offsets = exact.map(offset => rounded_up(offset, step))
+  for _ in 0..=@node_count {
+    for rule in @rules {
+      spare = rule.spare_time(offsets)
+      if spare.negative {
+        offsets[rule.later] = rounded_up(offsets[rule.later].sub(spare), step)
+      }
+    }
+  }
+
+  works = @rules.all(rule => not rule.spare_time(offsets).negative)
+    and @pins.all(((node, time)) => offsets[node] == time)
+  if works { offsets } else { none }
+}
+
+// The nodes along a path, which has to be in the graph.
+fn Request.nodes_along(self, path: [Int]) -> List<Int> {
+  nodes = [@edges[path[0]].from] + path.map(index => @edges[index].to)
+  for at, index in path { expect @edges[index].from == nodes[at] }
+  nodes
+}
+
+fn expect_real_fault(request: Request, step: Int, exact: [Integer], problem: StepError) {
+  model = request.model()
+  match problem {
+    :step_below_one => expect step < 1
+    :period_off_step =>
+      expect request.period.numerator % (i128(step) * request.period.denominator) != 0
+    :start_off_step(index) => expect request.fixed[index].offset % step != 0
+    :cycle_not_met(cycle) => {
+      nodes = request.nodes_along(cycle)
+      expect nodes.last() == nodes[0] and Set.of(nodes).size == cycle.size
+      expect cycle.min() == cycle[0]
+      alone = Model { ..model, rules: cycle.map(index => model.rules[index]), pins: [] }
+      expect alone.earliest_on(request.whole(step), exact) is none
+    }
+    :start_pushed(index, chain) => {
+      nodes = request.nodes_along(chain)
+      expect Set.of(nodes).size == nodes.size
+      expect request.fixed[index].node
+        == nodes[if request.goal == :highest { chain.size } else { 0 }]
+      alone = Model { ..model, rules: chain.map(at => model.rules[at]), pins: [model.pins[index]] }
+      expect alone.earliest_on(request.whole(step), exact) is none
+    }
+  }
+}
+
+fn expect_steps_agree(request: Request, step: Int) {
+  Request { node_count, edges, period, goal, fixed } = request
+  :planned(found) = pace.plan(node_count, edges, period, goal, fixed) else return
+  model = request.model()
+  exact = model.earliest() else panic("no timetable works")
+  offsets = found.offsets_in_steps(step) catch problem {
+    expect_real_fault(request, step, exact, problem)
+    return
+  }
+
+  expect step >= 1 and period.denominator == 1 and period.numerator % step == 0
+  scaled = offsets.map(offset => request.scaled(Fraction(offset)))
+  expect model.earliest_on(request.whole(step), exact) == scaled
+
+  // Nothing is put off unless plain rounding breaks an edge.
+  plain = exact.map(offset => rounded_up(offset, request.whole(step)))
+  expect (scaled == plain) == model.rules.all(rule => not rule.spare_time(plain).negative)
+}
+
+test "any small step agrees with the model" (
+  items: [(Node, Node, Small, Few)],
+  period: (Small, Few),
+  goal: Goal,
+  start: (Node, Small)?,
+) {
+  request = Request {
+    node_count: 4,
+    edges: items.map(((from, to, duration, rounds)) => Edge { from, to, duration, rounds }),
+    period: Fraction(3 * period.0, period.1 + 1),
+    goal,
+    fixed: if start is some((node, offset)) {
+      [FixedStart { node, offset: offset + 4 }]
+    } else {
+      []
+    },
+  }
+
+  for step in -1..=6 { expect_steps_agree(request, step) }
+}
+
+test "steps that fit a period near the graph's own agree with the model" (seed: Int, goal: Goal) {
+  var rng = random.new(seed)
+  for _ in 0..30 {
+    (node_count, step) = (rng.between(1, 9), rng.between(2, 9))
+    edges = drawn_edges(node_count, rng.between(1, 30), 2, edit rng)
+    own = if pace.solve(node_count, edges, goal) is :paced(best) { best.period.floor() } else { 0 }
+    period = Fraction((own / step + rng.between(-2, 2)) * step)
+    fixed = drawn_starts(node_count, 6, edit rng)
+      .map(start => FixedStart { ..start, offset: start.offset * step })
+    expect_steps_agree(Request { node_count, edges, period, goal, fixed }, step)
+  }
+}
+
+test "steps of any size under 2^60 agree with the model" (seed: Int, goal: Goal) {
+  var rng = random.new(seed)
+  for _ in 0..30 {
+    sizes = List.filled_by(5, _ => (1 << if rng.chance(0.5) { 60 } else { rng.between(4, 60) }) - 1)
+    (node_count, step) = (rng.between(1, 4), rng.between(1, sizes[2]))
+    edges = drawn_edges(node_count, sizes[0] / 8, sizes[1] / 8, edit rng)
+    period = Fraction(rng.between(-sizes[3], sizes[3]) / step * step)
+    fixed = drawn_starts(node_count, sizes[4], edit rng)
+      .map(start => FixedStart { ..start, offset: start.offset / step * step })
+    expect_steps_agree(Request { node_count, edges, period, goal, fixed }, step)
+  }
 }
