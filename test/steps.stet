@@ -1,0 +1,81 @@
+// Asks timetables of 200,000 nodes for their offsets in steps, and checks them and the time taken.
+import pace { Edge, Fraction, Goal, Timetable }
+import random
+import ../bench/shapes { Shape }
+
+const node_count = 200_000
+const step = 60
+
+fn main() -> u8 {
+  var is_right = check_ring()
+  for shape in [Shape.line, Shape.backlog, Shape.kanban, Shape.stages, Shape.acyclic] {
+    edges = shape.edges(node_count)
+    for goal in Goal.all {
+      if not check(shape.name, edges, goal) { is_right = false }
+    }
+  }
+
+  // A search of this line is slow at some periods.
+  var rng = random.new(46)
+  if not check("line 46", shapes.drawn_line(node_count, edit rng), :highest) { is_right = false }
+  if is_right { 0 } else { 1 }
+}
+
+fn check_ring() -> Bool {
+  var edges = List.filled_by(node_count, node => Edge {
+    from: node,
+    to: (node + 1) % node_count,
+    duration: if node == 0 { 45 } else { 60 },
+    rounds: Int(node == node_count - 1),
+  })
+
+  period = Fraction(12_000_000)
+  minutes = List.filled_by(node_count, node => i128(node) * 60)
+  is_on_minutes = planned(edges, period, :highest).offsets_in_steps(step) == minutes
+
+  // With every trip that short, each node has to put off all those after it.
+  for edit edge in edges { edge.duration = 45 }
+  is_put_off = planned(edges, period, :highest).offsets_in_steps(step) == minutes
+
+  // A minute less is plenty for the exact offsets, but not for these.
+  _ = planned(edges, Fraction(11_999_940), :highest).offsets_in_steps(step) catch problem {
+    is_whole_ring = problem is :cycle_not_met(cycle) and cycle.size == node_count
+    if is_on_minutes and is_put_off and is_whole_ring { return true }
+  }
+
+  Log.line("the ring's offsets are wrong")
+  false
+}
+
+fn planned(edges: [Edge], period: Fraction, goal: Goal) -> Timetable {
+  outcome = pace.plan(node_count, edges, period, goal) catch problem { panic("{problem}") }
+  :planned(found) = outcome else panic("expected a timetable")
+  found
+}
+
+// Plans at a period that's a few steps easier than the graph's own, which leaves room to round.
+fn check(name: Str, edges: [Edge], goal: Goal) -> Bool {
+  outcome = pace.solve(node_count, edges, goal) catch problem { panic("{problem}") }
+  own = if outcome is :paced(best) { best.period.floor() } else { 0 }
+  period = (own / step + if goal == :highest { 4 } else { -4 }) * step
+  start = Clock.monotonic()
+  found = planned(edges, Fraction(period), goal)
+  ready = Clock.monotonic()
+  offsets = found.offsets_in_steps(step) catch problem { panic("{name}: {problem}") }
+  taken = Clock.monotonic() - ready
+
+  is_right = offsets.size == node_count
+    and offsets.all(offset => offset >= 0 and offset % step == 0)
+    and edges.all(edge => {
+      gap = offsets[edge.to] + period * edge.rounds - offsets[edge.from]
+      if goal == :highest { gap >= edge.duration } else { gap <= edge.duration }
+    })
+
+  // It takes up to three times as long as planning. The rest allows for a busy machine.
+  is_fast = taken < (ready - start) * 6 + 2s
+  if not (is_right and is_fast) {
+    Log.line("{name}: {if is_right { "right" } else { "wrong" }} {goal.name} offsets in {taken}")
+  }
+
+  is_right and is_fast
+}
