@@ -72,6 +72,12 @@ fn Timetable.shortfall(self, link: Link, rounded: [i128], step: Int) -> Edge {
 // The fewest steps to put off each node that make up every shortfall, and move no fixed node.
 fn fewest_delays(node_count: Size, shortfalls: [Edge], goal: Goal, fixed_nodes: [Int]) -> List<i128>
     fails StepError {
+  is_any_broken = shortfalls.any(edge => match goal {
+    :highest => edge.duration > 0
+    :lowest => edge.duration < 0
+  })
+
+  if not is_any_broken { return List.filled(node_count, 0) }
   base = match howard.search(node_count, shortfalls, goal) {
     :unconstrained(offsets) => offsets.ticks
     :deadlock(cycle) => fail :cycle_not_met(cycle)
