@@ -127,6 +127,11 @@ pub spec data Candidate { offsets: List<Int>, parts_per_tick: Int }
 
 pub spec fn Candidate.offset(self, node: Int) -> Int { @offsets.get(node) else 0 }
 
+// Each offset is a whole multiple of this many ticks.
+pub spec fn Candidate.is_on_step(self, step: Int) -> Bool {
+  step >= 1 and @parts_per_tick == 1 and every offset in @offsets { offset % step == 0 }
+}
+
 // It starts nothing before 0, and satisfies every edge at this period.
 pub spec fn Candidate.works(self, edges: [Edge], period: Fraction, goal: Goal) -> Bool {
   @parts_per_tick > 0 and (every offset in @offsets { offset >= 0 }) and every edge in edges {

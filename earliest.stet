@@ -73,6 +73,12 @@ pub fn with_fixed_starts(
   claim never panics
   claim terminates
   claim if succeeds { asked.has_earliest(result) }
+  claim if succeeds and period.numerator == 0 and period.denominator == 1 {
+    every offset in result {
+      offset <= request.latest_of(fixed) + pushes.total_push(edges, goal)
+    }
+  }
+
   claim if fails clash { clash.is_true_of(asked) }
 
   proof request.floors_are_bounded(base.size, edges, period, fixed)
@@ -103,6 +109,7 @@ pub fn with_fixed_starts(
   }
 
   proof offsets_are_earliest(placed)
+  proof offsets_are_within_push(placed)
   offsets
 }
 

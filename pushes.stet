@@ -5,6 +5,7 @@
 
 part proofs/pushes
 
+import ./bounds
 import ./checks
 import ./cycles { meets_every_edge, spare_ticks, ticks_along, ticks_needed }
 import ./fraction { Fraction }
@@ -67,5 +68,21 @@ pub spec fn push_along(edges: [Edge], path: [Int], period: Fraction, goal: Goal)
   match goal {
     :highest => ticks_along(edges, path, period)
     :lowest => -ticks_along(edges, path, period)
+  }
+}
+
+// How far an edge's duration puts its follower after its leader.
+pub spec fn push_of(edge: Edge, goal: Goal) -> Int {
+  match goal {
+    :highest => edge.duration
+    :lowest => -edge.duration
+  }
+}
+
+// The most that the durations along any chain can push.
+pub spec fn total_push(edges: [Edge], goal: Goal) -> Int {
+  match goal {
+    :highest => bounds.positive_total(edges)
+    :lowest => bounds.negative_total(edges)
   }
 }

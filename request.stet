@@ -149,6 +149,31 @@ pub spec fn Request.has_earliest(self, offsets: [i128]) -> Bool {
     }
 }
 
+// The period and the fixed starts are multiples of the step. A tick is then one whole unit.
+pub spec fn Request.fits_step(self, step: Int) -> Bool {
+  step >= 1
+    and @period.denominator == 1
+    and @period.numerator % step == 0
+    and every start in @fixed { start.offset % step == 0 }
+}
+
+// These offsets are on the step and work, and no others on it that work start any node sooner.
+pub spec fn Request.has_earliest_on(self, step: Int, offsets: [i128]) -> Bool {
+  own = Candidate { offsets: offsets.map(offset => offset + 0), parts_per_tick: 1 }
+  offsets.size == @node_count and own.is_on_step(step) and @allows(own) and every other: Candidate {
+    if other.is_on_step(step) and @allows(other) {
+      every node, offset in offsets { offset <= other.offset(node) }
+    }
+  }
+}
+
+// The candidate breaks none of these edges.
+pub spec fn Request.keeps_path(self, other: Candidate, path: [Int]) -> Bool {
+  every index in path {
+    0 <= index < @edges.size and @spare_parts(other, @edges[index]) >= 0
+  }
+}
+
 // Some timetable that works gives the node this offset.
 pub spec fn Request.allows_offset(self, node: Int, time: Fraction) -> Bool {
   any other: Candidate {

@@ -31,6 +31,18 @@ pub StepError is Shown {
 // The earliest offsets that work and are all multiples of the step. Each is the node's offset
 // rounded up, unless an edge needs it to be later.
 pub fn Timetable.offsets_in_steps(self, step: Int) -> List<i128> fails StepError uses nothing {
+  claim never panics
+  claim terminates
+  claim if succeeds {
+    @asked.fits_step(step) and @asked.has_earliest_on(step, result)
+  }
+
+  claim if succeeds {
+    every node, offset in result { offset >= @offset_ticks[node] }
+  }
+
+  claim if fails problem { problem.is_true_of(self, step) }
+
   if step < 1 { fail :step_below_one }
   if @period.denominator != 1 or @period.numerator % step != 0 { fail :period_off_step }
 
@@ -41,12 +53,63 @@ pub fn Timetable.offsets_in_steps(self, step: Int) -> List<i128> fails StepError
 
   rounded = @offset_ticks.map(offset => steps_to_cover(offset, step))
   shortfalls = @slack_links.all.map(link => @shortfall(link, rounded, step))
-  delays = fewest_delays(rounded.size, shortfalls, @goal, @fixed_nodes)
-  List.filled_by(rounded.size, node => (rounded[node] + delays[node]) * step)
+  spec rounding = Rounding { found: self, step, rounded, shortfalls }
+  prove rounding.is_right()
+  delays = fewest_delays(rounded.size, shortfalls, @goal, @fixed_nodes) catch problem {
+    proof fault_is_real(rounding, problem)
+    fail problem
+  }
+
+  proof delays_fit(rounding, delays)
+  offsets = List.filled_by(rounded.size, node => (rounded[node] + delays[node]) * step)
+  proof delays_are_earliest(rounding, delays, offsets)
+  offsets
+}
+
+internal spec fn StepError.is_true_of(self, found: Timetable, step: Int) -> Bool {
+  asked = found.asked
+  match self {
+    :step_below_one => step < 1
+    :period_off_step =>
+      step >= 1 and (asked.period.denominator != 1 or asked.period.numerator % step != 0)
+    :start_off_step(index) =>
+      step >= 1 and asked.fixed.get(index) is some(start) and start.offset % step != 0
+    :cycle_not_met(cycle) => asked.fits_step(step)
+      and cycles.is_simple_cycle(asked.edges, cycle)
+      and cycles.begins_at_lowest(cycle)
+      and every other: Candidate {
+        if other.is_on_step(step) { not asked.keeps_path(other, cycle) }
+      }
+    :start_pushed(index, chain) => asked.fits_step(step)
+      and asked.fixed.get(index) is some(start)
+      and is_chain_to(asked.edges, chain, start.node, asked.goal)
+      and every other: Candidate {
+        source = source_of(asked.edges, chain, asked.goal)
+        if other.is_on_step(step)
+            and other.offset(source) >= (found.offset_ticks.get(source) else 0)
+            and asked.keeps_path(other, chain) {
+          other.offset(start.node) > start.offset
+        }
+      }
+  }
+}
+
+// A path that visits no node twice, and whose last follower is this node.
+internal spec fn is_chain_to(edges: [Edge], chain: [Int], node: Int, goal: Goal) -> Bool {
+  if chain.is_empty() or not cycles.is_path(edges, chain) { return false }
+  nodes = [edges[chain[0]].from] + chain.map(index => edges.get(index)?.to else 0)
+  cycles.has_no_repeats(nodes) and node == nodes[if goal == :highest { chain.size } else { 0 }]
+}
+
+// A chain's first leader, which its push comes from.
+internal spec fn source_of(edges: [Edge], chain: [Int], goal: Goal) -> Int {
+  if chain.is_empty() or not cycles.is_path(edges, chain) { return 0 }
+  if goal == :highest { edges[chain[0]].from } else { edges[chain[chain.size - 1]].to }
 }
 
 fn steps_to_cover(time: i128, step: Int) -> i128 {
   require step > 0
+  claim (result - 1) * step < time <= result * step
 
   time.div_round(step, :ceiling) else never
 }
@@ -56,6 +119,11 @@ const max_delay = 1 << 30
 
 // An edge in the same direction as the caller's, which makes up for what rounding took from it.
 fn Timetable.shortfall(self, link: Link, rounded: [i128], step: Int) -> Edge {
+  proved require @is_rounded(rounded, step) and link.length >= 0
+  proved require 0 <= link.from < rounded.size and 0 <= link.to < rounded.size
+  claim never panics
+  claim @is_shortfall(result, link, rounded, step)
+
   Link { from: follower, to: leader, length: slack } = link
   leader_moved = rounded[leader] * step - @offset_ticks[leader]
   follower_moved = rounded[follower] * step - @offset_ticks[follower]
@@ -72,21 +140,40 @@ fn Timetable.shortfall(self, link: Link, rounded: [i128], step: Int) -> Edge {
 // The fewest steps to put off each node that make up every shortfall, and move no fixed node.
 fn fewest_delays(node_count: Size, shortfalls: [Edge], goal: Goal, fixed_nodes: [Int]) -> List<i128>
     fails StepError {
+  spec graph = Shortfalls { node_count, edges: shortfalls, goal, fixed_nodes }
+
+  proved require graph.is_valid()
+  claim never panics
+  claim terminates
+  claim if succeeds { graph.has_fewest(result) }
+  claim if fails problem { graph.has_fault(problem) }
+
   is_any_broken = shortfalls.any(edge => match goal {
     :highest => edge.duration > 0
     :lowest => edge.duration < 0
   })
 
   if not is_any_broken { return List.filled(node_count, 0) }
+  proof totals_are_small(shortfalls, goal)
   base = match howard.search(node_count, shortfalls, goal) {
     :unconstrained(offsets) => offsets.ticks
-    :deadlock(cycle) => fail :cycle_not_met(cycle)
+    :deadlock(cycle) => {
+      proof deadlock_is_fault(graph, cycle)
+      fail :cycle_not_met(cycle)
+    }
     :paced(_, _) => panic("no shortfall reaches back a round")
   }
 
-  unmoved = fixed_nodes.map(node => FixedStart { node, offset: 0 })
-  earliest.with_fixed_starts(shortfalls, Fraction(0), goal, unmoved, base) catch clash {
+  (period, unmoved) = (Fraction(0), fixed_nodes.map(node => FixedStart { node, offset: 0 }))
+  spec asked = Request { node_count, edges: shortfalls, period, goal, fixed: unmoved }
+  prove graph.is_asked_by(asked)
+  proof can_be_planned(graph, asked, base)
+  delays = earliest.with_fixed_starts(shortfalls, period, goal, unmoved, base) catch clash {
     index = fixed_nodes.find(clash.node) else panic("a clash is at a fixed node")
+    proof clash_is_fault(graph, asked, clash)
     fail :start_pushed(index, clash.chain)
   }
+
+  proof earliest_are_fewest(graph, asked, delays)
+  delays
 }

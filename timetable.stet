@@ -3,7 +3,7 @@
 // A timetable *works* if it has this period, keeps every edge and fixed start, and has no negative
 // offset.
 
-part steps, proofs/timetable
+part steps, proofs/steps, proofs/timetable
 
 import ./bounds
 import ./components

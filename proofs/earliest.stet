@@ -88,6 +88,24 @@ proof fn offsets_are_small(placed: Placement) {
   }
 }
 
+// At a period of 0, only the durations push.
+proof fn offsets_are_within_push(placed: Placement) {
+  require placed.is_right()
+
+  spec asked = placed.asked
+  spec most = request.latest_of(asked.fixed) + pushes.total_push(asked.edges, asked.goal)
+
+  claim every node in 0..asked.node_count {
+    if asked.period.numerator == 0 and asked.period.denominator == 1 {
+      placed.offsets[node] <= most
+    }
+  } by {
+    request.floors_are_bounded(asked.node_count, asked.edges, asked.period, asked.fixed)
+    route_sets_offset(placed, node)
+    bounds.duration_is_within_signs(asked.edges, placed.route(node))
+  }
+}
+
 proof fn route_is_clash(placed: Placement, node: Int) {
   require placed.is_right(), 0 <= node < placed.asked.node_count
   require any start in placed.asked.fixed { start.node == node }

@@ -1,0 +1,467 @@
+part of timetable
+
+// First, the graph of shortfalls by itself. Here a candidate holds each node's delay, in steps.
+
+spec data Shortfalls { node_count: Int, edges: List<Edge>, goal: Goal, fixed_nodes: List<Int> }
+
+spec fn is_small_push(edge: Edge, goal: Goal) -> Bool {
+  edge.rounds == 0 and -max_delay - 1 <= pushes.push_of(edge, goal) <= 1
+}
+
+spec fn Shortfalls.is_valid(self) -> Bool {
+  0 <= @node_count <= 1 << 30
+    and @edges.size <= 1 << 30
+    and input.is_well_formed(@node_count, @edges)
+    and (every edge in @edges { is_small_push(edge, @goal) })
+    and (every node in @fixed_nodes { 0 <= node < @node_count })
+    and cycles.has_no_repeats(@fixed_nodes)
+}
+
+// How much further the edge's follower is put off than its leader.
+spec fn lead_in(delays: Candidate, edge: Edge, goal: Goal) -> Int {
+  match goal {
+    :highest => delays.offset(edge.to) - delays.offset(edge.from)
+    :lowest => delays.offset(edge.from) - delays.offset(edge.to)
+  }
+}
+
+// All that's known of delays that keep the caller's edge, since some of its slack may be left out.
+spec fn may_keep(delays: Candidate, edge: Edge, goal: Goal) -> Bool {
+  lead_in(delays, edge, goal) >= pushes.push_of(edge, goal)
+    or pushes.push_of(edge, goal) <= -max_delay
+}
+
+spec fn Shortfalls.may_keep_path(self, delays: Candidate, path: [Int]) -> Bool {
+  every index in path {
+    0 <= index < @edges.size and may_keep(delays, @edges[index], @goal)
+  }
+}
+
+spec fn Shortfalls.may_allow(self, delays: Candidate) -> Bool {
+  (every node in 0..@node_count { delays.offset(node) >= 0 })
+    and every edge in @edges { may_keep(delays, edge, @goal) }
+}
+
+spec fn Shortfalls.has_fewest(self, delays: [i128]) -> Bool {
+  delays.size == @node_count
+    and input.is_well_formed(@node_count, @edges)
+    and (every delay in delays { 0 <= delay <= max_delay })
+    and (every node in @fixed_nodes { delays.get(node) == 0 })
+    and (every edge in @edges {
+      delays[pushes.follower(edge, @goal)] - delays[pushes.leader(edge, @goal)]
+        >= pushes.push_of(edge, @goal)
+    })
+    and every other: Candidate {
+      if @may_allow(other) {
+        every node, delay in delays { delay <= other.offset(node) }
+      }
+    }
+}
+
+spec fn Shortfalls.is_broken_cycle(self, cycle: [Int]) -> Bool {
+  cycles.is_simple_cycle(@edges, cycle)
+    and cycles.begins_at_lowest(cycle)
+    and every other: Candidate { not @may_keep_path(other, cycle) }
+}
+
+spec fn Shortfalls.is_pushing_chain(self, chain: [Int], node: Int) -> Bool {
+  is_chain_to(@edges, chain, node, @goal) and every other: Candidate {
+    if @may_keep_path(other, chain) {
+      other.offset(node) > other.offset(source_of(@edges, chain, @goal))
+    }
+  }
+}
+
+spec fn Shortfalls.has_fault(self, problem: StepError) -> Bool {
+  match problem {
+    :cycle_not_met(cycle) => @is_broken_cycle(cycle)
+    :start_pushed(index, chain) =>
+      @fixed_nodes.get(index) is some(node) and @is_pushing_chain(chain, node)
+    else => false
+  }
+}
+
+// The request is for this graph at a period of 0, with its fixed nodes at 0.
+spec fn Shortfalls.is_asked_by(self, asked: Request) -> Bool {
+  asked.node_count == @node_count
+    and asked.edges == @edges
+    and asked.goal == @goal
+    and asked.period.numerator == 0
+    and asked.period.denominator == 1
+    and asked.fixed.size == @fixed_nodes.size
+    and every at, start in asked.fixed { start.node == @fixed_nodes[at] and start.offset == 0 }
+}
+
+proof fn totals_are_small(edges: [Edge], goal: Goal) {
+  require every edge in edges { is_small_push(edge, goal) }
+  claim input.total_duration(edges) <= edges.size * (max_delay + 1)
+  claim edges.sum(edge => edge.rounds) == 0
+  claim pushes.total_push(edges, goal) <= edges.size
+
+  if edges.size > 0 { totals_are_small(edges[..edges.size - 1], goal) }
+}
+
+proof fn can_be_planned(graph: Shortfalls, asked: Request, base: [i128]) {
+  require graph.is_valid(), graph.is_asked_by(asked)
+  claim asked.is_valid() and request.latest_of(asked.fixed) == 0
+  claim bounds.has_small_steps(asked.edges, asked.period)
+
+  totals_are_small(graph.edges, graph.goal)
+  bounds.signs_add_up(graph.edges)
+}
+
+spec fn Shortfalls.push_along(self, path: [Int]) -> Int {
+  duration = cycles.duration_of(@edges, path)
+  if @goal == :highest { duration } else { -duration }
+}
+
+// Delays that keep a path make up all its shortfalls, unless one edge has slack for the whole path.
+proof fn path_adds_up(graph: Shortfalls, delays: Candidate, path: [Int]) {
+  require graph.is_valid(), path.size > 0, cycles.is_path(graph.edges, path)
+  require graph.may_keep_path(delays, path)
+
+  spec across =
+    delays.offset(graph.edges[path[path.size - 1]].to) - delays.offset(graph.edges[path[0]].from)
+  spec push = graph.push_along(path)
+
+  claim push <= path.size
+  claim push < path.size - max_delay
+    or push <= if graph.goal == :highest { across } else { -across }
+
+  spec rest = path[..path.size - 1]
+  spec last = graph.edges[path[path.size - 1]]
+  prove push == graph.push_along(rest) + pushes.push_of(last, graph.goal)
+  prove may_keep(delays, last, graph.goal) and is_small_push(last, graph.goal)
+  if path.size > 1 { path_adds_up(graph, delays, rest) }
+}
+
+proof fn deadlock_is_fault(graph: Shortfalls, cycle: [Int]) {
+  require graph.is_valid(), cycles.is_simple_cycle(graph.edges, cycle)
+  require cycles.is_deadlock(graph.edges, cycle, graph.goal), cycles.begins_at_lowest(cycle)
+  claim graph.is_broken_cycle(cycle)
+
+  prove cycles.has_no_repeats(cycle)
+
+  pigeonhole_in_range(cycle, index => index, 0, graph.edges.size)
+  prove every other: Candidate { not graph.may_keep_path(other, cycle) } by {
+    if graph.may_keep_path(other, cycle) { path_adds_up(graph, other, cycle) }
+  }
+}
+
+proof fn clash_is_fault(graph: Shortfalls, asked: Request, clash: earliest.Clash) {
+  require graph.is_valid(), graph.is_asked_by(asked), clash.is_true_of(asked)
+  claim graph.is_pushing_chain(clash.chain, clash.node)
+
+  spec chain = clash.chain
+  spec nodes = [graph.edges[chain[0]].from] + chain.map(index => graph.edges.get(index)?.to else 0)
+  prove every at in 0..chain.size { nodes[at + 1] == graph.edges[chain[at]].to }
+  prove cycles.has_no_repeats(chain)
+  pigeonhole_in_range(chain, index => index, 0, graph.edges.size)
+  prove graph.push_along(chain) > 0
+  prove every other: Candidate {
+    if graph.may_keep_path(other, chain) {
+      other.offset(clash.node) > other.offset(source_of(graph.edges, chain, graph.goal))
+    }
+  } by {
+    if graph.may_keep_path(other, chain) { path_adds_up(graph, other, chain) }
+  }
+}
+
+proof fn earliest_are_fewest(graph: Shortfalls, asked: Request, delays: [i128]) {
+  require graph.is_valid(), graph.is_asked_by(asked), asked.has_earliest(delays)
+  require every delay in delays { delay <= max_delay }
+  claim graph.has_fewest(delays)
+
+  prove every at in 0..graph.fixed_nodes.size { delays[asked.fixed[at].node] == 0 }
+  prove every other: Candidate {
+    if graph.may_allow(other) {
+      every node, delay in delays { delay <= other.offset(node) }
+    }
+  } by {
+    if graph.may_allow(other) { none_are_fewer(graph, asked, delays, other) }
+  }
+}
+
+// The lesser of each node's two delays is within `max_delay`, so it needs no slack that's left out.
+proof fn none_are_fewer(graph: Shortfalls, asked: Request, delays: [i128], other: Candidate) {
+  require graph.is_valid(), graph.is_asked_by(asked), asked.has_earliest(delays)
+  require every delay in delays { delay <= max_delay }
+  require graph.may_allow(other)
+  claim every node, delay in delays { delay <= other.offset(node) }
+
+  spec lesser = Candidate {
+    offsets: range_list(0, delays.size)
+      .map(node => min((delays.get(node) else 0) + 0, other.offset(node))),
+    parts_per_tick: 1,
+  }
+
+  prove every node in 0..delays.size {
+    lesser.offset(node) == min(delays[node], other.offset(node))
+  }
+
+  prove every edge in graph.edges {
+    lead_in(lesser, edge, graph.goal) >= pushes.push_of(edge, graph.goal)
+  } by {
+    prove cycles.spare_ticks(edge, delays, asked.period, graph.goal) >= 0
+    prove may_keep(other, edge, graph.goal)
+  }
+
+  prove asked.allows(lesser)
+}
+
+// Next, what those delays mean for the timetable.
+
+// Each offset is rounded up to this many steps.
+spec fn Timetable.is_rounded(self, rounded: [i128], step: Int) -> Bool {
+  step >= 1
+    and rounded.size == @offset_ticks.size
+    and every node, steps in rounded { 0 <= steps * step - @offset_ticks[node] < step }
+}
+
+// The edge's push is the fewest steps that leave the link any slack, unless it has plenty.
+spec fn Timetable.is_shortfall(self, edge: Edge, link: Link, rounded: [i128], step: Int) -> Bool {
+  push = pushes.push_of(edge, @goal)
+  taken = (rounded.get(link.to) else 0) * step
+    - (@offset_ticks.get(link.to) else 0)
+    - (rounded.get(link.from) else 0) * step
+    + (@offset_ticks.get(link.from) else 0)
+  pushes.leader(edge, @goal) == link.to
+    and pushes.follower(edge, @goal) == link.from
+    and is_small_push(edge, @goal)
+    and taken - link.length <= push * step
+    and (push <= -max_delay or (push - 1) * step < taken - link.length)
+}
+
+// What `offsets_in_steps` works out before it searches.
+spec data Rounding { found: Timetable, step: Int, rounded: List<i128>, shortfalls: List<Edge> }
+
+spec fn Rounding.graph(self) -> Shortfalls {
+  Shortfalls {
+    node_count: @rounded.size,
+    edges: @shortfalls,
+    goal: @found.goal,
+    fixed_nodes: @found.fixed_nodes,
+  }
+}
+
+spec fn Rounding.is_right(self) -> Bool {
+  @found.asked.fits_step(@step)
+    and @step < 1 << 63
+    and @found.is_rounded(@rounded, @step)
+    and @shortfalls.size == @found.slack_links.all.size
+    and every index, edge in @shortfalls {
+      @found.is_shortfall(edge, @found.slack_links.all[index], @rounded, @step)
+    }
+}
+
+// The candidate is the rounded offsets, put off by these delays.
+spec fn Rounding.is_delayed_by(self, other: Candidate, delays: Candidate) -> Bool {
+  other.parts_per_tick == 1 and every node, steps in @rounded {
+    other.offset(node) == (steps + delays.offset(node)) * @step
+  }
+}
+
+spec fn Rounding.delays_in(self, other: Candidate) -> Candidate {
+  Candidate {
+    offsets: range_list(0, @rounded.size)
+      .map(node => other.offset(node) / max(@step, 1) - (@rounded.get(node) else 0)),
+    parts_per_tick: 1,
+  }
+}
+
+proof fn steps_are_delays(rounding: Rounding, other: Candidate) {
+  require rounding.is_right(), other.is_on_step(rounding.step)
+  claim rounding.is_delayed_by(other, rounding.delays_in(other))
+}
+
+// A node that isn't early has no negative delay, and one with a delay is later than its offset.
+proof fn delay_has_sign(rounding: Rounding, other: Candidate, delays: Candidate, node: Int) {
+  require rounding.is_right(), rounding.is_delayed_by(other, delays)
+  require 0 <= node < rounding.rounded.size
+
+  spec exact = rounding.found.offset_ticks[node]
+
+  claim (delays.offset(node) >= 0) == (other.offset(node) >= exact)
+  claim if delays.offset(node) > 0 { other.offset(node) > exact }
+  claim if delays.offset(node) == 0 and exact % rounding.step == 0 { other.offset(node) == exact }
+
+  scale_down(0, delays.offset(node), rounding.step)
+  scale_down(delays.offset(node), -1, rounding.step)
+  scale_down(1, delays.offset(node), rounding.step)
+}
+
+proof fn shortfall_is_edge(rounding: Rounding, other: Candidate, delays: Candidate, index: Int) {
+  require rounding.is_right(), rounding.is_delayed_by(other, delays)
+  require 0 <= index < rounding.shortfalls.size
+
+  spec found = rounding.found
+  spec shortfall = rounding.shortfalls[index]
+  spec lead = lead_in(delays, shortfall, found.goal)
+  spec push = pushes.push_of(shortfall, found.goal)
+  spec spare = found.asked.spare_parts(other, found.asked.edges[index])
+
+  claim if lead >= push { spare >= 0 }
+  claim if spare >= 0 { may_keep(delays, shortfall, found.goal) }
+
+  spec link = found.slack_links.all[index]
+  prove found.is_shortfall(shortfall, link, rounding.rounded, rounding.step)
+  prove lead == delays.offset(link.from) - delays.offset(link.to)
+  delays_set_spare(found, other, index)
+  prove other.offset(link.from)
+    == (rounding.rounded[link.from] + delays.offset(link.from)) * rounding.step
+  prove other.offset(link.to)
+    == (rounding.rounded[link.to] + delays.offset(link.to)) * rounding.step
+  scale_down(push, lead, rounding.step)
+  scale_down(lead, push - 1, rounding.step)
+}
+
+proof fn path_is_kept(rounding: Rounding, other: Candidate, path: [Int]) {
+  require rounding.is_right(), other.is_on_step(rounding.step)
+  require rounding.found.asked.keeps_path(other, path)
+  claim rounding.graph().may_keep_path(rounding.delays_in(other), path)
+
+  steps_are_delays(rounding, other)
+  prove every index in path {
+    may_keep(rounding.delays_in(other), rounding.shortfalls[index], rounding.found.goal)
+  } by {
+    shortfall_is_edge(rounding, other, rounding.delays_in(other), index)
+  }
+}
+
+proof fn has_same_ends(rounding: Rounding) {
+  require rounding.is_right()
+
+  spec edges = rounding.found.asked.edges
+
+  claim rounding.shortfalls.size == edges.size and every index, edge in rounding.shortfalls {
+    edge.from == edges[index].from and edge.to == edges[index].to
+  }
+}
+
+proof fn cycle_is_not_met(rounding: Rounding, cycle: [Int]) {
+  require rounding.is_right(), rounding.graph().is_broken_cycle(cycle)
+
+  spec asked = rounding.found.asked
+
+  claim cycles.is_simple_cycle(asked.edges, cycle) by { has_same_ends(rounding) }
+  claim every other: Candidate {
+    if other.is_on_step(rounding.step) { not asked.keeps_path(other, cycle) }
+  } by {
+    if other.is_on_step(rounding.step) and asked.keeps_path(other, cycle) {
+      path_is_kept(rounding, other, cycle)
+    }
+  }
+}
+
+proof fn start_is_pushed(rounding: Rounding, chain: [Int], node: Int) {
+  require rounding.is_right(), rounding.graph().is_pushing_chain(chain, node)
+
+  spec found = rounding.found
+  spec source = source_of(found.asked.edges, chain, found.goal)
+
+  claim is_chain_to(found.asked.edges, chain, node, found.goal)
+  claim every other: Candidate {
+    if other.is_on_step(rounding.step)
+        and other.offset(source) >= (found.offset_ticks.get(source) else 0)
+        and found.asked.keeps_path(other, chain) {
+      other.offset(node) > (found.offset_ticks.get(node) else 0)
+    }
+  } by {
+    if other.is_on_step(rounding.step) and found.asked.keeps_path(other, chain) {
+      path_is_kept(rounding, other, chain)
+      steps_are_delays(rounding, other)
+      delay_has_sign(rounding, other, rounding.delays_in(other), source)
+      delay_has_sign(rounding, other, rounding.delays_in(other), node)
+    }
+  }
+
+  has_same_ends(rounding)
+  prove chain.map(index => rounding.shortfalls.get(index)?.to else 0)
+    == chain.map(index => found.asked.edges.get(index)?.to else 0)
+  prove source == source_of(rounding.shortfalls, chain, found.goal)
+}
+
+proof fn fault_is_real(rounding: Rounding, problem: StepError) {
+  require rounding.is_right(), rounding.graph().has_fault(problem)
+  claim problem.is_true_of(rounding.found, rounding.step)
+
+  if problem is :cycle_not_met(cycle) { cycle_is_not_met(rounding, cycle) }
+  if problem is :start_pushed(index, chain) {
+    start_is_pushed(rounding, chain, rounding.found.fixed_nodes[index])
+  }
+}
+
+proof fn delays_fit(rounding: Rounding, delays: [i128]) {
+  require rounding.is_right(), rounding.graph().has_fewest(delays)
+  claim every node, steps in rounding.rounded {
+    0 <= steps <= bounds.max_ticks
+      and 0 <= (steps + delays[node]) * rounding.step <= bounds.max_ticks + (1 << 94)
+  } by {
+    scale_down(delays[node], max_delay, rounding.step)
+  }
+}
+
+proof fn delays_are_earliest(rounding: Rounding, delays: [i128], offsets: [i128]) {
+  require rounding.is_right(), rounding.graph().has_fewest(delays), offsets.size == delays.size
+  require every node, offset in offsets {
+    offset == (rounding.rounded[node] + delays[node]) * rounding.step
+  }
+
+  spec found = rounding.found
+  spec asked = found.asked
+
+  claim asked.has_earliest_on(rounding.step, offsets)
+  claim every node, offset in offsets { offset >= found.offset_ticks[node] }
+
+  spec own = Candidate { offsets: offsets.map(offset => offset + 0), parts_per_tick: 1 }
+  spec own_delays = Candidate { offsets: delays.map(delay => delay + 0), parts_per_tick: 1 }
+  prove rounding.is_delayed_by(own, own_delays)
+  prove every node, offset in offsets {
+    offset % rounding.step == 0 and offset >= found.offset_ticks[node]
+  } by {
+    delay_has_sign(rounding, own, own_delays, node)
+  }
+
+  prove every index in 0..asked.edges.size { asked.spare_parts(own, asked.edges[index]) >= 0 } by {
+    shortfall_is_edge(rounding, own, own_delays, index)
+  }
+
+  prove every at, start in asked.fixed { own.offset(start.node) == start.offset } by {
+    delay_has_sign(rounding, own, own_delays, found.fixed_nodes[at])
+  }
+
+  prove asked.allows(own)
+  prove every other: Candidate {
+    if other.is_on_step(rounding.step) and asked.allows(other) {
+      every node, offset in offsets { offset <= other.offset(node) }
+    }
+  } by {
+    if other.is_on_step(rounding.step) and asked.allows(other) {
+      none_are_earlier(rounding, delays, other)
+    }
+  }
+}
+
+proof fn none_are_earlier(rounding: Rounding, delays: [i128], other: Candidate) {
+  require rounding.is_right(), rounding.graph().has_fewest(delays)
+  require other.is_on_step(rounding.step), rounding.found.asked.allows(other)
+  claim every node, steps in rounding.rounded {
+    (steps + delays[node]) * rounding.step <= other.offset(node)
+  } by {
+    scale_down(delays[node], rounding.delays_in(other).offset(node), rounding.step)
+  }
+
+  spec others = rounding.delays_in(other)
+  steps_are_delays(rounding, other)
+  prove every node in 0..delays.size { others.offset(node) >= 0 } by {
+    delay_has_sign(rounding, other, others, node)
+  }
+
+  prove every index, edge in rounding.shortfalls {
+    may_keep(others, edge, rounding.found.goal)
+  } by {
+    shortfall_is_edge(rounding, other, others, index)
+  }
+
+  prove rounding.graph().may_allow(others)
+}
