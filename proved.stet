@@ -215,3 +215,52 @@ pub fn loop_is_the_same(
     :unconstrained => planned is :planned(_) | :clash(_)
   }
 }
+
+// Every node gets an offset on the step, and nobody is told to leave before the exact time.
+pub fn stepped_offset_is_never_early(
+  node_count: Size,
+  edges: [Edge],
+  period: Fraction,
+  goal: Goal,
+  fixed: [FixedStart],
+  step: Int,
+  node: Size,
+) -> Bool {
+  require node < node_count
+  claim if succeeds { result }
+
+  :planned(found) = pace.plan(node_count, edges, period, goal, fixed) else return true
+  offsets = found.offsets_in_steps(step)
+  offsets.size == node_count
+    and offsets[node] % step == 0
+    and not Fraction(offsets[node]).is_less_than(found.offset(node))
+}
+
+// Whoever runs to those offsets breaks no edge in any round, and moves no published departure.
+pub fn stepped_offsets_can_be_run(
+  node_count: Size,
+  edges: [Edge],
+  period: Fraction,
+  goal: Goal,
+  fixed: [FixedStart],
+  step: Int,
+  round: Int,
+) -> ProofOnly<Bool> {
+  claim if succeeds { result }
+
+  :planned(found) = pace.plan(node_count, edges, period, goal, fixed) else return proof_only(true)
+  offsets = found.offsets_in_steps(step)
+  proof_only(
+    period.denominator == 1
+      and (every start in fixed { offsets[start.node] == start.offset })
+      and every edge in edges {
+        before = offsets[edge.from] + (round - edge.rounds) * period.numerator
+        after = offsets[edge.to] + round * period.numerator
+        if goal == :highest {
+          after >= before + edge.duration
+        } else {
+          after <= before + edge.duration
+        }
+      }
+  )
+}

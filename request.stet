@@ -157,6 +157,11 @@ pub spec fn Request.fits_step(self, step: Int) -> Bool {
     and every start in @fixed { start.offset % step == 0 }
 }
 
+// Some timetable that works has every offset on the step.
+pub spec fn Request.allows_step(self, step: Int) -> Bool {
+  any other: Candidate { other.is_on_step(step) and @allows(other) }
+}
+
 // These offsets are on the step and work, and no others on it that work start any node sooner.
 pub spec fn Request.has_earliest_on(self, step: Int, offsets: [i128]) -> Bool {
   own = Candidate { offsets: offsets.map(offset => offset + 0), parts_per_tick: 1 }

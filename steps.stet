@@ -41,6 +41,15 @@ pub fn Timetable.offsets_in_steps(self, step: Int) -> List<i128> fails StepError
     every node, offset in result { offset >= @offset_ticks[node] }
   }
 
+  // If the exact offsets still work when they're just rounded up, then that's the answer.
+  claim if succeeds {
+    every plain: Candidate {
+      if @is_rounded_to(plain, step) and @asked.allows(plain) {
+        every node, offset in result { offset == plain.offset(node) }
+      }
+    }
+  }
+
   claim if fails problem { problem.is_true_of(self, step) }
 
   if step < 1 { fail :step_below_one }
@@ -57,13 +66,20 @@ pub fn Timetable.offsets_in_steps(self, step: Int) -> List<i128> fails StepError
   prove rounding.is_right()
   delays = fewest_delays(rounded.size, shortfalls, @goal, @fixed_nodes) catch problem {
     proof fault_is_real(rounding, problem)
+    proof fault_rules_out_step(self, problem, step)
     fail problem
   }
 
   proof delays_fit(rounding, delays)
   offsets = List.filled_by(rounded.size, node => (rounded[node] + delays[node]) * step)
   proof delays_are_earliest(rounding, delays, offsets)
+  proof plain_rounding_is_earliest(self, step, offsets)
   offsets
+}
+
+internal spec fn Timetable.is_rounded_to(self, other: Candidate, step: Int) -> Bool {
+  other.is_on_step(step)
+    and every node, exact in @offset_ticks { exact <= other.offset(node) < exact + step }
 }
 
 internal spec fn StepError.is_true_of(self, found: Timetable, step: Int) -> Bool {

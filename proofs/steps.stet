@@ -391,6 +391,21 @@ proof fn fault_is_real(rounding: Rounding, problem: StepError) {
   }
 }
 
+proof fn fault_rules_out_step(found: Timetable, problem: StepError, step: Int) {
+  require problem.is_true_of(found, step), problem is :cycle_not_met(_) | :start_pushed(_, _)
+
+  spec asked = found.asked
+
+  claim every other: Candidate { not (other.is_on_step(step) and asked.allows(other)) } by {
+    if other.is_on_step(step) and asked.allows(other) {
+      delays_begin_at_zero(found, other)
+      if problem is :cycle_not_met(path) | :start_pushed(_, path) {
+        prove asked.keeps_path(other, path)
+      }
+    }
+  }
+}
+
 proof fn delays_fit(rounding: Rounding, delays: [i128]) {
   require rounding.is_right(), rounding.graph().has_fewest(delays)
   claim every node, steps in rounding.rounded {
@@ -464,4 +479,23 @@ proof fn none_are_earlier(rounding: Rounding, delays: [i128], other: Candidate) 
   }
 
   prove rounding.graph().may_allow(others)
+}
+
+// Two multiples of the step that are less than a step apart are the same.
+proof fn plain_rounding_is_earliest(found: Timetable, step: Int, offsets: [i128]) {
+  require found.asked.has_earliest_on(step, offsets)
+  require every node, offset in offsets { offset >= found.offset_ticks[node] }
+  claim every plain: Candidate {
+    if found.is_rounded_to(plain, step) and found.asked.allows(plain) {
+      every node, offset in offsets { offset == plain.offset(node) }
+    }
+  } by {
+    if found.is_rounded_to(plain, step) and found.asked.allows(plain) {
+      prove every node, offset in offsets { offset == plain.offset(node) } by {
+        prove offset % step == 0 and plain.offset(node) % step == 0
+        prove offset <= plain.offset(node) < offset + step
+        scale_down(offset / step + 1, plain.offset(node) / step, step)
+      }
+    }
+  }
 }
