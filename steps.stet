@@ -183,7 +183,7 @@ fn fewest_delays(node_count: Size, shortfalls: [Edge], goal: Goal, fixed_nodes: 
   (period, unmoved) = (Fraction(0), fixed_nodes.map(node => FixedStart { node, offset: 0 }))
   spec asked = Request { node_count, edges: shortfalls, period, goal, fixed: unmoved }
   prove graph.is_asked_by(asked)
-  proof can_be_planned(graph, asked, base)
+  proof can_be_planned(graph, asked)
   delays = earliest.with_fixed_starts(shortfalls, period, goal, unmoved, base) catch clash {
     index = fixed_nodes.find(clash.node) else panic("a clash is at a fixed node")
     proof clash_is_fault(graph, asked, clash)

@@ -100,7 +100,6 @@ proof fn offsets_are_within_push(placed: Placement) {
       placed.offsets[node] <= most
     }
   } by {
-    request.floors_are_bounded(asked.node_count, asked.edges, asked.period, asked.fixed)
     route_sets_offset(placed, node)
     bounds.duration_is_within_signs(asked.edges, placed.route(node))
   }

@@ -101,13 +101,10 @@ proof fn totals_are_small(edges: [Edge], goal: Goal) {
   if edges.size > 0 { totals_are_small(edges[..edges.size - 1], goal) }
 }
 
-proof fn can_be_planned(graph: Shortfalls, asked: Request, base: [i128]) {
+proof fn can_be_planned(graph: Shortfalls, asked: Request) {
   require graph.is_valid(), graph.is_asked_by(asked)
   claim asked.is_valid() and request.latest_of(asked.fixed) == 0
   claim bounds.has_small_steps(asked.edges, asked.period)
-
-  totals_are_small(graph.edges, graph.goal)
-  bounds.signs_add_up(graph.edges)
 }
 
 spec fn Shortfalls.push_along(self, path: [Int]) -> Int {
@@ -129,9 +126,6 @@ proof fn path_adds_up(graph: Shortfalls, delays: Candidate, path: [Int]) {
     or push <= if graph.goal == :highest { across } else { -across }
 
   spec rest = path[..path.size - 1]
-  spec last = graph.edges[path[path.size - 1]]
-  prove push == graph.push_along(rest) + pushes.push_of(last, graph.goal)
-  prove may_keep(delays, last, graph.goal) and is_small_push(last, graph.goal)
   if path.size > 1 { path_adds_up(graph, delays, rest) }
 }
 
@@ -139,8 +133,6 @@ proof fn deadlock_is_fault(graph: Shortfalls, cycle: [Int]) {
   require graph.is_valid(), cycles.is_simple_cycle(graph.edges, cycle)
   require cycles.is_deadlock(graph.edges, cycle, graph.goal), cycles.begins_at_lowest(cycle)
   claim graph.is_broken_cycle(cycle)
-
-  prove cycles.has_no_repeats(cycle)
 
   pigeonhole_in_range(cycle, index => index, 0, graph.edges.size)
   prove every other: Candidate { not graph.may_keep_path(other, cycle) } by {
@@ -153,9 +145,6 @@ proof fn clash_is_fault(graph: Shortfalls, asked: Request, clash: earliest.Clash
   claim graph.is_pushing_chain(clash.chain, clash.node)
 
   spec chain = clash.chain
-  spec nodes = [graph.edges[chain[0]].from] + chain.map(index => graph.edges.get(index)?.to else 0)
-  prove every at in 0..chain.size { nodes[at + 1] == graph.edges[chain[at]].to }
-  prove cycles.has_no_repeats(chain)
   pigeonhole_in_range(chain, index => index, 0, graph.edges.size)
   prove graph.push_along(chain) > 0
   prove every other: Candidate {
@@ -172,7 +161,6 @@ proof fn earliest_are_fewest(graph: Shortfalls, asked: Request, delays: [i128]) 
   require every delay in delays { delay <= max_delay }
   claim graph.has_fewest(delays)
 
-  prove every at in 0..graph.fixed_nodes.size { delays[asked.fixed[at].node] == 0 }
   prove every other: Candidate {
     if graph.may_allow(other) {
       every node, delay in delays { delay <= other.offset(node) }
@@ -284,10 +272,6 @@ proof fn delay_has_sign(rounding: Rounding, other: Candidate, delays: Candidate,
   claim (delays.offset(node) >= 0) == (other.offset(node) >= exact)
   claim if delays.offset(node) > 0 { other.offset(node) > exact }
   claim if delays.offset(node) == 0 and exact % rounding.step == 0 { other.offset(node) == exact }
-
-  scale_down(0, delays.offset(node), rounding.step)
-  scale_down(delays.offset(node), -1, rounding.step)
-  scale_down(1, delays.offset(node), rounding.step)
 }
 
 proof fn shortfall_is_edge(rounding: Rounding, other: Candidate, delays: Candidate, index: Int) {
@@ -303,16 +287,7 @@ proof fn shortfall_is_edge(rounding: Rounding, other: Candidate, delays: Candida
   claim if lead >= push { spare >= 0 }
   claim if spare >= 0 { may_keep(delays, shortfall, found.goal) }
 
-  spec link = found.slack_links.all[index]
-  prove found.is_shortfall(shortfall, link, rounding.rounded, rounding.step)
-  prove lead == delays.offset(link.from) - delays.offset(link.to)
-  delays_set_spare(found, other, index)
-  prove other.offset(link.from)
-    == (rounding.rounded[link.from] + delays.offset(link.from)) * rounding.step
-  prove other.offset(link.to)
-    == (rounding.rounded[link.to] + delays.offset(link.to)) * rounding.step
   scale_down(push, lead, rounding.step)
-  scale_down(lead, push - 1, rounding.step)
 }
 
 proof fn path_is_kept(rounding: Rounding, other: Candidate, path: [Int]) {
@@ -320,7 +295,6 @@ proof fn path_is_kept(rounding: Rounding, other: Candidate, path: [Int]) {
   require rounding.found.asked.keeps_path(other, path)
   claim rounding.graph().may_keep_path(rounding.delays_in(other), path)
 
-  steps_are_delays(rounding, other)
   prove every index in path {
     may_keep(rounding.delays_in(other), rounding.shortfalls[index], rounding.found.goal)
   } by {
@@ -396,14 +370,7 @@ proof fn fault_rules_out_step(found: Timetable, problem: StepError, step: Int) {
 
   spec asked = found.asked
 
-  claim every other: Candidate { not (other.is_on_step(step) and asked.allows(other)) } by {
-    if other.is_on_step(step) and asked.allows(other) {
-      delays_begin_at_zero(found, other)
-      if problem is :cycle_not_met(path) | :start_pushed(_, path) {
-        prove asked.keeps_path(other, path)
-      }
-    }
-  }
+  claim every other: Candidate { not (other.is_on_step(step) and asked.allows(other)) }
 }
 
 proof fn delays_fit(rounding: Rounding, delays: [i128]) {
@@ -430,22 +397,14 @@ proof fn delays_are_earliest(rounding: Rounding, delays: [i128], offsets: [i128]
 
   spec own = Candidate { offsets: offsets.map(offset => offset + 0), parts_per_tick: 1 }
   spec own_delays = Candidate { offsets: delays.map(delay => delay + 0), parts_per_tick: 1 }
-  prove rounding.is_delayed_by(own, own_delays)
   prove every node, offset in offsets {
     offset % rounding.step == 0 and offset >= found.offset_ticks[node]
-  } by {
-    delay_has_sign(rounding, own, own_delays, node)
   }
 
   prove every index in 0..asked.edges.size { asked.spare_parts(own, asked.edges[index]) >= 0 } by {
     shortfall_is_edge(rounding, own, own_delays, index)
   }
 
-  prove every at, start in asked.fixed { own.offset(start.node) == start.offset } by {
-    delay_has_sign(rounding, own, own_delays, found.fixed_nodes[at])
-  }
-
-  prove asked.allows(own)
   prove every other: Candidate {
     if other.is_on_step(rounding.step) and asked.allows(other) {
       every node, offset in offsets { offset <= other.offset(node) }
@@ -467,18 +426,13 @@ proof fn none_are_earlier(rounding: Rounding, delays: [i128], other: Candidate) 
   }
 
   spec others = rounding.delays_in(other)
-  steps_are_delays(rounding, other)
-  prove every node in 0..delays.size { others.offset(node) >= 0 } by {
-    delay_has_sign(rounding, other, others, node)
-  }
+  prove every node in 0..delays.size { others.offset(node) >= 0 }
 
   prove every index, edge in rounding.shortfalls {
     may_keep(others, edge, rounding.found.goal)
   } by {
     shortfall_is_edge(rounding, other, others, index)
   }
-
-  prove rounding.graph().may_allow(others)
 }
 
 // Two multiples of the step that are less than a step apart are the same.
@@ -488,14 +442,6 @@ proof fn plain_rounding_is_earliest(found: Timetable, step: Int, offsets: [i128]
   claim every plain: Candidate {
     if found.is_rounded_to(plain, step) and found.asked.allows(plain) {
       every node, offset in offsets { offset == plain.offset(node) }
-    }
-  } by {
-    if found.is_rounded_to(plain, step) and found.asked.allows(plain) {
-      prove every node, offset in offsets { offset == plain.offset(node) } by {
-        prove offset % step == 0 and plain.offset(node) % step == 0
-        prove offset <= plain.offset(node) < offset + step
-        scale_down(offset / step + 1, plain.offset(node) / step, step)
-      }
     }
   }
 }
