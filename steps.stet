@@ -33,10 +33,8 @@ pub StepError is Shown {
 pub fn Timetable.offsets_in_steps(self, step: Int) -> List<i128> fails StepError uses nothing {
   claim never panics
   claim terminates
-  claim if succeeds {
-    @asked.fits_step(step) and @asked.has_earliest_on(step, result)
-  }
-
+  claim succeeds == (@asked.fits_step(step) and @asked.allows_step(step))
+  claim if succeeds { @asked.has_earliest_on(step, result) }
   claim if succeeds {
     every node, offset in result { offset >= @offset_ticks[node] }
   }
