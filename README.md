@@ -2,7 +2,8 @@
 Finds the cycle with the highest or lowest ratio of duration to rounds, which fixes how fast a
 repeating process can run, such as a circular production line or a timetable. It uses Howard's
 policy iteration, and gives the period, start offsets and each edge's slack as exact fractions. It
-can also plan a timetable at a period that you choose, and say how much each edge could slip.
+can also plan a timetable at a period that you choose, say how much each edge could slip, and put
+its offsets on whole minutes.
 
 Add it to a Stet project with `stet add PATH/TO/THIS/FOLDER local/pace`.
 
@@ -137,6 +138,42 @@ The numerator is the period's, in lowest terms, and its denominator can be any s
 own period with no fixed starts is always allowed, and so is any request whose totals, fixed starts
 and numerator are each under 2^60 in size.
 
+## Offsets in whole minutes
+`timetable.offsets_in_steps(step)` gives offsets that you can publish and run to, at the same
+period. There's one `i128` for each node, in node order and in the durations' own unit, and each is
+a multiple of the step. Asking changes nothing in the timetable.
+
+```stet
+import local/pace { Edge, Fraction }
+
+fn main() {
+  // These durations are in seconds.
+  edges = [
+    Edge { from: 0, to: 1, duration: 725 },
+    Edge { from: 1, to: 0, duration: 770, rounds: 2 },
+    Edge { from: 0, to: 0, duration: 600, rounds: 1 },
+  ]
+
+  if pace.plan(2, edges, Fraction(900)) is :planned(found) {
+    Console.print("{found.offsets_in_steps(60)}")  // [0, 780]
+    Console.print("{found.offsets_in_steps(30)}")  // [0, 750]
+  }
+}
+```
+
+Each is the node's offset rounded up, **unless that would break an edge.** Offsets 10 and 55, with
+an edge of 45 between them, would both become 60, so you get 60 and 120. Nodes are put off by as few
+more steps as the edges need, which can add up along a line, and a fixed start never moves. It's the
+same for `:lowest`. An offset may still be more than a period.
+
+| It fails with a `StepError` | When |
+|-|-|
+| `:step_below_one` | The step is 0 or negative. |
+| `:period_off_step` | The period isn't a multiple of the step. 0 always is, and a negative period can be. |
+| `:start_off_step(index)` | `fixed[index]` isn't a multiple of the step. |
+| `:cycle_not_met(cycle)` | No offsets on the step keep all the edges of this cycle. A finer step may do, or another period if the cycle reaches back any rounds. |
+| `:start_pushed(index, chain)` | On the step, these edges push `fixed[index]` past its time. They're listed as in a clash, and the push comes from the other end, at that node's offset rounded up. |
+
 ## Speed
 In bench/main.stet, graphs of a million nodes and up to five million edges take up to 10 seconds on
 one core of a slow machine, and under 600 MB. One that's built to mislead the search takes half a
@@ -145,7 +182,8 @@ minute there. Each iteration takes linear time, and a few dozen are usual.
 No good bound is known for Howard's method, and **some graphs take time that grows with the square
 of their size.** Those that we know of are long lines whose links skip stations in both directions.
 Few such lines are slow, and the worst have durations that grow along the line: one of 24,000 nodes
-took 15 seconds. So put a time limit around `solve` and `plan` if strangers supply the graphs.
+took 15 seconds. So put a time limit around `solve`, `plan` and `offsets_in_steps` if strangers
+supply the graphs.
 
 If the period only creeps up, as on a chain whose links get slower one by one, the search starts to
 guess at it by halving, and needs under 200 guesses, however close the links' ratios are.
@@ -158,6 +196,10 @@ After the same search as `solve`, the rest of `plan` takes time that's nearly li
 graph's shape. In two extreme cases it first searches again, at your period: if the first search's
 offsets would overflow there, or if the graph is unconstrained and the period is larger in size than
 all its durations put together, and negative (positive, for `:lowest`).
+
+`offsets_in_steps` takes linear time if plain rounding breaks no edge: about a tenth of a second for
+200,000 nodes. Otherwise it searches the graph again, which usually takes no longer than `plan` did,
+and took four times as long on the worst line that we tried.
 
 ## What's proved
 These hold for every graph and both goals. For `solve`:
@@ -194,6 +236,15 @@ For `plan`:
 - A clash is only reported if your period could otherwise be met. Its chain is in your graph, visits
   no node twice, and pushes a fixed node past its time by exactly `excess`.
 
+For `offsets_in_steps`:
+- It fails exactly when the step is below 1, the period or a fixed start isn't a multiple of it, or
+  no offsets on the step work. The error is true, and its cycle or chain really rules them out. It
+  ends, nothing overflows, and it never panics.
+- Every node gets a multiple of the step that's no earlier than its exact offset.
+- Those offsets keep every fixed start, and every edge in every round. No others on the step that
+  work start any node sooner.
+- If the exact offsets still work when they're just rounded up, that's what you get.
+
 The proofs say nothing of how long a call takes or how much memory it needs, and they assume that
 memory doesn't run out. They take the claims of Stet's own libraries as given.
 
@@ -204,8 +255,10 @@ memory doesn't run out. They take the claims of Stet's own libraries as given.
   test/lines.stet times random lines of 30,000 whose durations don't grow. A guess is proved to
   halve the range that it's given, but that the search uses its guesses well is only timed.
 - The speed of `plan`, which test/timetables.stet compares with `solve`'s on 200,000 nodes.
+- The speed of `offsets_in_steps`, which test/steps.stet compares with `plan`'s on 200,000 nodes.
 - That `critical_edges` lists just the edges whose margin is 0, in rising order.
 - The text of a fraction or an error, and `to_float`.
 
 The tests also compare `solve` with a model that lists every cycle, on small graphs and on ones at
 the limits of the totals. They compare `plan` with one that tries each limit, and a little past it.
+They compare `offsets_in_steps` with one that rounds up and delays nodes until no edge is broken.

@@ -71,7 +71,7 @@ fn check(name: Str, edges: [Edge], goal: Goal) -> Bool {
       if goal == :highest { gap >= edge.duration } else { gap <= edge.duration }
     })
 
-  // It takes up to three times as long as planning. The rest allows for a busy machine.
+  // It takes up to four times as long as planning. The rest allows for a busy machine.
   is_fast = taken < (ready - start) * 6 + 2s
   if not (is_right and is_fast) {
     Log.line("{name}: {if is_right { "right" } else { "wrong" }} {goal.name} offsets in {taken}")
