@@ -217,24 +217,26 @@ These hold for every graph and both goals. For `solve`:
 - A graph without cycles is unconstrained, and one that's called unconstrained has no simple cycle
   that reaches back a round.
 - A `GraphError` is true of your graph, and any edge that it names is at fault.
-- A `Fraction` keeps its value, is in lowest terms, compares exactly by `==` and `is_less_than`, and
-  rounds down and up correctly.
+- `Fraction(numerator, denominator)` has exactly that value, in lowest terms, and `==`,
+  `is_less_than`, `floor` and `ceil` are exact. The denominator must be above 0, or it panics.
 
 For `plan`:
 - It fails only for the reasons above, and always does for those, with an error that's true of your
   request. Every other request gets an answer: it ends, nothing overflows, and it never panics.
-- The graph's own period with no fixed starts gets a timetable, and numbers under 2^60 are never too
-  large.
+- The graph's own period with no fixed starts gets a timetable.
+- A request is never `:too_large` if the total of its durations (ignoring signs), its period's
+  numerator and each fixed start are under 2^60 in size.
 - You get a timetable exactly when one works. It has your period, keeps every fixed start and every
   edge in every round, and has no negative offset. Each slack is exactly the edge's spare time.
-- A node can take any offset from its earliest to its latest, and no other.
-- An edge can use its whole margin, and no more.
-- Every node has an offset, a start in any round and an answer about its latest offset, and every
-  edge has a slack and an answer about its margin.
+- A node can take any offset from its earliest to its latest, and no other. An edge can use its
+  whole margin, and no more. Both hold for one node or edge at a time: other nodes may have to move,
+  and two edges may be counting the same spare time.
+- `offset`, `start`, `latest_offset`, `slack` and `margin` never panic for a node or an edge that's
+  in the graph.
 - A deadlock is reported exactly when `solve` reports one. It and a period that can't be met come
   with the cycle that `solve` gives, and that cycle rules your period out.
-- A clash is only reported if your period could otherwise be met. Its chain is in your graph, visits
-  no node twice, and pushes a fixed node past its time by exactly `excess`.
+- A clash is only reported if no cycle rules your period out. Its chain is in your graph, visits no
+  node twice, and pushes a fixed node past its time by exactly `excess`.
 
 For `offsets_in_steps`:
 - It fails exactly when the step is below 1, the period or a fixed start isn't a multiple of it, or
@@ -243,7 +245,8 @@ For `offsets_in_steps`:
 - Every node gets a multiple of the step that's no earlier than its exact offset.
 - Those offsets keep every fixed start, and every edge in every round. No others on the step that
   work start any node sooner.
-- If the exact offsets still work when they're just rounded up, that's what you get.
+- If the exact offsets still work when they're just rounded up, that's what you get. Otherwise a
+  node may be many steps later than its exact offset.
 
 The proofs say nothing of how long a call takes or how much memory it needs, and they assume that
 memory doesn't run out. They take the claims of Stet's own libraries as given.
