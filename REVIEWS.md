@@ -64,3 +64,69 @@ can be slow here, and the ticket makes no exception.
   grids and rail networks. Also a star, all ties, every node fixed, and a million dense or parallel
   edges. No call took much over a second.
 - Times for over 20,000 random lines of 10,000 or 20,000 nodes, and then the slowest at larger sizes.
+
+## 2027-01-07, at e9ebe7d
+A second review of the same code, on what the first left out. One new bug, again about speed.
+I found no wrong answer, and no panic that README.md doesn't describe.
+
+### Bug: `solve` takes minutes on a one-way ring, but milliseconds if its edges are listed backward
+**Input.** A circular line, on which each station leads to the next and to the one after. Every edge
+goes the same way round, and the durations fall along it. Ask for the highest ratio.
+
+```stet
+var edges = List<Edge>()
+for from in 0..n {
+  duration = 100 + n - from
+  edges.push(Edge { from, to: (from + 1) % n, duration, rounds: 1 })
+  edges.push(Edge { from, to: (from + 2) % n, duration, rounds: 2 })
+}
+
+outcome = pace.solve(n, edges)
+```
+
+**The right answer** is the period `(n + 201) / 2`, from the ring of short edges, in well under a
+second. The package itself gives it that quickly after `edges.reverse()`, which is the same graph.
+
+**What it did,** in a program made by `stet build`. The period was right whenever it finished.
+
+| `n` | As listed | After `edges.reverse()` |
+|-|-|-|
+| 10,000 | 7.5 s | 0.002 s |
+| 20,000 | 21 s | 0.007 s |
+| 40,000 | **250 s**, and 256 s on a second run | 0.015 s |
+| 100,000 | **stopped after 12 minutes** | not timed |
+| 200,000 | not tried | 0.1 s |
+
+`plan` is as slow (6.8 s at 10,000). It's still slow with the nodes renumbered, and quick with the
+edges shuffled or with durations that rise.
+
+It isn't a lone case. I drew 1,480 one-way rings of 12,000 nodes, with two or three edges a node and
+durations that mostly rise or fall along the ring, and 109 took over a second. Other rings of 10,000
+were quick if their durations were equal or random. Four whose durations vary smoothly within 60 to
+300 took up to 7 s at 200,000 nodes.
+
+The owner has accepted that there's no limit on work, given README.md's warning. I count this one
+because a circular line is the spec's own example, and the warning wouldn't alert its user: it names
+only lines whose links skip stations *in both directions*, and says that the worst have durations
+that grow.
+
+### Known gap, for the owner to decide
+**Memory follows the highest node number, even if few nodes are used.** A caller who numbers nodes
+by station codes pays about 120 bytes for each unused number. With 2 edges and 2^25 nodes, a program
+that called `solve`, `plan`, `margin` and `offsets_in_steps` took 3.8 GB. At that rate the 2^30
+nodes that are allowed need about 120 GB, which I didn't try. Should README.md say to leave no gaps?
+
+### What I tried
+- 20,000 requests of 10 to 70 nodes, built from a known timetable with many ties, for both goals.
+  Periods, offsets, latest offsets, margins, critical edges and offsets in steps all agreed with my
+  own exact model. So did each cycle and chain in a deadlock or a clash, and each `:cycle_not_met`.
+- The text of every `GraphError` and `PlanError`, a `:start_pushed`, fractions at the ends of an
+  i128, starts in the first and last rounds, and changing the edges after planning. The compiler
+  stops a caller from forging a `Fraction` or a `Timetable`.
+- Times for about 20,000 graphs of 10,000 to 20,000 nodes, and the slowest at larger sizes: trees,
+  wheels, tori, ladders, grids, job shops, multi-rate loops, time windows and planted deadlocks.
+  Apart from the rings, only a few strips of 2 to 8 lanes with diagonal links were very slow, at up
+  to 25 s by 100,000 nodes. Those are much like the lines that README.md warns of.
+- README.md's figures. The benchmark on a million nodes peaked at 563 MB, with about the times that
+  it gives. On 27 graphs of 200,000 nodes, `plan` took at most 4.1 times as long as `solve`.
+- `stet release` passes in a fresh clone, and the demo prints what its test says.
