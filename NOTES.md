@@ -1,14 +1,7 @@
 # Notes
 
 ## Open questions about the spec
-**What should I get when rounding each offset up would break an edge?** The ticket on whole minutes
-asks for each offset rounded up, to publish and run to. But offsets 10 and 55, with an edge of 45
-between them, both become 60, which leaves no time for the trip. That's common, and breaks rule 12.
-
-So on just those inputs, nodes are put off by as few more steps as the edges need (60 and 120 here),
-and I'm refused if no offsets on the step work. The alternatives are to refuse whenever plain
-rounding breaks an edge, which would refuse most large networks, or to give the rounded offsets
-though they can't be run.
+None.
 
 ## Rules that must always hold
 When I ask for the period:

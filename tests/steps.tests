@@ -97,6 +97,12 @@ test "a cycle that can't be kept on the step is shown, in the edges' own directi
   expect found.offsets_in_steps(20) == [0, 20, 40]
 }
 
+test "nodes are put off while the period has room for it, and then the step is refused" {
+  edges = edges_of([(0, 1, 10, 0), (1, 2, 45, 0), (2, 0, 5, 1)])
+  expect planned(3, edges, Fraction(180)).offsets_in_steps(60) == [0, 60, 120]
+  expect planned(3, edges, Fraction(120)).offsets_in_steps(60) fails :cycle_not_met([0, 1, 2])
+}
+
 test "no period helps two starts that have to be between 20 and 40 apart" {
   found = planned(2, edges_of([(0, 1, 20, 0), (1, 0, -40, 0)]), hour)
   expect found.offsets_in_steps(60) fails :cycle_not_met([0, 1])
