@@ -1,0 +1,76 @@
+// Plain rings and lines of 200,000 nodes get the same answers, and get them quickly, for both goals
+// and however their edges are listed.
+import pace { Edge, Fraction, Goal }
+import tasks
+import ../bench/listings { Listing, for_goal, sign_of }
+
+const n = 200_000
+
+// A search whose time grew with the square of the size would take minutes.
+const limits = tasks.Limits { cpu: :total(20s) }
+
+type Case = ring | ring_planned | ring_too_fast | gentle_ring
+
+fn main() -> u8 {
+  for case in Case.all {
+    for listing in Listing.all {
+      for goal in Goal.all {
+        if not check(case, listing, goal) { return 1 }
+      }
+    }
+  }
+
+  0
+}
+
+fn check(case: Case, listing: Listing, goal: Goal) -> Bool {
+  edges = for_goal(goal, listing.of(case.edges()))
+  name = "{case.name}, {listing.name}, {goal.name}"
+  is_right = tasks.isolated(limits, () => case.holds(edges, goal)) catch problem {
+    Log.line("{name}: {problem}")
+    return false
+  }
+
+  if not is_right { Log.line("{name}: wrong") }
+  is_right
+}
+
+fn Case.edges(self) -> List<Edge> {
+  match self {
+    :ring | :ring_planned | :ring_too_fast => ring(node => 100 + n - node)
+    :gentle_ring => ring(node => 300 - 240 * node / n)
+  }
+}
+
+fn Case.holds(self, edges: [Edge], goal: Goal) -> Bool {
+  sign = sign_of(goal)
+  match self {
+    :ring => pace.solve(n, edges, goal) is :paced(found)
+      and found.period == Fraction(sign * 200_201, 2)
+      and found.cycle.size == n
+      and found.cycle.all(index => edges[index].rounds == 1)
+    :ring_planned => pace.plan(n, edges, Fraction(sign * 100_101), goal) is :planned(found)
+      and found.critical_edges.is_empty()
+      and found.offset(0).is_zero()
+      and found.offset(1) == Fraction(99_999)
+      and found.offset(100_000) == Fraction(4_999_950_000)
+      and found.offset(n - 1).is_zero()
+    :ring_too_fast => pace.plan(n, edges, Fraction(sign * 100_100), goal)
+        is :period_not_met(needed, _)
+      and needed == Fraction(sign * 200_201, 2)
+    :gentle_ring =>
+      pace.solve(n, edges, goal) is :paced(found) and found.period == Fraction(sign * 451_251, 2500)
+  }
+}
+
+// Each station leads to the next, and to the one after.
+fn ring(duration_at: fn(Int) -> Int) -> List<Edge> {
+  var edges = List<Edge>()
+  for skip in 1..=2 {
+    for from in 0..n {
+      edges.push(Edge { from, to: (from + skip) % n, duration: duration_at(from), rounds: skip })
+    }
+  }
+
+  edges
+}
