@@ -9,7 +9,7 @@ const n = 200_000
 // A search whose time grew with the square of the size would take minutes.
 const limits = tasks.Limits { cpu: :total(20s) }
 
-type Case = ring | ring_planned | ring_too_fast | gentle_ring
+type Case = ring | ring_planned | ring_too_fast | gentle_ring | minute_line
 
 fn main() -> u8 {
   for case in Case.all {
@@ -39,6 +39,7 @@ fn Case.edges(self) -> List<Edge> {
   match self {
     :ring | :ring_planned | :ring_too_fast => ring(node => 100 + n - node)
     :gentle_ring => ring(node => 300 - 240 * node / n)
+    :minute_line => minute_line()
   }
 }
 
@@ -60,6 +61,13 @@ fn Case.holds(self, edges: [Edge], goal: Goal) -> Bool {
       and needed == Fraction(sign * 200_201, 2)
     :gentle_ring =>
       pace.solve(n, edges, goal) is :paced(found) and found.period == Fraction(sign * 451_251, 2500)
+    :minute_line => {
+      :planned(found) = pace.plan(n, edges, Fraction(sign * 240), goal) else return false
+      offsets = found.offsets_in_steps(60)
+      edges.size == 399_978
+        and offsets.sum() == 133_318_000_320
+        and (offsets[9], offsets[199_998], offsets[n - 1]) == (60, 1_333_320, 0)
+    }
   }
 }
 
@@ -69,6 +77,25 @@ fn ring(duration_at: fn(Int) -> Int) -> List<Edge> {
   for skip in 1..=2 {
     for from in 0..n {
       edges.push(Edge { from, to: (from + skip) % n, duration: duration_at(from), rounds: skip })
+    }
+  }
+
+  edges
+}
+
+// Its exact offsets are on half minutes, and rounding them up puts off one node after another.
+fn minute_line() -> List<Edge> {
+  var edges = List<Edge>()
+  for (first, skip, duration, rounds) in [
+    (0, -8, 90, 1),
+    (0, 15, 30, 0),
+    (0, 9, 30, 0),
+    (2, 12, 210, 1),
+    (2, 7, 30, 0),
+    (0, -13, 90, 1),
+  ] {
+    for from in first..n by 3 {
+      if 0 <= from + skip < n { edges.push(Edge { from, to: from + skip, duration, rounds }) }
     }
   }
 
