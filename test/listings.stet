@@ -9,7 +9,7 @@ const n = 200_000
 // A search whose time grew with the square of the size would take minutes.
 const limits = tasks.Limits { cpu: :total(20s) }
 
-type Case = ring | ring_planned | ring_too_fast | gentle_ring | minute_line
+type Case = ring | ring_planned | ring_too_fast | gentle_ring | minute_line | rising_line
 
 fn main() -> u8 {
   for case in Case.all {
@@ -40,6 +40,7 @@ fn Case.edges(self) -> List<Edge> {
     :ring | :ring_planned | :ring_too_fast => ring(node => 100 + n - node)
     :gentle_ring => ring(node => 300 - 240 * node / n)
     :minute_line => minute_line()
+    :rising_line => rising_line()
   }
 }
 
@@ -68,6 +69,9 @@ fn Case.holds(self, edges: [Edge], goal: Goal) -> Bool {
         and offsets.sum() == 133_318_000_320
         and (offsets[9], offsets[199_998], offsets[n - 1]) == (60, 1_333_320, 0)
     }
+    :rising_line => pace.solve(n, edges, goal) is :paced(found)
+      and found.period == Fraction(sign * 200_132, 3)
+      and found.cycle.map(index => edges[index].from).sorted() == [n - 2, n - 1]
   }
 }
 
@@ -97,6 +101,24 @@ fn minute_line() -> List<Edge> {
     for from in first..n by 3 {
       if 0 <= from + skip < n { edges.push(Edge { from, to: from + skip, duration, rounds }) }
     }
+  }
+
+  edges
+}
+
+// The way back gets slower along the line, and can skip stations.
+fn rising_line() -> List<Edge> {
+  var edges = List<Edge>()
+  for from in 3..n {
+    edges.push(Edge { from, to: from - 3, duration: 154 + from, rounds: 1 })
+  }
+
+  for from in 0..n - 1 {
+    edges.push(Edge { from, to: from + 1, duration: 93, rounds: 2 })
+  }
+
+  for from in 1..n {
+    edges.push(Edge { from, to: from - 1, duration: 40 + from, rounds: 1 })
   }
 
   edges
