@@ -211,3 +211,47 @@ pub fn drawn_line(n: Size, edit rng: Rng) -> List<Edge> {
 
   edges
 }
+
+// How the durations of one kind of edge change along a ring or a line.
+type Slope = level | rising | falling | gentle | peaked | random
+
+fn Slope.at(self, node: Int, n: Size, edit rng: Rng) -> Int {
+  match self {
+    :level => 0
+    :rising => node
+    :falling => n - node
+    :gentle => 240 - 240 * node / n
+    :peaked => min(node, n - node)
+    :random => rng.below(240)
+  }
+}
+
+// A one-way ring, a two-way ring or a two-way line, with a few kinds of edge that are listed kind
+// by kind. Each kind skips its own number of stations, and most have the same slope.
+pub fn drawn_route(n: Size, longest_skip: Int, edit rng: Rng) -> List<Edge> {
+  is_ring = rng.chance(0.6)
+  is_one_way = is_ring and rng.chance(0.6)
+  width = if rng.chance(0.6) { 1 } else { rng.between(2, 4) }
+  usual_slope = Slope.all[rng.below(Slope.all.size)]
+  var edges = List<Edge>()
+  for _ in 0..rng.between(width + 1, 3 * width + 1) {
+    skip = rng.between(1, longest_skip) * if is_one_way or rng.chance(0.5) { 1 } else { -1 }
+    rounds = if rng.chance(0.3) { skip.abs() } else { rng.between(Int(skip < 0), 2) }
+    slope = if rng.chance(0.7) { usual_slope } else { Slope.all[rng.below(Slope.all.size)] }
+    least = rng.between(1, 240)
+    for from in rng.below(width)..n by width {
+      to = from + skip
+      if not (is_ring or 0 <= to < n) { continue }
+
+      // Every lap of a ring reaches back a round, so there's no deadlock.
+      edges.push(Edge {
+        from,
+        to: to.floor_mod(n),
+        duration: least + slope.at(from, n, edit rng),
+        rounds: max(rounds, Int(to >= n)),
+      })
+    }
+  }
+
+  edges
+}
