@@ -19,9 +19,13 @@ import ./cycles {
 import ./fraction { Fraction }
 import ./input { Edge }
 import ./trace { Trace }
+import ./waves { Waves }
 
 // Most searches end sooner than this. A chase takes as long as a few sweeps, and may not help.
 const sweeps_per_chase = 8
+
+// A chase may take enough steps to go over the whole graph this many times. It seldom needs them.
+const laps_per_chase = 32
 
 // A node that has a parent waits on edges[choices[node]], which comes from that parent. Having the
 // parents in a small list of their own makes them quicker to follow. A node keeps its parent when a
@@ -281,8 +285,9 @@ fn Policy.improve(edit self, edges: [Edge], period: Fraction) -> Bool {
   has_risen
 }
 
-// A sweep carries a delay only as far as its next change of direction. This follows the broken
-// edges wherever they lead. It goes on from each node at most once, so it takes linear time too.
+// A sweep carries a delay only as far as its next change of direction, and only by the routes that
+// the layout favors. This follows the broken edges wherever they lead, until none is left or it
+// runs out of steps.
 fn Policy.chase(edit self, edges: [Edge], period: Fraction) {
   proved require @is_for(edges) and leaves_room(edges, period) and @is_sound(edges, period)
   claim never panics
@@ -293,20 +298,49 @@ fn Policy.chase(edit self, edges: [Edge], period: Fraction) {
 
   network = Network.from_edges(@offsets.size, edges.map(edge => (edge.from, edge.to)))
     else panic("the graph was validated")
-  var queue = Queue { is_added: List.filled(@offsets.size, false) }
+  var waves = Waves.new(@offsets.size), steps_left = laps_per_chase * (@offsets.size + edges.size)
   for edge in edges {
-    if @can_chase(edge, period) { queue.add_once(edge.from) }
+    if @can_chase(edge, period) { waves.add(edge.from) }
   }
 
-  for at in 0..@offsets.size {
-    invariant @is_raised_from(old self, edges, period) and queue.is_added.size == @offsets.size
+  while not waves.next.is_empty() {
+    invariant @is_raised_from(old self, edges, period) and waves.node_count == @offsets.size
+    decreases steps_left
 
-    for index in network.out_edges(queue.nodes.get(at) else break) {
-      if @can_chase(edges[index], period) {
-        _ = @wait_on(index, edges, period)
-        queue.add_once(edges[index].to)
-      }
+    for node in waves.start_next() {
+      steps_left -= 1 + network.out_edges(node).size
+      if steps_left < 0 { return }
+      if waves.is_due(node) { @go_on_from(node, edit waves, network, edges, period) }
     }
+  }
+}
+
+// Mends the edges from this node, and adds the nodes that they delay to the next wave.
+fn Policy.go_on_from(
+  edit self,
+  node: Size,
+  edit waves: Waves,
+  network: Network,
+  edges: [Edge],
+  period: Fraction,
+) {
+  proved require @is_for(edges) and leaves_room(edges, period) and @is_sound(edges, period)
+  proved require network.graph.node_count == @offsets.size and network.edge_count == edges.size
+  proved require waves.node_count == @offsets.size and node < @offsets.size
+  claim never panics
+  claim terminates
+  claim @is_raised_from(old self, edges, period) and waves.node_count == @offsets.size
+
+  for index in network.out_edges(node) {
+    invariant @is_raised_from(old self, edges, period) and waves.node_count == @offsets.size
+
+    if not @can_chase(edges[index], period) { continue }
+    _ = @wait_on(index, edges, period)
+    waves.set_aside(edges[index].to, network, @parents, @offsets)
+
+    // If this node waits on the one that it delayed, they're on a slower cycle, which stays aside.
+    if waves.is_set_aside[node] { return }
+    waves.add(edges[index].to)
   }
 }
 
@@ -315,15 +349,6 @@ fn Policy.chase(edit self, edges: [Edge], period: Fraction) {
 inline fn Policy.can_chase(self, edge: Edge, period: Fraction) -> Bool {
   start = @offsets[edge.from]
   start < max_ticks and start + ticks_across(edge, period) > @offsets[edge.to]
-}
-
-type Queue { nodes: List<Size> = [], is_added: List<Bool> }
-  claim every node in @nodes { node < @is_added.size }
-
-fn Queue.add_once(edit self, node: Size) {
-  if @is_added[node] { return }
-  @is_added[node] = true
-  @nodes.push(node)
 }
 
 // Moves a node to this edge if it would hold the node back further, and returns whether it did.
@@ -371,6 +396,18 @@ test "one chase carries a delay all the way, though it zigzags against the order
   var waits = Policy.new(6)
   waits.chase(edges, Fraction(1))
   expect waits.offsets == [9, 9, 9, 9, 9, 0]
+}
+
+// Going on from each node just once would leave most of these with the short cuts' offsets.
+test "one chase carries a delay by the slowest route, though short cuts get there first" {
+  var edges = List<Edge>()
+  for (skip, duration) in [(3, 2), (1, 1)] {
+    for to in 0..1000 - skip { edges.push(Edge { from: to + skip, to, duration }) }
+  }
+
+  var waits = Policy.new(1000)
+  waits.chase(edges, Fraction(1))
+  expect waits.offsets == List.filled_by(1000, node => i128(999 - node))
 }
 
 test "a chase round a slower cycle stops after one lap" {

@@ -1,7 +1,9 @@
 // Compares the package with a slow model, which lists every simple cycle and uses big integers.
 import big { Integer }
+import graph
 import pace { Edge, Fraction, Goal, Schedule }
 import random
+import ../bench/listings { Listing }
 import ../bench/shapes
 
 data Totals { duration: Int, rounds: Int }
@@ -251,4 +253,22 @@ test "lines with late deliveries get a real cycle and the earliest offsets" (
   edges = shapes.drawn_line(node_count, edit rng)
   :paced(found) = pace.solve(node_count, edges, goal) else panic("expected a schedule")
   expect_right_schedule(node_count, edges, goal, found)
+}
+
+// On some of these a chase has to go on from a node many times, or closes a slower cycle.
+test "rings and lines with sloping durations get a real cycle and the earliest offsets" (
+  seed: Int,
+  listing: Listing,
+  goal: Goal,
+) {
+  var rng = random.new(seed)
+  node_count = rng.between(60, 120)
+  edges = listings.for_goal(goal, listing.of(shapes.drawn_route(node_count, 4, edit rng)))
+  match pace.solve(node_count, edges, goal) {
+    :paced(found) => expect_right_schedule(node_count, edges, goal, found)
+    :unconstrained => expect graph.Graph.from_edges(node_count, edges.map(e => (e.from, e.to)))
+        is some(routes)
+      and routes.cycles().all(cycle => cycle is none)
+    :deadlock(_) => panic("every cycle reaches back a round")
+  }
 }
