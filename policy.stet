@@ -22,7 +22,7 @@ import ./trace { Trace }
 import ./waves { Waves }
 
 // Most searches end sooner than this. A chase takes as long as a few sweeps, and may not help.
-const sweeps_per_chase = 8
+const sweeps_before_chasing = 8
 
 // A chase may take enough steps to go over the whole graph this many times. It seldom needs them.
 const laps_per_chase = 32
@@ -35,6 +35,9 @@ pub type Policy {
   choices: List<u32>,
   pub readonly offsets: List<i128>,
   order: List<Int> = [],  // The edges to evaluate, which give the next search a head start.
+
+  // Once sweeps have been slow at one period, they're likely to be at the next.
+  is_chasing: Bool = false,
 }
   claim @parents.size == @choices.size == @offsets.size
 
@@ -82,8 +85,9 @@ pub fn Policy.find_slower_cycles(edit self, edges: [Edge], period: Fraction) -> 
 
     proof sum_is_bounded(@offsets)
     if not @improve(edges, period) { return [] }
-    sweeps = (sweeps + 1) % sweeps_per_chase
-    if sweeps == 0 { @chase(edges, period) }
+    sweeps = (sweeps + 1) % sweeps_before_chasing
+    if sweeps == 0 { @is_chasing = true }
+    if @is_chasing { @chase(edges, period) }
     slower = @follow_parents(edges, period)
     if not slower.is_empty() { return slower }
 
