@@ -3,17 +3,30 @@
 // On a chain whose links get slower one by one, the search would take a step for each link. Asking
 // for a cycle that beats a guess halves the range that the period is in, whatever the answer. A
 // guess is never returned, so a bad one only costs time.
+//
+// That range starts out far too wide, so the first guesses are *strides* up from the period. Each
+// that's beaten makes the next one longer, and the first that isn't leaves a narrow range to halve.
 
 import ./fraction { Fraction }
 import ./ratios { Ratios }
 
 // Most graphs need fewer raises than this, and guessing would slow them down.
-const patience = 32
+const plain_raises = 32
+
+// If this many strides are all beaten, the search goes on to halve the range anyway.
+const strides = 32
+
+// A stride is up to this many times as long as the last raise.
+const stride_growth = 8.0
+
+// Any range of ratios is too narrow to halve after this.
+const most_halvings = 200
 
 pub type Guesser {
   pub readonly possible: Ratios,
-  ceiling: Fraction,  // No cycle with any rounds beats this.
-  patience_left: Size = patience,
+  ceiling: Fraction,                             // No cycle with any rounds beats this.
+  patience_left: Size = plain_raises + strides,  // The raises until halving begins.
+  last_period: F64 = -F64.infinity(),
 }
   claim @possible.has(@ceiling)
 
@@ -34,27 +47,64 @@ pub fn Guesser.next(edit self, period: Fraction) -> Fraction? {
     @possible.is_halfway(result else period, period, @ceiling)
   }
 
-  if @patience_left > 0 {
-    @patience_left -= 1
-    return none
+  raise = period.to_float() - replace(edit @last_period, period.to_float())
+  if @patience_left == 0 { return @between(period, @ceiling) }
+  @patience_left -= 1
+  if @patience_left < strides { @stride(period, stride_growth * raise) } else { none }
+}
+
+// Returns a ratio that's a little above the period, by no more than this length if there is one.
+fn Guesser.stride(self, period: Fraction, length: F64) -> Fraction? {
+  proved require @possible.has(period)
+  claim never panics
+  claim terminates
+  claim if result is some(guess) { @possible.has(guess) and period.is_below(guess) }
+
+  var guess = try @between(period, @ceiling)
+  for _ in 0..most_halvings {
+    invariant @possible.has(guess) and period.is_below(guess)
+
+    if guess.to_float() - period.to_float() <= length { break }
+    guess = @between(period, guess) else break
   }
 
-  if not period.is_less_than(@ceiling) { return none }
-  guess = @possible.halfway(period, @ceiling)
-  if period.is_less_than(guess) { guess } else { none }
+  guess
+}
+
+// Returns the middle of this range, or none if it's too narrow to halve.
+fn Guesser.between(self, low: Fraction, high: Fraction) -> Fraction? {
+  if not low.is_less_than(high) { return none }
+  middle = @possible.halfway(low, high)
+  if low.is_less_than(middle) { middle } else { none }
 }
 
 pub fn Guesser.rule_out_above(edit self, guess: Fraction) {
   proved require @possible.has(guess)
 
   @ceiling = guess
+  @patience_left = 0
 }
 
 test "guesses begin when patience runs out, and end when the range is too small to halve" {
   var guesser = Guesser.new(Ratios { least_duration: 0, most_duration: 7 })
-  for _ in 0..patience { expect guesser.next(Fraction(1)) is none }
+  for _ in 0..plain_raises { expect guesser.next(Fraction(0)) is none }
   expect guesser.next(Fraction(1)) == Fraction(4)
   guesser.rule_out_above(Fraction(4))
   expect guesser.next(Fraction(2)) == Fraction(3)
   expect guesser.next(Fraction(4)) is none
+}
+
+test "strides grow with the raises, and once one is too long, guesses halve what's left" {
+  var guesser = Guesser.new(Ratios { least_duration: 0, most_duration: 1025 })
+  for _ in 0..plain_raises { expect guesser.next(Fraction(0)) is none }
+  expect guesser.next(Fraction(1)) == Fraction(9)
+  expect guesser.next(Fraction(17)) == Fraction(143)
+  guesser.rule_out_above(Fraction(143))
+  expect guesser.next(Fraction(19)) == Fraction(81)
+}
+
+test "if no stride is ever too long, guesses still come to halve the range" {
+  var guesser = Guesser.new(Ratios { least_duration: 0, most_duration: 1000 })
+  for period in 0..plain_raises + strides { _ = guesser.next(Fraction(period)) }
+  expect guesser.next(Fraction(64)) == Fraction(532)
 }
