@@ -78,6 +78,9 @@ fn Guesser.between(self, low: Fraction, high: Fraction) -> Fraction? {
   if low.is_less_than(middle) { middle } else { none }
 }
 
+// Has the strides begin with the next raise, if they haven't yet.
+pub fn Guesser.hurry(edit self) { @patience_left = min(@patience_left, strides) }
+
 pub fn Guesser.rule_out_above(edit self, guess: Fraction) {
   proved require @possible.has(guess)
 
@@ -101,6 +104,13 @@ test "strides grow with the raises, and once one is too long, guesses halve what
   expect guesser.next(Fraction(17)) == Fraction(143)
   guesser.rule_out_above(Fraction(143))
   expect guesser.next(Fraction(19)) == Fraction(81)
+}
+
+test "a guesser that's hurried takes a stride at once" {
+  var guesser = Guesser.new(Ratios { least_duration: 0, most_duration: 1025 })
+  expect guesser.next(Fraction(0)) is none
+  guesser.hurry()
+  expect guesser.next(Fraction(1)) == Fraction(9)
 }
 
 test "if no stride is ever too long, guesses still come to halve the range" {

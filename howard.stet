@@ -150,6 +150,9 @@ fn raise_period(node_count: Size, edges: [Edge]) -> Finding {
     period = ratio
     waits.lead_with(cycle, edges, period)
     slowest = cycle
+
+    // A chase is costly, and the cycle that it finds is often barely slower than the period.
+    if waits.is_chasing { guesser.hurry() }
     guess = guesser.next(period)
     proof if guess is some(higher) { bounds.ratio_leaves_room(node_count, edges, higher) }
   }

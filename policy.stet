@@ -37,7 +37,7 @@ pub type Policy {
   order: List<Int> = [],  // The edges to evaluate, which give the next search a head start.
 
   // Once sweeps have been slow at one period, they're likely to be at the next.
-  is_chasing: Bool = false,
+  pub readonly is_chasing: Bool = false,
 }
   claim @parents.size == @choices.size == @offsets.size
 
