@@ -47,7 +47,7 @@ pub fn Guesser.next(edit self, period: Fraction) -> Fraction? {
     @possible.is_halfway(result else period, period, @ceiling)
   }
 
-  raise = period.to_float() - replace(edit @last_period, period.to_float())
+  raise = roughly(period) - replace(edit @last_period, roughly(period))
   if @patience_left == 0 { return @between(period, @ceiling) }
   @patience_left -= 1
   if @patience_left < strides { @stride(period, stride_growth * raise) } else { none }
@@ -64,7 +64,7 @@ fn Guesser.stride(self, period: Fraction, length: F64) -> Fraction? {
   for _ in 0..most_halvings {
     invariant @possible.has(guess) and period.is_below(guess)
 
-    if guess.to_float() - period.to_float() <= length { break }
+    if roughly(guess) - roughly(period) <= length { break }
     guess = @between(period, guess) else break
   }
 
@@ -73,10 +73,15 @@ fn Guesser.stride(self, period: Fraction, length: F64) -> Fraction? {
 
 // Returns the middle of this range, or none if it's too narrow to halve.
 fn Guesser.between(self, low: Fraction, high: Fraction) -> Fraction? {
+  proved require @possible.has(low) and @possible.has(high)
+
   if not low.is_less_than(high) { return none }
   middle = @possible.halfway(low, high)
   if low.is_less_than(middle) { middle } else { none }
 }
+
+// This only sets a stride's length. `to_float` is more exact, but isn't proved never to panic.
+fn roughly(ratio: Fraction) -> F64 { F64(ratio.numerator) / F64(ratio.denominator) }
 
 // Has the strides begin with the next raise, if they haven't yet.
 pub fn Guesser.hurry(edit self) { @patience_left = min(@patience_left, strides) }
