@@ -4,14 +4,15 @@
 // for a cycle that beats a guess halves the range that the period is in, whatever the answer. A
 // guess is never returned, so a bad one only costs time.
 //
-// That range starts out far too wide, so the first guesses are *strides* up from the period. Each
-// that's beaten makes the next one longer, and the first that isn't leaves a narrow range to halve.
+// That range starts out far too wide. So a search that's in a hurry takes *strides* up from the
+// period. Each that's beaten makes the next one longer, and the first that isn't leaves a narrow
+// range to halve.
 
 import ./fraction { Fraction }
 import ./ratios { Ratios }
 
 // Most graphs need fewer raises than this, and guessing would slow them down.
-const plain_raises = 32
+const patience = 32
 
 // If this many strides are all beaten, the search goes on to halve the range anyway.
 const strides = 32
@@ -24,8 +25,9 @@ const most_halvings = 200
 
 pub type Guesser {
   pub readonly possible: Ratios,
-  ceiling: Fraction,                             // No cycle with any rounds beats this.
-  patience_left: Size = plain_raises + strides,  // The raises until halving begins.
+  ceiling: Fraction,               // No cycle with any rounds beats this.
+  patience_left: Size = patience,  // The raises until halving begins.
+  is_hurried: Bool = false,
   last_period: F64 = -F64.infinity(),
 }
   claim @possible.has(@ceiling)
@@ -50,7 +52,7 @@ pub fn Guesser.next(edit self, period: Fraction) -> Fraction? {
   raise = roughly(period) - replace(edit @last_period, roughly(period))
   if @patience_left == 0 { return @between(period, @ceiling) }
   @patience_left -= 1
-  if @patience_left < strides { @stride(period, stride_growth * raise) } else { none }
+  if @is_hurried { @stride(period, stride_growth * raise) } else { none }
 }
 
 // Returns a ratio that's a little above the period, by no more than this length if there is one.
@@ -83,8 +85,10 @@ fn Guesser.between(self, low: Fraction, high: Fraction) -> Fraction? {
 // This only sets a stride's length. `to_float` is more exact, but isn't proved never to panic.
 fn roughly(ratio: Fraction) -> F64 { F64(ratio.numerator) / F64(ratio.denominator) }
 
-// Has the strides begin with the next raise, if they haven't yet.
-pub fn Guesser.hurry(edit self) { @patience_left = min(@patience_left, strides) }
+// Has the next raises take strides, whether or not halving has begun. It only works once.
+pub fn Guesser.hurry(edit self) {
+  if not @is_hurried { (@is_hurried, @patience_left) = (true, strides) }
+}
 
 pub fn Guesser.rule_out_above(edit self, guess: Fraction) {
   proved require @possible.has(guess)
@@ -95,7 +99,7 @@ pub fn Guesser.rule_out_above(edit self, guess: Fraction) {
 
 test "guesses begin when patience runs out, and end when the range is too small to halve" {
   var guesser = Guesser.new(Ratios { least_duration: 0, most_duration: 7 })
-  for _ in 0..plain_raises { expect guesser.next(Fraction(0)) is none }
+  for _ in 0..patience { expect guesser.next(Fraction(1)) is none }
   expect guesser.next(Fraction(1)) == Fraction(4)
   guesser.rule_out_above(Fraction(4))
   expect guesser.next(Fraction(2)) == Fraction(3)
@@ -104,22 +108,20 @@ test "guesses begin when patience runs out, and end when the range is too small 
 
 test "strides grow with the raises, and once one is too long, guesses halve what's left" {
   var guesser = Guesser.new(Ratios { least_duration: 0, most_duration: 1025 })
-  for _ in 0..plain_raises { expect guesser.next(Fraction(0)) is none }
+
+  // It may be hurried before its patience has run out, or after.
+  for _ in 0..each(1, patience + 1) { _ = guesser.next(Fraction(0)) }
+  guesser.hurry()
   expect guesser.next(Fraction(1)) == Fraction(9)
   expect guesser.next(Fraction(17)) == Fraction(143)
   guesser.rule_out_above(Fraction(143))
-  expect guesser.next(Fraction(19)) == Fraction(81)
-}
-
-test "a guesser that's hurried takes a stride at once" {
-  var guesser = Guesser.new(Ratios { least_duration: 0, most_duration: 1025 })
-  expect guesser.next(Fraction(0)) is none
   guesser.hurry()
-  expect guesser.next(Fraction(1)) == Fraction(9)
+  expect guesser.next(Fraction(19)) == Fraction(81)
 }
 
 test "if no stride is ever too long, guesses still come to halve the range" {
   var guesser = Guesser.new(Ratios { least_duration: 0, most_duration: 1000 })
-  for period in 0..plain_raises + strides { _ = guesser.next(Fraction(period)) }
-  expect guesser.next(Fraction(64)) == Fraction(532)
+  guesser.hurry()
+  for period in 0..strides { _ = guesser.next(Fraction(period)) }
+  expect guesser.next(Fraction(32)) == Fraction(516)
 }

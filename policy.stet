@@ -4,7 +4,7 @@
 // - Evaluating the policy works out the earliest offsets that its edges allow.
 // - Improving it moves each node to the edge that would hold it back the longest.
 //
-// If that takes many turns, it also chases the delays that improving leaves behind.
+// Once that has taken many turns, it also chases the delays that improving leaves behind.
 //
 // Offsets are counted in ticks of 1 / the period's denominator, which makes them whole numbers.
 
