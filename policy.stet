@@ -312,8 +312,10 @@ fn Policy.chase(edit self, edges: [Edge], period: Fraction) {
     decreases steps_left
 
     for node in waves.start_next() {
-      steps_left -= 1 + network.out_edges(node).size
+      steps = 1 + network.out_edges(node).size
+      steps_left -= steps
       if steps_left < 0 { return }
+      waves.charge(node, steps)
       if waves.is_due(node) { @go_on_from(node, edit waves, network, edges, period) }
     }
   }

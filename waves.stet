@@ -6,13 +6,19 @@
 
 import graph { Network }
 
+// A node with very many edges may be delayed by every wave. Once it has taken this many steps, it's
+// left to the next sweep, so that it can't use up all of the chase's.
+const steps_per_node: u16 = 10_000
+
 pub type Waves {
   pub readonly node_count: Size,
   pub readonly next: List<Size> = [],
   is_in_next: List<Bool>,
   pub readonly is_set_aside: List<Bool>,
+  steps_left: List<u16>,
 }
   claim @is_in_next.size == @node_count and @is_set_aside.size == @node_count
+  claim @steps_left.size == @node_count
   claim every node in @next { node < @node_count }
 
 pub fn Waves.new(node_count: Size) -> Waves {
@@ -20,10 +26,12 @@ pub fn Waves.new(node_count: Size) -> Waves {
     node_count,
     is_in_next: List.filled(node_count, false),
     is_set_aside: List.filled(node_count, false),
+    steps_left: List.filled(node_count, steps_per_node),
   }
 }
 
 pub fn Waves.add(edit self, node: Size) {
+  if @steps_left[node] == 0 { return }
   @is_set_aside[node] = false
   if @is_in_next[node] { return }
   @is_in_next[node] = true
@@ -35,6 +43,10 @@ pub fn Waves.start_next(edit self) -> List<Size> {
 
   for node in @next { @is_in_next[node] = false }
   replace(edit @next, [])
+}
+
+pub fn Waves.charge(edit self, node: Size, steps: Int) {
+  @steps_left[node] = u16(max(@steps_left[node] - steps, 0))
 }
 
 // A node that's delayed again loses its turn in this wave. If it kept it, a delay could run far
@@ -76,4 +88,12 @@ test "a delayed node loses its turn, and so do those that it holds back from 0" 
   waves.add(0)
   expect [0, 1, 2, 3, 4].filter(node => waves.is_due(node)) == [3, 4]
   expect waves.start_next() == [0] and waves.is_due(0)
+}
+
+test "a node that has used up its steps gets no more turns" {
+  var waves = Waves.new(2)
+  waves.charge(0, steps_per_node - 1)
+  waves.charge(1, steps_per_node + 1)
+  for node in 0..2 { waves.add(node) }
+  expect waves.start_next() == [0]
 }

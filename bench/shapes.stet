@@ -7,6 +7,7 @@ pub type Shape =
   | line
   | backlog
   | kanban
+  | hub
   | stages
   | shop
   | grid
@@ -26,6 +27,7 @@ pub fn Shape.edges(self, node_count: Size) -> List<Edge> {
     :line => line(node_count, edit rng)
     :backlog => backlog(node_count)
     :kanban => kanban(node_count)
+    :hub => hub(node_count)
     :stages => stages(node_count, edit rng)
     :shop => shop(node_count, edit rng)
     :grid => grid(node_count, edit rng)
@@ -88,6 +90,18 @@ fn kanban(n: Size) -> List<Edge> {
     if at % 2 == 0 and at > 3 {
       edges.push(Edge { from: at, to: at - 3, duration: 1, rounds: 1 })
     }
+  }
+
+  edges
+}
+
+// A kanban line whose stations are all linked both ways with a hub, which is the last node. Each
+// station that the late delivery reaches delays the hub a little more.
+fn hub(n: Size) -> List<Edge> {
+  var edges = kanban(n - 1)
+  for at in 0..n - 1 {
+    edges.push(Edge { from: at, to: n - 1, duration: 5 * (n - at) })
+    edges.push(Edge { from: n - 1, to: at, duration: 0, rounds: 10 * n })
   }
 
   edges
