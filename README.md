@@ -174,19 +174,33 @@ same for `:lowest`. An offset may still be more than a period.
 | `:cycle_not_met(cycle)` | No offsets on the step keep all the edges of this cycle. A finer step may do, or another period if the cycle reaches back any rounds. |
 | `:start_pushed(index, chain)` | On the step, these edges push `fixed[index]` past its time. They're listed as in a clash, and the push comes from the other end, at that node's offset rounded up. |
 
-## Speed
+## Speed and memory
 In bench/main.stet, graphs of a million nodes and up to five million edges take up to 10 seconds on
 one core of a slow machine, and under 600 MB. One that's built to mislead the search takes half a
 minute there. Each iteration takes linear time, and a few dozen are usual.
 
-No good bound is known for Howard's method, and **some graphs take time that grows with the square
-of their size.** Those that we know of are long lines whose links skip stations in both directions.
-Few such lines are slow, and the worst have durations that grow along the line: one of 24,000 nodes
-took 15 seconds. So put a time limit around `solve`, `plan` and `offsets_in_steps` if strangers
+Rings and lines of 200,000 nodes usually take a few tenths of a second, for either goal, whatever
+their durations do along them and however their edges are listed. Of 3,500 that we drew at random,
+with up to a million edges, one in twelve took over a second. These were the worst times for `solve`
+or `plan`, with all four of the machine's cores busy:
+
+| 200,000 nodes | Worst time |
+|-|-|
+| The rings and lines in test/listings.stet, in any order (with the machine idle) | 1.5 s |
+| Strips of 2 to 8 lanes, with diagonal links | 1.7 s |
+| Rings and lines whose links skip up to 16 stations | 3.0 s |
+| Lines whose durations are level, some with late deliveries | 3.5 s |
+| Rings and lines with sloping durations, and one kind of link that skips up to 128 stations | 3.8 s |
+| Rings and lines whose links skip up to 20,000 stations | 5.3 s |
+
+So **what's still slow** is a graph with very many cycles that nearly tie, since the search then
+tries a hundred periods or so, and most of all if its links skip far. No good bound is known for
+Howard's method, and a graph that we haven't tried could take time that grows with the square of its
+size, or worse. So put a time limit around `solve`, `plan` and `offsets_in_steps` if strangers
 supply the graphs.
 
 If the period only creeps up, as on a chain whose links get slower one by one, the search starts to
-guess at it by halving, and needs under 200 guesses, however close the links' ratios are.
+guess at it by halving, and needs under 250 guesses, however close the links' ratios are.
 
 `plan` takes up to about four times as long as `solve`: half a second for a line of 200,000 nodes
 and 600,000 edges. That covers every offset, latest offset, slack and critical edge. Each call of
@@ -198,8 +212,11 @@ offsets would overflow there, or if the graph is unconstrained and the period is
 all its durations put together, and negative (positive, for `:lowest`).
 
 `offsets_in_steps` takes linear time if plain rounding breaks no edge: about a tenth of a second for
-200,000 nodes. Otherwise it searches the graph again, which usually takes no longer than `plan` did,
-and took four times as long on the worst line that we tried.
+200,000 nodes. Otherwise it searches the graph again, which usually takes no longer than `plan` did.
+On those 3,500 graphs it took at most half a second, and under three times as long as `plan`.
+
+**Number your nodes without gaps.** Memory follows `node_count`, whether or not any edge uses a
+node, at about 120 bytes each. Planning two edges among 10 million nodes takes over 1 GB.
 
 ## What's proved
 These hold for every graph and both goals. For `solve`:
@@ -254,9 +271,10 @@ memory doesn't run out. They take the claims of Stet's own libraries as given.
 `solve` also checks its search's answer against your edges on every call. It's proved to pass.
 
 ## What's only tested
-- Speed. test/large.stet gives graphs of 100,000 nodes a time limit, including such chains, and
-  test/lines.stet times random lines of 30,000 whose durations don't grow. A guess is proved to
-  halve the range that it's given, but that the search uses its guesses well is only timed.
+- Speed. test/large.stet gives graphs of 100,000 nodes a time limit, including such chains.
+  test/listings.stet does so for rings and lines of 200,000 in five orders, and test/lines.stet and
+  test/routes.stet for smaller ones that are drawn at random. Once halving has begun, a guess is
+  proved to halve the range that it's given. That the search uses its guesses well is only timed.
 - The speed of `plan`, which test/timetables.stet compares with `solve`'s on 200,000 nodes.
 - The speed of `offsets_in_steps`, which test/steps.stet compares with `plan`'s on 200,000 nodes.
 - That `critical_edges` lists just the edges whose margin is 0, in rising order.
