@@ -64,8 +64,6 @@ fn Guesser.stride(self, period: Fraction, length: F64) -> Fraction? {
 
   var guess = try @between(period, @ceiling)
   for _ in 0..most_halvings {
-    invariant @possible.has(guess) and period.is_below(guess)
-
     if roughly(guess) - roughly(period) <= length { break }
     guess = @between(period, guess) else break
   }

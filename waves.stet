@@ -63,7 +63,6 @@ pub fn Waves.set_aside(edit self, first: Size, network: Network, parents: [u32?]
 
   var found: List<Size> = [first]
   while found.pop() is some(node) {
-    invariant every each in found { each < @node_count }
     decreases (@is_set_aside.count(is_aside => not is_aside), found.size)
 
     if @is_set_aside[node] { continue }

@@ -9,7 +9,7 @@ import ../bench/shapes
 const node_count = 50_000
 const step = 60
 
-// The slowest route takes about a second. With a sweep for every few stations, it takes minutes.
+// The slowest takes under two seconds. With a sweep for every few stations, some take far longer.
 const limits = tasks.Limits { cpu: :total(10s) }
 
 fn main() -> u8 {
