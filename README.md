@@ -182,14 +182,14 @@ minute there. Each iteration takes linear time, and a few dozen are usual.
 Rings and lines of 200,000 nodes usually take a few tenths of a second, for either goal, whatever
 their durations do along them and however their edges are listed. Of 3,500 that we drew at random,
 with up to a million edges, one in twelve took over a second. These were the worst times for `solve`
-or `plan`, with all four of the machine's cores busy:
+or `plan`, mostly measured with all four of the machine's cores busy:
 
 | 200,000 nodes | Worst time |
 |-|-|
-| The rings and lines in test/listings.stet, in any order (with the machine idle) | 1.5 s |
+| The rings and lines in test/listings.stet, in any order | 1.5 s |
 | Strips of 2 to 8 lanes, with diagonal links | 1.7 s |
 | Rings and lines whose links skip up to 16 stations | 3.0 s |
-| Lines whose durations are level, some with late deliveries | 3.5 s |
+| Lines whose durations are level, some with late deliveries | 4.0 s |
 | Rings and lines with sloping durations, and one kind of link that skips up to 128 stations | 3.8 s |
 | Rings and lines whose links skip up to 20,000 stations | 5.3 s |
 
