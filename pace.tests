@@ -74,16 +74,19 @@ test "ratios that floats would confuse are told apart" {
 
 expect solve(1, [edge(0, 1, 1)]) fails :no_such_node(0)
 
-fn at(period: Fraction, ticks: [i128]) -> finding.Offsets { finding.Offsets { period, ticks } }
+fn ticks_at(period: Fraction, ticks: [i128]) -> finding.Offsets {
+  finding.Offsets { period, ticks }
+}
 
 test "a wrong finding fails its check" {
   edges = [edge(0, 1, 3), edge(1, 0, 4, 2), edge(1, 1, 1, 1), edge(0, 0, 0)]
   period = Fraction(7, 2)
-  right = at(period, [0, 6])
+  right = ticks_at(period, [0, 6])
   expect checked(:paced([0, 1], right), edges, :highest) is :paced(_)
-  expect checked(:paced([0, 1], at(period, [0, each(5, 7)])), edges, :highest) fails :broken_edge
+  wrong = ticks_at(period, [0, each(5, 7)])
+  expect checked(:paced([0, 1], wrong), edges, :highest) fails :broken_edge
   expect checked(:paced([0, 1], right), edges, :lowest) fails :broken_edge
-  expect checked(:paced([2], at(Fraction(1), [0, 3])), edges, :highest) fails :broken_edge
+  expect checked(:paced([2], ticks_at(Fraction(1), [0, 3])), edges, :highest) fails :broken_edge
   expect checked(:paced([2], right), edges, :highest) fails :wrong_period
   expect checked(:paced([3], right), edges, :highest) fails :no_rounds
   expect checked(:paced([0, 2], right), edges, :highest) fails :not_a_cycle
@@ -94,5 +97,5 @@ test "a wrong finding fails its check" {
 
   goal = each(Goal.all)
   unreachable = input.unreachable_period(edges, goal)
-  expect checked(:unconstrained(at(unreachable, [0, 3])), edges, goal) fails :broken_edge
+  expect checked(:unconstrained(ticks_at(unreachable, [0, 3])), edges, goal) fails :broken_edge
 }

@@ -1,5 +1,6 @@
 // Times the package on each shape of graph and each goal, with as many nodes as its argument says.
-import pace { Edge, FixedStart, Fraction, Goal }
+import pace { Edge, Fraction, Goal }
+import ./requests { fixed_at, planned }
 import ./shapes { Shape }
 
 fn main() -> u8 {
@@ -37,13 +38,11 @@ fn time_plan(node_count: Size, edges: [Edge], goal: Goal) {
   own = if pace.solve(node_count, edges, goal) is :paced(best) { best.period } else { Fraction(0) }
   period = Fraction(if goal == :highest { 3 * own.ceil() + 1 } else { 3 * own.floor() - 1 }, 3)
   start = Clock.monotonic()
-  :planned(found) = pace.plan(node_count, edges, period, goal, [
-    FixedStart { node: 0, offset: 1 << 40 },
-  ]) else panic("expected a timetable")
-  planned = Clock.monotonic()
+  found = planned(node_count, edges, period, goal, [fixed_at(0, 1 << 40)])
+  ready = Clock.monotonic()
   _ = found.margin(0)
-  margin_time = Clock.monotonic() - planned
+  margin_time = Clock.monotonic() - ready
   Console.print(
-    "    a timetable in {(planned - start).ms()} ms, and a margin in {margin_time.ms()} ms"
+    "    a timetable in {(ready - start).ms()} ms, and a margin in {margin_time.ms()} ms"
   )
 }

@@ -4,6 +4,7 @@ import pace { Edge, Fraction, Goal }
 import random
 import tasks
 import ../bench/listings { Listing, for_goal, sign_of }
+import ../bench/requests { planned }
 import ../bench/shapes
 
 const node_count = 50_000
@@ -31,7 +32,7 @@ fn main() -> u8 {
 fn publish(edges: [Edge], goal: Goal) {
   own = if pace.solve(node_count, edges, goal) is :paced(best) { best.period.floor() } else { 0 }
   period = Fraction((own / step + sign_of(goal)) * step)
-  :planned(found) = pace.plan(node_count, edges, period, goal) else panic("expected a timetable")
+  found = planned(node_count, edges, period, goal)
 
   // The period may leave no room to round, and that has to be found as quickly.
   _ = found.offsets_in_steps(step) catch :cycle_not_met(_) { return }

@@ -1,6 +1,7 @@
 // Asks timetables of 200,000 nodes for their offsets in steps, and checks them and the time taken.
-import pace { Edge, Fraction, Goal, Timetable }
+import pace { Edge, Fraction, Goal }
 import random
+import ../bench/requests { planned }
 import ../bench/shapes { Shape }
 
 const node_count = 200_000
@@ -31,14 +32,14 @@ fn check_ring() -> Bool {
 
   period = Fraction(12_000_000)
   minutes = List.filled_by(node_count, node => i128(node) * 60)
-  is_on_minutes = planned(edges, period, :highest).offsets_in_steps(step) == minutes
+  is_on_minutes = planned(node_count, edges, period).offsets_in_steps(step) == minutes
 
   // With every trip that short, each node has to put off all those after it.
   for edit edge in edges { edge.duration = 45 }
-  is_put_off = planned(edges, period, :highest).offsets_in_steps(step) == minutes
+  is_put_off = planned(node_count, edges, period).offsets_in_steps(step) == minutes
 
   // A minute less is plenty for the exact offsets, but not for these.
-  _ = planned(edges, Fraction(11_999_940), :highest).offsets_in_steps(step) catch problem {
+  _ = planned(node_count, edges, Fraction(11_999_940)).offsets_in_steps(step) catch problem {
     is_whole_ring = problem is :cycle_not_met(cycle) and cycle.size == node_count
     if is_on_minutes and is_put_off and is_whole_ring { return true }
   }
@@ -47,19 +48,13 @@ fn check_ring() -> Bool {
   false
 }
 
-fn planned(edges: [Edge], period: Fraction, goal: Goal) -> Timetable {
-  outcome = pace.plan(node_count, edges, period, goal) catch problem { panic("{problem}") }
-  :planned(found) = outcome else panic("expected a timetable")
-  found
-}
-
 // Plans at a period that's a few steps easier than the graph's own, which leaves room to round.
 fn check(name: Str, edges: [Edge], goal: Goal) -> Bool {
   outcome = pace.solve(node_count, edges, goal) catch problem { panic("{problem}") }
   own = if outcome is :paced(best) { best.period.floor() } else { 0 }
   period = (own / step + if goal == :highest { 4 } else { -4 }) * step
   start = Clock.monotonic()
-  found = planned(edges, Fraction(period), goal)
+  found = planned(node_count, edges, Fraction(period), goal)
   ready = Clock.monotonic()
   offsets = found.offsets_in_steps(step) catch problem { panic("{name}: {problem}") }
   taken = Clock.monotonic() - ready

@@ -1,6 +1,7 @@
 // Plans timetables of 200,000 nodes, and checks them against the edges, and the time taken.
-import pace { Edge, FixedStart, Fraction, Goal, Timetable }
+import pace { Edge, Fraction, Goal, Timetable }
 import random
+import ../bench/requests { fixed_at, planned }
 import ../bench/shapes { Shape }
 
 const node_count = 200_000
@@ -32,9 +33,9 @@ fn check_ring() -> Bool {
     rounds: if node == last { 1000 } else { 0 },
   })
 
-  fixed = [FixedStart { node: 0, offset: 0 }]
-  tight = planned(edges, Fraction(600), :highest, fixed)
-  loose = planned(edges, Fraction(601), :highest, fixed)
+  fixed = [fixed_at(0, 0)]
+  tight = planned(node_count, edges, Fraction(600), :highest, fixed)
+  loose = planned(node_count, edges, Fraction(601), :highest, fixed)
   is_right = tight.critical_edges == List.filled_by(node_count, index => index)
     and loose.critical_edges.is_empty()
     and loose.margin(7) == Fraction(1000)
@@ -44,12 +45,6 @@ fn check_ring() -> Bool {
   is_right
 }
 
-fn planned(edges: [Edge], period: Fraction, goal: Goal, fixed: [FixedStart]) -> Timetable {
-  outcome = pace.plan(node_count, edges, period, goal, fixed) catch problem { panic("{problem}") }
-  :planned(found) = outcome else panic("expected a timetable")
-  found
-}
-
 // Plans at a period that's a third easier than a whole number, so every time is in thirds.
 fn check(name: Str, edges: [Edge], goal: Goal) -> Bool {
   start = Clock.monotonic()
@@ -57,7 +52,7 @@ fn check(name: Str, edges: [Edge], goal: Goal) -> Bool {
   solved = Clock.monotonic()
   own = if outcome is :paced(best) { best.period } else { Fraction(0) }
   period = Fraction(if goal == :highest { 3 * own.ceil() + 1 } else { 3 * own.floor() - 1 }, 3)
-  found = planned(edges, period, goal, [FixedStart { node: 0, offset: 1 << 40 }])
+  found = planned(node_count, edges, period, goal, [fixed_at(0, 1 << 40)])
   is_right = works(edges, goal, found)
   _ = found.margin(0)
   taken = Clock.monotonic() - solved

@@ -1,20 +1,10 @@
 // Worked examples of planning a timetable.
-import pace { Clash, Edge, FixedStart, Fraction, Goal, Plan, Timetable }
+import pace { Clash, Edge, FixedStart, Fraction, Goal, Plan }
 import sim
 import tasks
-
-fn edges_of(items: [(Int, Int, Int, Int)]) -> List<Edge> {
-  items.map(((from, to, duration, rounds)) => Edge { from, to, duration, rounds })
-}
+import ../bench/requests { edges_of, fixed_at, planned }
 
 const tram = edges_of([(0, 1, 12, 0), (1, 0, 13, 2), (0, 0, 10, 1)])
-
-fn at(node: Int, offset: Int) -> FixedStart { FixedStart { node, offset } }
-
-fn timetable_of(outcome: Plan) -> Timetable {
-  :planned(found) = outcome else panic("expected a timetable")
-  found
-}
 
 fn clash_of(outcome: Plan) -> Clash {
   :clash(found) = outcome else panic("expected a clash")
@@ -26,7 +16,7 @@ fn listed(count: Size, time_of: fn(Int) -> Fraction?) -> Text {
 }
 
 test "the tram has time to spare at a longer period" {
-  found = timetable_of(pace.plan(2, tram, Fraction(15)))
+  found = planned(2, tram, Fraction(15))
   expect found.period == Fraction(15)
   expect listed(2, node => found.offset(node)) == "0 12"
   expect listed(2, node => found.latest_offset(node)) == "none none"
@@ -36,7 +26,7 @@ test "the tram has time to spare at a longer period" {
 }
 
 test "the tram can run at its own period" {
-  found = timetable_of(pace.plan(2, tram, Fraction(25, 2)))
+  found = planned(2, tram, Fraction(25, 2))
   expect listed(2, node => found.offset(node)) == "0 12"
   expect listed(3, edge => found.slack(edge)) == "0 0 5/2"
   expect listed(3, edge => found.margin(edge)) == "0 0 5/2"
@@ -44,14 +34,14 @@ test "the tram can run at its own period" {
 }
 
 test "a period that can't be met is reported before a clash" {
-  for fixed in [List<FixedStart>(), [at(1, 10)]] {
+  for fixed in [List<FixedStart>(), [fixed_at(1, 10)]] {
     expect pace.plan(2, tram, Fraction(12), fixed: fixed) is :period_not_met(needed, [0, 1])
       and needed == Fraction(25, 2)
   }
 }
 
 test "a late fixed start pushes the other nodes" {
-  found = timetable_of(pace.plan(2, tram, Fraction(15), fixed: [at(1, 20)]))
+  found = planned(2, tram, Fraction(15), fixed: [fixed_at(1, 20)])
   expect listed(2, node => found.offset(node)) == "3 20"
   expect listed(2, node => found.latest_offset(node)) == "8 20"
   expect listed(3, edge => found.slack(edge)) == "5 0 5"
@@ -60,7 +50,7 @@ test "a late fixed start pushes the other nodes" {
 }
 
 test "a node can be fixed at its earliest" {
-  found = timetable_of(pace.plan(2, tram, Fraction(15), fixed: [at(1, 12)]))
+  found = planned(2, tram, Fraction(15), fixed: [fixed_at(1, 12)])
   expect listed(2, node => found.offset(node)) == "0 12"
   expect listed(2, node => found.latest_offset(node)) == "0 12"
   expect listed(3, edge => found.margin(edge)) == "0 5 5"
@@ -69,11 +59,11 @@ test "a node can be fixed at its earliest" {
 
 test "a clash shows the chain, and how far it pushes" {
   period = Fraction(15)
-  expect clash_of(pace.plan(2, tram, period, fixed: [at(0, 5), at(1, 15)]))
+  expect clash_of(pace.plan(2, tram, period, fixed: [fixed_at(0, 5), fixed_at(1, 15)]))
     == Clash { chain: [0], node: 1, excess: Fraction(2) }
-  expect clash_of(pace.plan(2, tram, period, fixed: [at(1, 10)]))
+  expect clash_of(pace.plan(2, tram, period, fixed: [fixed_at(1, 10)]))
     == Clash { chain: [0], node: 1, excess: Fraction(2) }
-  expect clash_of(pace.plan(2, tram, period, fixed: [at(0, 0), at(1, 20)]))
+  expect clash_of(pace.plan(2, tram, period, fixed: [fixed_at(0, 0), fixed_at(1, 20)]))
     == Clash { chain: [1], node: 0, excess: Fraction(3) }
 }
 
@@ -88,7 +78,7 @@ test "two loops that tie are both critical, but not the edge between them" {
     (3, 4, 2, 0),
   ])
 
-  found = timetable_of(pace.plan(5, edges, Fraction(10)))
+  found = planned(5, edges, Fraction(10))
   expect listed(5, node => found.offset(node)) == "0 4 7 14 16"
   expect listed(7, edge => found.slack(edge)) == "0 0 0 0 0 5 0"
   expect listed(7, edge => found.margin(edge)) == "0 0 0 0 5 5 none"
@@ -98,13 +88,13 @@ test "two loops that tie are both critical, but not the edge between them" {
 const unconstrained = edges_of([(0, 1, 5, 0), (1, 0, -8, 0), (1, 2, 9, 1)])
 
 test "an unconstrained graph has a timetable at a negative period" {
-  found = timetable_of(pace.plan(4, unconstrained, Fraction(-1)))
+  found = planned(4, unconstrained, Fraction(-1))
   expect listed(4, node => found.offset(node)) == "0 5 15 0"
   expect listed(3, edge => found.margin(edge)) == "3 3 none"
 }
 
 test "an unconstrained graph keeps a fixed start" {
-  found = timetable_of(pace.plan(4, unconstrained, Fraction(7, 2), fixed: [at(2, 12)]))
+  found = planned(4, unconstrained, Fraction(7, 2), fixed: [fixed_at(2, 12)])
   expect listed(4, node => found.offset(node)) == "0 5 12 0"
   expect listed(4, node => found.latest_offset(node)) == "3/2 13/2 12 none"
   expect listed(3, edge => found.slack(edge)) == "0 3 3/2"
@@ -112,13 +102,13 @@ test "an unconstrained graph keeps a fixed start" {
 }
 
 test "for the lowest ratio, each edge is a deadline" {
-  found = timetable_of(pace.plan(2, tram, Fraction(8), :lowest, [at(0, 4)]))
+  found = planned(2, tram, Fraction(8), :lowest, [fixed_at(0, 4)])
   expect listed(2, node => found.offset(node)) == "4 7"
   expect listed(2, node => found.latest_offset(node)) == "4 16"
   expect listed(3, edge => found.slack(edge)) == "9 0 2"
   expect listed(3, edge => found.margin(edge)) == "9 9 2"
 
-  expect clash_of(pace.plan(2, tram, Fraction(8), :lowest, [at(0, 4), at(1, 20)]))
+  expect clash_of(pace.plan(2, tram, Fraction(8), :lowest, [fixed_at(0, 4), fixed_at(1, 20)]))
     == Clash { chain: [0], node: 0, excess: Fraction(4) }
   expect pace.plan(2, tram, Fraction(11), :lowest) is :period_not_met(allowed, [2])
     and allowed == Fraction(10)
@@ -127,17 +117,18 @@ test "for the lowest ratio, each edge is a deadline" {
 test "a deadlock is reported before a clash, but after a refusal" {
   edges = edges_of([(0, 1, 12, 0), (1, 0, 13, 0)])
   period = Fraction(100)
-  expect pace.plan(2, edges, period, fixed: [at(1, 10)]) is :deadlock([0, 1])
-  expect pace.plan(2, edges, period, fixed: [at(2, 0)]) fails :no_such_node(0)
-  expect pace.plan(2, edges, period, fixed: [at(1, -1)]) fails :negative_start(0)
-  expect pace.plan(2, edges, period, fixed: [at(1, 10), at(1, 10)]) fails :fixed_twice(1)
+  expect pace.plan(2, edges, period, fixed: [fixed_at(1, 10)]) is :deadlock([0, 1])
+  expect pace.plan(2, edges, period, fixed: [fixed_at(2, 0)]) fails :no_such_node(0)
+  expect pace.plan(2, edges, period, fixed: [fixed_at(1, -1)]) fails :negative_start(0)
+  twice = [fixed_at(1, 10), fixed_at(1, 10)]
+  expect pace.plan(2, edges, period, fixed: twice) fails :fixed_twice(1)
 }
 
 expect pace.plan(0, [], Fraction(0), each(Goal.all)) is :planned(_)
 
 test "asking about a missing node or edge panics" {
   sim.allow_panics(5)
-  found = timetable_of(pace.plan(2, tram, Fraction(15)))
+  found = planned(2, tram, Fraction(15))
   expect tasks.isolated(() => found.offset(2)) fails tasks.StopReport { .. }
   expect tasks.isolated(() => found.latest_offset(2)) fails tasks.StopReport { .. }
   expect tasks.isolated(() => found.start(2, 0)) fails tasks.StopReport { .. }

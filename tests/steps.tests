@@ -1,27 +1,10 @@
 // Worked examples of a timetable's offsets in steps.
-import pace { Edge, FixedStart, Fraction, Goal, StepError, Timetable }
-
-fn edges_of(items: [(Int, Int, Int, Int)]) -> List<Edge> {
-  items.map(((from, to, duration, rounds)) => Edge { from, to, duration, rounds })
-}
+import pace { Fraction, Goal, StepError }
+import ../bench/requests { edges_of, fixed_at, planned }
 
 const tram = edges_of([(0, 1, 725, 0), (1, 0, 770, 2), (0, 0, 600, 1)])
 
 const hour = Fraction(3600)
-
-fn at(node: Int, offset: Int) -> FixedStart { FixedStart { node, offset } }
-
-fn planned(
-  node_count: Size,
-  edges: [Edge],
-  period: Fraction,
-  goal: Goal = :highest,
-  fixed: [FixedStart] = [],
-) -> Timetable {
-  :planned(found) =
-    pace.plan(node_count, edges, period, goal, fixed) else panic("expected a timetable")
-  found
-}
 
 test "one timetable gives its offsets at one step after another" {
   found = planned(2, tram, Fraction(900))
@@ -33,13 +16,13 @@ test "one timetable gives its offsets at one step after another" {
 }
 
 test "a fixed start stays where it is, though it's more than a period" {
-  found = planned(2, tram, Fraction(900), fixed: [at(1, 1200)])
+  found = planned(2, tram, Fraction(900), fixed: [fixed_at(1, 1200)])
   expect found.offset(0) == Fraction(170)
   expect found.offsets_in_steps(60) == [180, 1200]
 }
 
 test "offsets are rounded up for the lowest ratio too" {
-  found = planned(2, tram, Fraction(480), :lowest, [at(0, 240)])
+  found = planned(2, tram, Fraction(480), :lowest, [fixed_at(0, 240)])
   expect found.offset(1) == Fraction(430)
   expect found.offsets_in_steps(60) == [240, 480]
 }
@@ -56,11 +39,11 @@ test "a period that isn't a multiple of the step is refused" {
 }
 
 test "a fixed start that isn't a multiple of the step is named by its index" {
-  found = planned(2, tram, Fraction(900), fixed: [at(0, 240), at(1, 1210)])
+  found = planned(2, tram, Fraction(900), fixed: [fixed_at(0, 240), fixed_at(1, 1210)])
   expect found.offsets_in_steps(60) fails :start_off_step(1)
   expect found.offsets_in_steps(10) == [240, 1210]
 
-  swapped = planned(2, tram, Fraction(900), fixed: [at(1, 1210), at(0, 240)])
+  swapped = planned(2, tram, Fraction(900), fixed: [fixed_at(1, 1210), fixed_at(0, 240)])
   expect swapped.offsets_in_steps(60) fails :start_off_step(0)
 }
 
@@ -110,12 +93,12 @@ test "no period helps two starts that have to be between 20 and 40 apart" {
 }
 
 test "a fixed start is never put off, and the chain that would push it is shown" {
-  fixed = [at(3, 0), at(2, 60)]
+  fixed = [fixed_at(3, 0), fixed_at(2, 60)]
   waits = planned(4, edges_of([(0, 1, 10, 0), (1, 2, 45, 0)]), hour, :highest, fixed)
   expect waits.offsets_in_steps(60) fails :start_pushed(1, [1])
 
   deadlines = edges_of([(1, 0, -10, 0), (3, 1, -10, 0), (2, 3, -45, 0)])
-  expect planned(4, deadlines, hour, :lowest, [at(2, 120)])
+  expect planned(4, deadlines, hour, :lowest, [fixed_at(2, 120)])
     .offsets_in_steps(60) fails :start_pushed(0, [2, 1])
 }
 
