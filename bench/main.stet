@@ -1,6 +1,6 @@
 // Times the package on each shape of graph and each goal, with as many nodes as its argument says.
-import pace { Edge, Fraction, Goal }
-import ./requests { fixed_at, planned }
+import pace { Edge, Goal }
+import ./requests { easier_in_thirds, fixed_at, own_period, planned }
 import ./shapes { Shape }
 
 fn main() -> u8 {
@@ -35,8 +35,7 @@ fn time_search(node_count: Size, edges: [Edge], goal: Goal) {
 
 // Plans at a period that's a little easier than the graph's own, with one node fixed late.
 fn time_plan(node_count: Size, edges: [Edge], goal: Goal) {
-  own = if pace.solve(node_count, edges, goal) is :paced(best) { best.period } else { Fraction(0) }
-  period = Fraction(if goal == :highest { 3 * own.ceil() + 1 } else { 3 * own.floor() - 1 }, 3)
+  period = easier_in_thirds(own_period(node_count, edges, goal), goal)
   start = Clock.monotonic()
   found = planned(node_count, edges, period, goal, [fixed_at(0, 1 << 40)])
   ready = Clock.monotonic()

@@ -1,10 +1,10 @@
 // Times the search on rings and lines that are drawn at random, with durations that slope along
 // them, to find any skips or order of edges that make its time grow with the square of the size.
-import pace { Edge, Fraction, Goal }
+import pace { Edge, Goal }
 import random
 import tasks
-import ../bench/listings { Listing, for_goal, sign_of }
-import ../bench/requests { planned }
+import ../bench/listings { Listing, for_goal }
+import ../bench/requests { easier_in_steps, own_period, planned }
 import ../bench/shapes
 
 const node_count = 50_000
@@ -30,8 +30,7 @@ fn main() -> u8 {
 
 // Finds the period, plans at the next one that's on the step, and asks for offsets on it too.
 fn publish(edges: [Edge], goal: Goal) {
-  own = if pace.solve(node_count, edges, goal) is :paced(best) { best.period.floor() } else { 0 }
-  period = Fraction((own / step + sign_of(goal)) * step)
+  period = easier_in_steps(own_period(node_count, edges, goal), goal, step, count: 1)
   found = planned(node_count, edges, period, goal)
 
   // The period may leave no room to round, and that has to be found as quickly.

@@ -1,7 +1,7 @@
 // Asks timetables of 200,000 nodes for their offsets in steps, and checks them and the time taken.
 import pace { Edge, Fraction, Goal }
 import random
-import ../bench/requests { planned }
+import ../bench/requests { easier_in_steps, own_period, planned }
 import ../bench/shapes { Shape }
 
 const node_count = 200_000
@@ -50,11 +50,9 @@ fn check_ring() -> Bool {
 
 // Plans at a period that's a few steps easier than the graph's own, which leaves room to round.
 fn check(name: Str, edges: [Edge], goal: Goal) -> Bool {
-  outcome = pace.solve(node_count, edges, goal) catch problem { panic("{problem}") }
-  own = if outcome is :paced(best) { best.period.floor() } else { 0 }
-  period = (own / step + if goal == :highest { 4 } else { -4 }) * step
+  period = easier_in_steps(own_period(node_count, edges, goal), goal, step, count: 4)
   start = Clock.monotonic()
-  found = planned(node_count, edges, Fraction(period), goal)
+  found = planned(node_count, edges, period, goal)
   ready = Clock.monotonic()
   offsets = found.offsets_in_steps(step) catch problem { panic("{name}: {problem}") }
   taken = Clock.monotonic() - ready
@@ -62,7 +60,7 @@ fn check(name: Str, edges: [Edge], goal: Goal) -> Bool {
   is_right = offsets.size == node_count
     and offsets.all(offset => offset >= 0 and offset % step == 0)
     and edges.all(edge => {
-      gap = offsets[edge.to] + period * edge.rounds - offsets[edge.from]
+      gap = offsets[edge.to] + period.numerator * edge.rounds - offsets[edge.from]
       if goal == :highest { gap >= edge.duration } else { gap <= edge.duration }
     })
 

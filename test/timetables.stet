@@ -1,7 +1,7 @@
 // Plans timetables of 200,000 nodes, and checks them against the edges, and the time taken.
 import pace { Edge, Fraction, Goal, Timetable }
 import random
-import ../bench/requests { fixed_at, planned }
+import ../bench/requests { easier_in_thirds, fixed_at, own_period, planned }
 import ../bench/shapes { Shape }
 
 const node_count = 200_000
@@ -48,11 +48,9 @@ fn check_ring() -> Bool {
 // Plans at a period that's a third easier than a whole number, so every time is in thirds.
 fn check(name: Str, edges: [Edge], goal: Goal) -> Bool {
   start = Clock.monotonic()
-  outcome = pace.solve(node_count, edges, goal) catch problem { panic("{problem}") }
+  own = own_period(node_count, edges, goal)
   solved = Clock.monotonic()
-  own = if outcome is :paced(best) { best.period } else { Fraction(0) }
-  period = Fraction(if goal == :highest { 3 * own.ceil() + 1 } else { 3 * own.floor() - 1 }, 3)
-  found = planned(node_count, edges, period, goal, [fixed_at(0, 1 << 40)])
+  found = planned(node_count, edges, easier_in_thirds(own, goal), goal, [fixed_at(0, 1 << 40)])
   is_right = works(edges, goal, found)
   _ = found.margin(0)
   taken = Clock.monotonic() - solved

@@ -3,6 +3,7 @@
 import big { Integer }
 import pace { Clash, Edge, FixedStart, Fraction, Goal, StepError, Timetable }
 import random { Rng }
+import ../bench/requests { own_period }
 
 data Request {
   node_count: Size,
@@ -193,12 +194,7 @@ test "requests near the graph's own period agree with the model" (seed: Int, goa
   for _ in 0..10 {
     node_count = rng.between(1, 9)
     edges = drawn_edges(node_count, rng.between(1, 9), 3, edit rng)
-    own = if pace.solve(node_count, edges, goal) is :paced(best) {
-      best.period
-    } else {
-      Fraction(0)
-    }
-
+    own = own_period(node_count, edges, goal)
     parts = rng.between(1, 3)
     period = Fraction(own.numerator * parts + rng.between(-3, 3), own.denominator * parts)
     fixed = drawn_starts(node_count, 20, edit rng)
@@ -347,7 +343,7 @@ test "steps that fit a period near the graph's own agree with the model" (seed: 
   for _ in 0..30 {
     (node_count, step) = (rng.between(1, 9), rng.between(2, 9))
     edges = drawn_edges(node_count, rng.between(1, 30), 2, edit rng)
-    own = if pace.solve(node_count, edges, goal) is :paced(best) { best.period.floor() } else { 0 }
+    own = own_period(node_count, edges, goal).floor()
     period = Fraction((own / step + rng.between(-2, 2)) * step)
     fixed = drawn_starts(node_count, 6, edit rng)
       .map(start => FixedStart { ..start, offset: start.offset * step })
