@@ -1,3 +1,6 @@
+import sim
+import tasks
+
 expect "{Fraction(14, 4)} {Fraction(-6, 2)} {Fraction(0, 9)}" == "7/2 -3 0"
 expect Fraction(0, 9).is_zero() and not Fraction(-1, 9).is_zero()
 expect Fraction(7, 2).floor() == 3 and Fraction(7, 2).ceil() == 4
@@ -19,4 +22,10 @@ test "the largest fractions are still exact" {
   expect Fraction(i128.max_value()).ceil() == i128.max_value()
   expect Fraction(i128.min_value(), 2).floor() == i128.min_value() / 2
   expect Fraction(i128.min_value()).to_float() == -(2.0.powi(127))
+}
+
+test "a denominator that isn't above 0 panics" {
+  sim.allow_panics(1)
+  denominator = each(0, -2)
+  expect tasks.isolated(() => Fraction(1, denominator)) fails tasks.StopReport { .. }
 }

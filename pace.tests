@@ -1,3 +1,6 @@
+import sim
+import tasks
+
 fn edge(from: Int, to: Int, duration: Int, rounds: Int = 0) -> Edge {
   Edge { from, to, duration, rounds }
 }
@@ -64,6 +67,34 @@ test "for the lowest ratio, a deadlock is a deadline that has already passed" {
   expect solve(1, [edge(0, 0, -1), edge(0, 0, 3, 1)], :lowest) is :deadlock([0])
   expect paced(1, [edge(0, 0, 1), edge(0, 0, 3, 1)], :lowest).period == Fraction(3)
   expect solve(2, [edge(0, 1, -5, 1)], :lowest) is :unconstrained
+}
+
+test "a cycle can be a deadlock for one goal, and have time to spare for the other" {
+  edges = [edge(0, 0, 5, 1), edge(2, 0, -4), edge(1, 2, 1), edge(0, 1, 2)]
+  expect solve(3, edges, :lowest) is :deadlock([1, 3, 2])
+  expect plan(3, edges, Fraction(5), :lowest) is :deadlock([1, 3, 2])
+
+  found = paced(3, edges)
+  expect found.period == Fraction(5) and found.cycle == [0]
+  expect offsets(found, 3) == "0 2 3"
+  expect slack(found, 4) == "0 1 0 0"
+}
+
+const negative_loop = [edge(0, 1, 3), edge(1, 0, -10, 2)]
+
+test "at a negative period, earlier rounds start later" {
+  found = paced(2, negative_loop, each(Goal.all))
+  expect found.period == Fraction(-7, 2) and found.cycle == [0, 1]
+  expect offsets(found, 2) == "0 3"
+  expect found.start(0, -3) == Fraction(21, 2) and found.start(1, -3) == Fraction(27, 2)
+}
+
+test "asking a schedule about a missing node or edge panics" {
+  sim.allow_panics(3)
+  found = paced(2, negative_loop, each(Goal.all))
+  expect tasks.isolated(() => found.offset(2)) fails tasks.StopReport { .. }
+  expect tasks.isolated(() => found.start(2, 0)) fails tasks.StopReport { .. }
+  expect tasks.isolated(() => found.slack(2)) fails tasks.StopReport { .. }
 }
 
 test "ratios that floats would confuse are told apart" {

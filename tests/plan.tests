@@ -2,6 +2,7 @@
 import pace { Clash, Edge, FixedStart, Fraction, Goal, Plan }
 import sim
 import tasks
+import ../bench/listings { for_goal, sign_of }
 import ../bench/requests { edges_of, fixed_at, planned }
 
 const tram = edges_of([(0, 1, 12, 0), (1, 0, 13, 2), (0, 0, 10, 1)])
@@ -112,6 +113,45 @@ test "for the lowest ratio, each edge is a deadline" {
     == Clash { chain: [0], node: 0, excess: Fraction(4) }
   expect pace.plan(2, tram, Fraction(11), :lowest) is :period_not_met(allowed, [2])
     and allowed == Fraction(10)
+}
+
+// It leads from node 0 to node 3, though its edges aren't listed in that order.
+const chain = edges_of([(1, 2, 9, 1), (0, 1, 4, 0), (2, 3, 6, 0)])
+
+test "a clash's chain is listed in the edges' own direction, for either goal" {
+  fixed = [fixed_at(0, 2), fixed_at(3, 15)]
+  expect clash_of(pace.plan(4, chain, Fraction(7, 2), :highest, fixed))
+    == Clash { chain: [1, 0, 2], node: 3, excess: Fraction(5, 2) }
+  expect clash_of(pace.plan(4, for_goal(:lowest, chain), Fraction(-7, 2), :lowest, fixed))
+    == Clash { chain: [2, 0, 1], node: 3, excess: Fraction(5, 2) }
+}
+
+test "the edges between two fixed starts all count the same spare time" {
+  found = planned(4, chain, Fraction(7, 2), fixed: [fixed_at(0, 2), fixed_at(3, 18)])
+  expect listed(4, node => found.offset(node)) == "2 6 23/2 18"
+  expect listed(4, node => found.latest_offset(node)) == "2 13/2 12 18"
+  expect listed(3, edge => found.slack(edge)) == "0 0 1/2"
+  expect listed(3, edge => found.margin(edge)) == "1/2 1/2 1/2"
+  expect found.critical_edges == []
+  expect listed(4, node => found.start(node, -3)) == "-17/2 -9/2 1 15/2"
+}
+
+test "fixed starts can make edges critical, though there's no loop" {
+  found = planned(4, chain, Fraction(3), fixed: [fixed_at(0, 2), fixed_at(3, 18)])
+  expect listed(4, node => found.offset(node)) == "2 6 12 18"
+  expect listed(4, node => found.latest_offset(node)) == "2 6 12 18"
+  expect listed(3, edge => found.margin(edge)) == "0 0 0"
+  expect found.critical_edges == [0, 1, 2]
+}
+
+// The first search's offsets break an edge at this period, so `plan` has to search again.
+test "a period can be larger in size than all the durations together" {
+  goal = each(Goal.all)
+  found = planned(4, for_goal(goal, chain), Fraction(-100 * sign_of(goal)), goal)
+  expect listed(4, node => found.offset(node)) == "0 4 113 119"
+  expect listed(4, node => found.latest_offset(node)) == "none none none none"
+  expect listed(3, edge => found.margin(edge)) == "none none none"
+  expect found.offsets_in_steps(25) == [0, 25, 150, 175]
 }
 
 test "a deadlock is reported before a clash, but after a refusal" {
