@@ -272,8 +272,8 @@ memory doesn't run out. They take the claims of Stet's own libraries as given.
 
 ## What's only tested
 - Speed. test/large.stet gives graphs of 100,000 nodes a time limit, including such chains.
-  test/listings.stet does so for rings and lines of 200,000 in five orders, and test/lines.stet and
-  test/routes.stet for smaller ones that are drawn at random. Once halving has begun, a guess is
+  test/listings.stet does so for rings and lines of 200,000 in five orders, and test/drawn.stet
+  for smaller ones that are drawn at random. Once halving has begun, a guess is
   proved to halve the range that it's given. That the search uses its guesses well is only timed.
 - The speed of `plan`, which test/timetables.stet compares with `solve`'s on 200,000 nodes.
 - The speed of `offsets_in_steps`, which test/steps.stet compares with `plan`'s on 200,000 nodes.

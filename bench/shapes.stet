@@ -204,7 +204,7 @@ fn ridge(n: Size, edit rng: Rng) -> List<Edge> {
 
 // A line that repeats a few random stations and links, with late deliveries to its ends or its
 // middle. A delay may have to take any route through it. The last node makes the deliveries.
-pub fn drawn_line(n: Size, edit rng: Rng) -> List<Edge> {
+pub fn drawn_with_deliveries(n: Size, edit rng: Rng) -> List<Edge> {
   width = rng.between(1, 4)
   depot = n - 1
   var edges: List<Edge> = [Edge { from: depot, to: depot, duration: 5, rounds: 1 }]
@@ -242,7 +242,7 @@ fn Slope.at(self, node: Int, n: Size, edit rng: Rng) -> Int {
 
 // A one-way ring, a two-way ring or a two-way line, with a few kinds of edge that are listed kind
 // by kind. Each kind skips its own number of stations, and most have the same slope.
-pub fn drawn_route(n: Size, longest_skip: Int, edit rng: Rng) -> List<Edge> {
+pub fn drawn_with_slopes(n: Size, longest_skip: Int, edit rng: Rng) -> List<Edge> {
   is_ring = rng.chance(0.6)
   is_one_way = is_ring and rng.chance(0.6)
   width = if rng.chance(0.6) { 1 } else { rng.between(2, 4) }

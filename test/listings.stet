@@ -1,13 +1,13 @@
 // Plain rings and lines of 200,000 nodes get the same answers, and get them quickly, for both goals
 // and however their edges are listed.
 import pace { Edge, Fraction, Goal }
-import tasks
 import ../bench/listings { Listing, for_goal, sign_of }
+import ./timing { holds_within }
 
 const n = 200_000
 
 // A search whose time grew with the square of the size would take minutes.
-const limits = tasks.Limits { cpu: :total(20s) }
+const time_limit = 20s
 
 type Case = ring | ring_planned | ring_too_fast | gentle_ring | minute_line | rising_line
 
@@ -26,13 +26,7 @@ fn main() -> u8 {
 fn check(case: Case, listing: Listing, goal: Goal) -> Bool {
   edges = for_goal(goal, listing.of(case.edges()))
   name = "{case.name}, {listing.name}, {goal.name}"
-  is_right = tasks.isolated(limits, () => case.holds(edges, goal)) catch problem {
-    Log.line("{name}: {problem}")
-    return false
-  }
-
-  if not is_right { Log.line("{name}: wrong") }
-  is_right
+  holds_within(time_limit, name, () => case.holds(edges, goal))
 }
 
 fn Case.edges(self) -> List<Edge> {

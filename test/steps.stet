@@ -18,7 +18,10 @@ fn main() -> u8 {
 
   // A search of this line is slow at some periods.
   var rng = random.new(46)
-  if not check("line 46", shapes.drawn_line(node_count, edit rng), :highest) { is_right = false }
+  if not check("line 46", shapes.drawn_with_deliveries(node_count, edit rng), :highest) {
+    is_right = false
+  }
+
   if is_right { 0 } else { 1 }
 }
 

@@ -17,7 +17,7 @@ fn main() -> u8 {
 
   // This line's period is quick to find, but a search at a slightly longer one takes many seconds.
   var rng = random.new(46)
-  if check("line 46", shapes.drawn_line(node_count, edit rng), :highest) and is_right {
+  if check("line 46", shapes.drawn_with_deliveries(node_count, edit rng), :highest) and is_right {
     0
   } else {
     1

@@ -250,7 +250,7 @@ test "lines with late deliveries get a real cycle and the earliest offsets" (
 ) {
   var rng = random.new(seed)
   node_count = rng.between(60, 120)
-  edges = shapes.drawn_line(node_count, edit rng)
+  edges = shapes.drawn_with_deliveries(node_count, edit rng)
   :paced(found) = pace.solve(node_count, edges, goal) else panic("expected a schedule")
   expect_right_schedule(node_count, edges, goal, found)
 }
@@ -263,7 +263,7 @@ test "rings and lines with sloping durations get a real cycle and the earliest o
 ) {
   var rng = random.new(seed)
   node_count = rng.between(60, 120)
-  edges = listings.for_goal(goal, listing.of(shapes.drawn_route(node_count, 4, edit rng)))
+  edges = listings.for_goal(goal, listing.of(shapes.drawn_with_slopes(node_count, 4, edit rng)))
   match pace.solve(node_count, edges, goal) {
     :paced(found) => expect_right_schedule(node_count, edges, goal, found)
     :unconstrained => expect graph.Graph.from_edges(node_count, edges.map(e => (e.from, e.to)))
