@@ -226,6 +226,13 @@ pub fn drawn_with_deliveries(n: Size, edit rng: Rng) -> List<Edge> {
   edges
 }
 
+// One such line, whose delay zigzags so much that its period is only quick to find with a chase. On
+// 200,000 nodes, its offsets in whole minutes put off nearly every node past its rounded offset.
+pub fn zigzag(n: Size) -> List<Edge> {
+  var rng = random.new(46)
+  drawn_with_deliveries(n, edit rng)
+}
+
 // How the durations of one kind of edge change along a ring or a line.
 type Slope = level | rising | falling | gentle | peaked | random
 

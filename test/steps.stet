@@ -1,6 +1,5 @@
 // Asks timetables of 200,000 nodes for their offsets in steps, and checks them and the time taken.
 import pace { Edge, Fraction, Goal }
-import random
 import ../bench/requests { easier_in_steps, own_period, planned }
 import ../bench/shapes { Shape }
 
@@ -16,12 +15,8 @@ fn main() -> u8 {
     }
   }
 
-  // A search of this line is slow at some periods.
-  var rng = random.new(46)
-  if not check("line 46", shapes.drawn_with_deliveries(node_count, edit rng), :highest) {
-    is_right = false
-  }
-
+  // This guards the cost of the second search, on a line where it has to move nearly every node.
+  if not check("zigzag", shapes.zigzag(node_count), :highest) { is_right = false }
   if is_right { 0 } else { 1 }
 }
 

@@ -1,6 +1,5 @@
 // Plans timetables of 200,000 nodes, and checks them against the edges, and the time taken.
 import pace { Edge, Fraction, Goal, Timetable }
-import random
 import ../bench/requests { easier_in_thirds, fixed_at, own_period, planned }
 import ../bench/shapes { Shape }
 
@@ -15,13 +14,9 @@ fn main() -> u8 {
     }
   }
 
-  // This line's period is quick to find, but a search at a slightly longer one takes many seconds.
-  var rng = random.new(46)
-  if check("line 46", shapes.drawn_with_deliveries(node_count, edit rng), :highest) and is_right {
-    0
-  } else {
-    1
-  }
+  // This guards that planning keeps up with `solve` on a line that's only quick with a chase.
+  if not check("zigzag", shapes.zigzag(node_count), :highest) { is_right = false }
+  if is_right { 0 } else { 1 }
 }
 
 fn check_ring() -> Bool {
