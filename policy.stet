@@ -1,14 +1,15 @@
 // Finds cycles that are slower than a period, or else the earliest offsets at that period.
 //
-// In a policy, each node waits on at most one of the edges that lead to it. Two steps take turns:
+// In a policy, each node waits on at most one of the edges that lead to it. Two jobs take turns:
 // - Evaluating the policy works out the earliest offsets that its edges allow.
 // - Improving it moves each node to the edge that would hold it back the longest.
 //
-// Once that has taken many turns, it also chases the delays that improving leaves behind.
+// Improving goes over every edge once, which is called a *sweep*. After many of those, each is
+// followed by a chase, which is all in chase.stet.
 //
 // Offsets are counted in ticks of 1 / the period's denominator, which makes them whole numbers.
 
-part proofs/policy
+part chase, proofs/policy
 
 import graph { Network }
 import ./bounds { are_small, leaves_room, max_ticks, total_delay, delay }
@@ -19,13 +20,6 @@ import ./cycles {
 import ./fraction { Fraction }
 import ./input { Edge }
 import ./trace { Trace }
-import ./waves { Waves }
-
-// Most searches end sooner than this. A chase takes as long as a few sweeps, and may not help.
-const sweeps_before_chasing = 8
-
-// A chase may take enough steps to go over the whole graph this many times. It seldom needs them.
-const laps_per_chase = 32
 
 // A node that has a parent waits on edges[choices[node]], which comes from that parent. Having the
 // parents in a small list of their own makes them quicker to follow. A node keeps its parent when a
@@ -289,74 +283,6 @@ fn Policy.improve(edit self, edges: [Edge], period: Fraction) -> Bool {
   has_risen
 }
 
-// A sweep carries a delay only as far as its next change of direction, and only by the routes that
-// the layout favors. This follows the broken edges wherever they lead, until none is left or it
-// runs out of steps.
-fn Policy.chase(edit self, edges: [Edge], period: Fraction) {
-  proved require @is_for(edges) and leaves_room(edges, period) and @is_sound(edges, period)
-  claim never panics
-  claim terminates
-  claim @order == old @order and @offsets.size == old @offsets.size
-  claim @has_real_links(edges) and @is_sound(edges, period)
-  claim @offsets.sum() >= (old @offsets).sum()
-
-  network = Network.from_edges(@offsets.size, edges.map(edge => (edge.from, edge.to)))
-    else panic("the graph was validated")
-  var waves = Waves.new(@offsets.size), steps_left = laps_per_chase * (@offsets.size + edges.size)
-  for edge in edges {
-    if @can_chase(edge, period) { waves.add(edge.from) }
-  }
-
-  while not waves.next.is_empty() {
-    invariant @is_raised_from(old self, edges, period) and waves.node_count == @offsets.size
-    decreases steps_left
-
-    for node in waves.start_next() {
-      steps = 1 + network.out_edges(node).size
-      steps_left -= steps
-      if steps_left < 0 { return }
-      waves.charge(node, steps)
-      if waves.is_due(node) { @go_on_from(node, edit waves, network, edges, period) }
-    }
-  }
-}
-
-// Mends the edges from this node, and adds the nodes that they delay to the next wave.
-fn Policy.go_on_from(
-  edit self,
-  node: Size,
-  edit waves: Waves,
-  network: Network,
-  edges: [Edge],
-  period: Fraction,
-) {
-  proved require @is_for(edges) and leaves_room(edges, period) and @is_sound(edges, period)
-  proved require network.graph.node_count == @offsets.size and network.edge_count == edges.size
-  proved require waves.node_count == @offsets.size and node < @offsets.size
-  claim never panics
-  claim terminates
-  claim @is_raised_from(old self, edges, period) and waves.node_count == @offsets.size
-
-  for index in network.out_edges(node) {
-    invariant @is_raised_from(old self, edges, period) and waves.node_count == @offsets.size
-
-    if not @can_chase(edges[index], period) { continue }
-    _ = @wait_on(index, edges, period)
-    waves.set_aside(edges[index].to, network, @parents, @offsets)
-
-    // If this node waits on the one that it delayed, they're on a slower cycle, which stays aside.
-    if waves.is_set_aside[node] { return }
-    waves.add(edges[index].to)
-  }
-}
-
-// Whether an edge is broken, and there's room to mend it. An offset that leaves none has been round
-// a slower cycle, and what's left undone here is done by a later sweep.
-inline fn Policy.can_chase(self, edge: Edge, period: Fraction) -> Bool {
-  start = @offsets[edge.from]
-  start < max_ticks and start + ticks_across(edge, period) > @offsets[edge.to]
-}
-
 // Moves a node to this edge if it would hold the node back further, and returns whether it did.
 inline fn Policy.wait_on(edit self, index: Int, edges: [Edge], period: Fraction) -> Bool {
   proved require @is_for(edges) and leaves_room(edges, period) and @is_sound(edges, period)
@@ -394,31 +320,4 @@ test "a cycle that leads is evaluated in one lap, from its earliest node" {
   waits.lead_with([0, 1, 2], edges, Fraction(7))
   waits.evaluate(edges, Fraction(7))
   expect waits.offsets == [4, 6, 0]
-}
-
-test "one chase carries a delay all the way, though it zigzags against the order of the edges" {
-  edges = [(2, 0), (4, 2), (1, 4), (3, 1)].map(((from, to)) => Edge { from, to, duration: 0 })
-    + [Edge { from: 5, to: 3, duration: 9 }]
-  var waits = Policy.new(6)
-  waits.chase(edges, Fraction(1))
-  expect waits.offsets == [9, 9, 9, 9, 9, 0]
-}
-
-// Going on from each node just once would leave most of these with the short cuts' offsets.
-test "one chase carries a delay by the slowest route, though short cuts get there first" {
-  var edges = List<Edge>()
-  for (skip, duration) in [(3, 2), (1, 1)] {
-    for to in 0..1000 - skip { edges.push(Edge { from: to + skip, to, duration }) }
-  }
-
-  var waits = Policy.new(1000)
-  waits.chase(edges, Fraction(1))
-  expect waits.offsets == List.filled_by(1000, node => i128(999 - node))
-}
-
-test "a chase round a slower cycle stops after one lap" {
-  edges = [Edge { from: 0, to: 1, duration: 5 }, Edge { from: 1, to: 0, duration: 0, rounds: 1 }]
-  var waits = Policy.new(2)
-  waits.chase(edges, Fraction(1))
-  expect waits.offsets == [4, 5] and waits.follow_parents(edges, Fraction(1)).size == 1
 }
