@@ -213,6 +213,30 @@ pub proof fn cycle_at_period_is_tight(
   spare_time_adds_up(edges, cycle, offsets, period, goal)
 }
 
+// The round cancels out of the gap between two starts, which leaves the edge's duration and slack.
+pub proof fn starts_keep_edge(
+  edge: Edge,
+  offsets: [i128],
+  period: Fraction,
+  goal: Goal,
+  round: Int,
+  before: Fraction,
+  after: Fraction,
+) {
+  spec before_ticks = (offsets.get(edge.from) else 0) + (round - edge.rounds) * period.numerator
+  spec after_ticks = (offsets.get(edge.to) else 0) + round * period.numerator
+
+  require spare_ticks(edge, offsets, period, goal) >= 0
+  require before.is_ratio_of(before_ticks, period.denominator)
+  require after.is_ratio_of(after_ticks, period.denominator)
+
+  claim not is_beyond(
+    edge.duration * before.denominator * after.denominator,
+    after.numerator * before.denominator - before.numerator * after.denominator,
+    goal,
+  )
+}
+
 // Offsets that keep each edge of a path keep the whole of it.
 pub proof fn candidate_keeps_path(
   other: Candidate,

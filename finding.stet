@@ -19,8 +19,7 @@ pub type Finding =
 pub spec fn Finding.is_right(self, node_count: Int, edges: [Edge], goal: Goal) -> Bool {
   match self {
     :paced(cycle, offsets) => is_simple_cycle(edges, cycle)
-      and rounds_of(edges, cycle) > 0
-      and offsets.period.is_ratio_of(duration_of(edges, cycle), rounds_of(edges, cycle))
+      and is_period_of(offsets.period, edges, cycle)
       and offsets.are_right(node_count, edges, goal)
     :deadlock(cycle) => is_simple_cycle(edges, cycle) and is_deadlock(edges, cycle, goal)
     :unconstrained(offsets) => input.is_unreachable(offsets.period, edges, goal)
@@ -36,6 +35,7 @@ pub spec fn Offsets.are_right(self, node_count: Int, edges: [Edge], goal: Goal) 
     and has_small_steps(edges, @period)
 }
 
+// The cycle is in the graph, and the period is exactly its duration per round.
 pub spec fn is_period_of(period: Fraction, edges: [Edge], cycle: [Int]) -> Bool {
   cycles.is_cycle(edges, cycle)
     and rounds_of(edges, cycle) > 0

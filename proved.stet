@@ -2,11 +2,11 @@
 // callers read. This file is only here for its proofs, and the package's users can't import it.
 
 import ./bounds
+import ./cycles
 import ./input
 import ./pace { Edge, FixedStart, Fraction, Goal }
 import ./request
 import ./schedule
-import ./timetable
 
 // In no round does a node start before its wait is over, or for the lowest ratio, after its
 // deadline.
@@ -24,7 +24,7 @@ pub fn edge_is_never_broken(
   edge = edges[index]
   before = found.start(edge.from, round - edge.rounds)
   after = found.start(edge.to, round)
-  proof schedule.starts_keep_edge(found, edges, goal, index, round, before, after)
+  proof cycles.starts_keep_edge(edge, found.offset_ticks, found.period, goal, round, before, after)
   proof_only(
     match goal {
       :highest =>
@@ -95,7 +95,7 @@ pub fn planned_edge_is_never_broken(
   edge = edges[index]
   before = found.start(edge.from, round - edge.rounds)
   after = found.start(edge.to, round)
-  proof timetable.starts_keep_edge(found, index, round, before, after)
+  proof cycles.starts_keep_edge(edge, found.offset_ticks, found.period, goal, round, before, after)
   proof_only(
     match goal {
       :highest =>

@@ -4,7 +4,7 @@ part proofs/schedule
 
 import ./bounds
 import ./checks { Flaw }
-import ./cycles { duration_of, is_cycle, rounds_of, spare_ticks, meets_every_edge }
+import ./cycles { is_cycle, meets_every_edge, spare_ticks }
 import ./finding { Offsets }
 import ./fraction { Fraction }
 import ./input { Edge, Goal }
@@ -14,7 +14,7 @@ import ./input { Edge, Goal }
 pub type Schedule {
   pub readonly period: Fraction,
   pub readonly cycle: List<Int>,
-  offset_ticks: List<i128>,
+  internal readonly offset_ticks: List<i128>,
   slack_ticks: List<i128>,
 }
 
@@ -76,9 +76,7 @@ internal spec fn Schedule.is_made_of(self, cycle: [Int], offsets: Offsets) -> Bo
 
 // The cycle is in the graph, and the period is exactly its duration per round.
 pub spec fn Schedule.has_period_of_cycle(self, edges: [Edge]) -> Bool {
-  is_cycle(edges, @cycle)
-    and rounds_of(edges, @cycle) > 0
-    and @period.is_ratio_of(duration_of(edges, @cycle), rounds_of(edges, @cycle))
+  finding.is_period_of(@period, edges, @cycle)
 }
 
 // The offsets satisfy every edge, and its slack is exactly the time that it has to spare.

@@ -22,7 +22,7 @@ pub type Timetable {
   pub readonly critical_edges: List<Int>,  // All whose margin is 0, in rising order.
   goal: Goal,
   fixed_nodes: List<Int>,
-  offset_ticks: List<i128>,
+  internal readonly offset_ticks: List<i128>,
   room: Routes,        // How far each node can be put off.
   slack_links: Links,  // From each edge's follower back to its leader.
   internal readonly asked: ProofOnly<Request>,

@@ -12,33 +12,6 @@ pub proof fn is_best(found: Schedule, edges: [Edge], goal: Goal) {
   cycles.offsets_limit_every_cycle(edges, found.offset_ticks, found.period, goal)
 }
 
-// The round cancels out of the gap between two starts, which leaves the edge's duration and slack.
-pub proof fn starts_keep_edge(
-  found: Schedule,
-  edges: [Edge],
-  goal: Goal,
-  index: Int,
-  round: Int,
-  before: Fraction,
-  after: Fraction,
-) {
-  require found.satisfies(edges, goal), 0 <= index < edges.size
-
-  spec edge = edges[index]
-  spec before_ticks =
-    (found.offset_ticks.get(edge.from) else 0) + (round - edge.rounds) * found.period.numerator
-  spec after_ticks = (found.offset_ticks.get(edge.to) else 0) + round * found.period.numerator
-
-  require before.is_ratio_of(before_ticks, found.period.denominator)
-  require after.is_ratio_of(after_ticks, found.period.denominator)
-
-  claim not cycles.is_beyond(
-    edge.duration * before.denominator * after.denominator,
-    after.numerator * before.denominator - before.numerator * after.denominator,
-    goal,
-  )
-}
-
 // If every edge that holds a node back had time to spare, the node could start a tick sooner.
 pub proof fn late_node_is_held(
   found: Schedule,

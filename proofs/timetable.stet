@@ -297,28 +297,3 @@ proof fn margin_is_exact(found: Timetable, routes: Routes, index: Int, margin: F
     }
   }
 }
-
-// The round cancels out of the gap between two starts, which leaves the edge's duration and slack.
-pub proof fn starts_keep_edge(
-  found: Timetable,
-  index: Int,
-  round: Int,
-  before: Fraction,
-  after: Fraction,
-) {
-  require 0 <= index < found.asked.edges.size
-
-  spec edge = found.asked.edges[index]
-  spec before_ticks =
-    (found.offset_ticks.get(edge.from) else 0) + (round - edge.rounds) * found.period.numerator
-  spec after_ticks = (found.offset_ticks.get(edge.to) else 0) + round * found.period.numerator
-
-  require before.is_ratio_of(before_ticks, found.period.denominator)
-  require after.is_ratio_of(after_ticks, found.period.denominator)
-
-  claim not cycles.is_beyond(
-    edge.duration * before.denominator * after.denominator,
-    after.numerator * before.denominator - before.numerator * after.denominator,
-    found.asked.goal,
-  )
-}
