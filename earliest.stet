@@ -18,14 +18,10 @@ import ./request { FixedStart, Request, floor_of }
 pub data Clash { chain: List<Int>, node: Int, excess: Fraction }
 
 internal spec fn Clash.is_true_of(self, asked: Request) -> Bool {
-  if @chain.is_empty() or not is_path(asked.edges, @chain) { return false }
-  nodes = [asked.edges[@chain[0]].from] + @chain.map(index => asked.edges.get(index)?.to else 0)
-  source = if asked.goal == :highest { nodes[0] } else { nodes[@chain.size] }
-  pushed = if asked.goal == :highest { nodes[@chain.size] } else { nodes[0] }
+  source = pushes.source_of(asked.edges, @chain, asked.goal)
   gap = (floor_of(asked.fixed, @node) - floor_of(asked.fixed, source)) * asked.period.denominator
   push = pushes.push_along(asked.edges, @chain, asked.period, asked.goal)
-  cycles.has_no_repeats(nodes)
-    and @node == pushed
+  pushes.is_chain_to(asked.edges, @chain, @node, asked.goal)
     and (any start in asked.fixed { start.node == @node })
     and push > gap
     and @excess.is_ratio_of(push - gap, asked.period.denominator)
@@ -101,7 +97,7 @@ pub fn with_fixed_starts(
       route = routes.route_to(start.node, slack)
       proof route_is_clash(placed, start.node)
       fail Clash {
-        chain: if goal == :highest { route } else { route.reversed() },
+        chain: pushes.as_chain(route, goal),
         node: start.node,
         excess: Fraction(excess, period.denominator),
       }

@@ -1,7 +1,8 @@
 // Either goal's edges, as links between nodes that push each other later.
 //
 // An edge's leader can be put off by the edge's slack before it pushes the follower. A wait's
-// leader is its first node, and a deadline's is its last.
+// leader is its first node, and a deadline's is its last. Code that plans asks this module which is
+// which, so that it needn't look at the goal.
 
 part proofs/pushes
 
@@ -61,6 +62,48 @@ pub fn follower(edge: Edge, goal: Goal) -> Int {
     :highest => edge.to
     :lowest => edge.from
   }
+}
+
+// The edge, with no rounds, that puts the second node at least `push` after the first.
+pub fn edge_between(first: Int, second: Int, push: Int, goal: Goal) -> Edge {
+  claim leader(result, goal) == first and follower(result, goal) == second
+  claim push_of(result, goal) == push and result.rounds == 0
+
+  match goal {
+    :highest => Edge { from: first, to: second, duration: push }
+    :lowest => Edge { from: second, to: first, duration: -push }
+  }
+}
+
+// Whether an edge's duration puts its follower later than its leader.
+pub fn has_push(edge: Edge, goal: Goal) -> Bool {
+  claim result == (push_of(edge, goal) > 0)
+
+  match goal {
+    :highest => edge.duration > 0
+    :lowest => edge.duration < 0
+  }
+}
+
+// Takes a route from leaders to followers, and lists it in the edges' own direction.
+pub fn as_chain(take route: List<Int>, goal: Goal) -> List<Int> {
+  match goal {
+    :highest => route
+    :lowest => route.reversed()
+  }
+}
+
+// A path that visits no node twice, and whose last follower is this node.
+pub spec fn is_chain_to(edges: [Edge], chain: [Int], node: Int, goal: Goal) -> Bool {
+  if chain.is_empty() or not cycles.is_path(edges, chain) { return false }
+  nodes = [edges[chain[0]].from] + chain.map(index => edges.get(index)?.to else 0)
+  cycles.has_no_repeats(nodes) and node == nodes[if goal == :highest { chain.size } else { 0 }]
+}
+
+// A chain's first leader, which its push comes from.
+pub spec fn source_of(edges: [Edge], chain: [Int], goal: Goal) -> Int {
+  if chain.is_empty() or not cycles.is_path(edges, chain) { return 0 }
+  if goal == :highest { edges[chain[0]].from } else { edges[chain[chain.size - 1]].to }
 }
 
 // How far a path puts its last follower's offset after its first leader's.

@@ -96,9 +96,9 @@ internal spec fn StepError.is_true_of(self, found: Timetable, step: Int) -> Bool
       }
     :start_pushed(index, chain) => asked.fits_step(step)
       and asked.fixed.get(index) is some(start)
-      and is_chain_to(asked.edges, chain, start.node, asked.goal)
+      and pushes.is_chain_to(asked.edges, chain, start.node, asked.goal)
       and every other: Candidate {
-        source = source_of(asked.edges, chain, asked.goal)
+        source = pushes.source_of(asked.edges, chain, asked.goal)
         if other.is_on_step(step)
             and other.offset(source) >= (found.offset_ticks.get(source) else 0)
             and asked.keeps_path(other, chain) {
@@ -106,19 +106,6 @@ internal spec fn StepError.is_true_of(self, found: Timetable, step: Int) -> Bool
         }
       }
   }
-}
-
-// A path that visits no node twice, and whose last follower is this node.
-internal spec fn is_chain_to(edges: [Edge], chain: [Int], node: Int, goal: Goal) -> Bool {
-  if chain.is_empty() or not cycles.is_path(edges, chain) { return false }
-  nodes = [edges[chain[0]].from] + chain.map(index => edges.get(index)?.to else 0)
-  cycles.has_no_repeats(nodes) and node == nodes[if goal == :highest { chain.size } else { 0 }]
-}
-
-// A chain's first leader, which its push comes from.
-internal spec fn source_of(edges: [Edge], chain: [Int], goal: Goal) -> Int {
-  if chain.is_empty() or not cycles.is_path(edges, chain) { return 0 }
-  if goal == :highest { edges[chain[0]].from } else { edges[chain[chain.size - 1]].to }
 }
 
 fn steps_to_cover(time: i128, step: Int) -> i128 {
@@ -145,10 +132,7 @@ fn Timetable.shortfall(self, link: Link, rounded: [i128], step: Int) -> Edge {
   // No delay could use more slack than this, and the rest might be too large for the search.
   usable_slack = min(slack, i128(max_delay + 1) * step)
   steps = Int(steps_to_cover(leader_moved - follower_moved - usable_slack, step))
-  match @goal {
-    :highest => Edge { from: leader, to: follower, duration: steps }
-    :lowest => Edge { from: follower, to: leader, duration: -steps }
-  }
+  pushes.edge_between(leader, follower, steps, @goal)
 }
 
 // The fewest steps to put off each node that make up every shortfall, and move no fixed node.
@@ -162,12 +146,7 @@ fn fewest_delays(node_count: Size, shortfalls: [Edge], goal: Goal, fixed_nodes: 
   claim if succeeds { graph.has_fewest(result) }
   claim if fails problem { graph.has_fault(problem) }
 
-  is_any_broken = shortfalls.any(edge => match goal {
-    :highest => edge.duration > 0
-    :lowest => edge.duration < 0
-  })
-
-  if not is_any_broken { return List.filled(node_count, 0) }
+  if not shortfalls.any(edge => pushes.has_push(edge, goal)) { return List.filled(node_count, 0) }
   proof totals_are_small(shortfalls, goal)
   base = match howard.search(node_count, shortfalls, goal) {
     :unconstrained(offsets) => offsets.ticks

@@ -19,10 +19,7 @@ spec fn Shortfalls.is_valid(self) -> Bool {
 
 // How much further the edge's follower is put off than its leader.
 spec fn lead_in(delays: Candidate, edge: Edge, goal: Goal) -> Int {
-  match goal {
-    :highest => delays.offset(edge.to) - delays.offset(edge.from)
-    :lowest => delays.offset(edge.from) - delays.offset(edge.to)
-  }
+  delays.offset(pushes.follower(edge, goal)) - delays.offset(pushes.leader(edge, goal))
 }
 
 // All that's known of delays that keep the caller's edge, since some of its slack may be left out.
@@ -65,9 +62,9 @@ spec fn Shortfalls.is_broken_cycle(self, cycle: [Int]) -> Bool {
 }
 
 spec fn Shortfalls.is_pushing_chain(self, chain: [Int], node: Int) -> Bool {
-  is_chain_to(@edges, chain, node, @goal) and every other: Candidate {
+  pushes.is_chain_to(@edges, chain, node, @goal) and every other: Candidate {
     if @may_keep_path(other, chain) {
-      other.offset(node) > other.offset(source_of(@edges, chain, @goal))
+      other.offset(node) > other.offset(pushes.source_of(@edges, chain, @goal))
     }
   }
 }
@@ -149,7 +146,7 @@ proof fn clash_is_fault(graph: Shortfalls, asked: Request, clash: earliest.Clash
   prove graph.push_along(chain) > 0
   prove every other: Candidate {
     if graph.may_keep_path(other, chain) {
-      other.offset(clash.node) > other.offset(source_of(graph.edges, chain, graph.goal))
+      other.offset(clash.node) > other.offset(pushes.source_of(graph.edges, chain, graph.goal))
     }
   } by {
     if graph.may_keep_path(other, chain) { path_adds_up(graph, other, chain) }
@@ -331,9 +328,9 @@ proof fn start_is_pushed(rounding: Rounding, chain: [Int], node: Int) {
   require rounding.is_right(), rounding.graph().is_pushing_chain(chain, node)
 
   spec found = rounding.found
-  spec source = source_of(found.asked.edges, chain, found.goal)
+  spec source = pushes.source_of(found.asked.edges, chain, found.goal)
 
-  claim is_chain_to(found.asked.edges, chain, node, found.goal)
+  claim pushes.is_chain_to(found.asked.edges, chain, node, found.goal)
   claim every other: Candidate {
     if other.is_on_step(rounding.step)
         and other.offset(source) >= (found.offset_ticks.get(source) else 0)
@@ -352,7 +349,7 @@ proof fn start_is_pushed(rounding: Rounding, chain: [Int], node: Int) {
   has_same_ends(rounding)
   prove chain.map(index => rounding.shortfalls.get(index)?.to else 0)
     == chain.map(index => found.asked.edges.get(index)?.to else 0)
-  prove source == source_of(rounding.shortfalls, chain, found.goal)
+  prove source == pushes.source_of(rounding.shortfalls, chain, found.goal)
 }
 
 proof fn fault_is_real(rounding: Rounding, problem: StepError) {
