@@ -35,14 +35,14 @@ pub spec fn has_small_numerator(period: Fraction) -> Bool {
 }
 
 // With small offsets, no edge's slack can overflow at this period.
-pub spec fn has_small_steps(edges: [Edge], period: Fraction) -> Bool {
+pub spec fn has_small_ticks(edges: [Edge], period: Fraction) -> Bool {
   has_small_numerator(period)
     and every edge in edges { -max_ticks < ticks_needed(edge, period) < max_ticks }
 }
 
 // The search can't overflow at this period.
 pub spec fn leaves_room(edges: [Edge], period: Fraction) -> Bool {
-  has_small_steps(edges, period) and total_delay(edges, period) < max_ticks
+  has_small_ticks(edges, period) and total_delay(edges, period) < max_ticks
 }
 
 pub spec fn are_small(offsets: [i128]) -> Bool {

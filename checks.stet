@@ -1,7 +1,7 @@
 // Checks what the search found against the caller's own edges, in one pass, and works out the
 // slack. The search is proved to pass, so these only matter while someone is changing it.
 
-import ./bounds { are_small, has_small_steps }
+import ./bounds { are_small, has_small_ticks }
 import ./cycles {
   Totals, duration_of, is_cycle, is_deadlock, meets_every_edge, rounds_of, spare_ticks,
 }
@@ -95,5 +95,5 @@ pub spec fn can_add_up(edges: [Edge], cycle: [Int]) -> Bool {
 pub spec fn can_measure(edges: [Edge], offsets: [i128], period: Fraction) -> Bool {
   input.is_well_formed(offsets.size, edges)
     and are_small(offsets)
-    and has_small_steps(edges, period)
+    and has_small_ticks(edges, period)
 }

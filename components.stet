@@ -33,7 +33,8 @@ pub fn label(node_count: Size, pairs: [(Int, Int)]) -> List<u32?> {
   labels
 }
 
-data Step { node: u32, is_leaving: Bool = false }
+// An entry on the stack, which says to enter a node, or to leave it.
+data Entry { node: u32, is_leaving: Bool = false }
 
 // All the nodes, in the order that a depth-first search leaves them.
 fn finishing_order(network: Network) -> List<u32> {
@@ -43,17 +44,17 @@ fn finishing_order(network: Network) -> List<u32> {
 
   node_count = network.graph.node_count
   var order = List<u32>(), is_seen = List.filled(node_count, false)
-  var steps = List.filled_by(node_count, node => Step { node: u32(node) })
-  while steps.pop() is some(step) {
-    invariant every each in steps { each.node < node_count }
-    decreases (is_seen.count(seen => not seen), steps.size)
+  var stack = List.filled_by(node_count, node => Entry { node: u32(node) })
+  while stack.pop() is some(entry) {
+    invariant every each in stack { each.node < node_count }
+    decreases (is_seen.count(seen => not seen), stack.size)
 
-    if step.is_leaving {
-      order.push(step.node)
-    } else if not is_seen[step.node] {
-      is_seen[step.node] = true
-      steps.push(Step { ..step, is_leaving: true })
-      for node in network.successors(step.node) { steps.push(Step { node }) }
+    if entry.is_leaving {
+      order.push(entry.node)
+    } else if not is_seen[entry.node] {
+      is_seen[entry.node] = true
+      stack.push(Entry { ..entry, is_leaving: true })
+      for node in network.successors(entry.node) { stack.push(Entry { node }) }
     }
   }
 

@@ -32,7 +32,7 @@ internal spec fn Clash.is_true_of(self, asked: Request) -> Bool {
 // none if they don't fit, or if the period is even harder than `input.unreachable_period`.
 pub fn reused(known: Offsets, edges: [Edge], period: Fraction, goal: Goal) -> List<i128>? {
   proved require input.is_well_formed(known.ticks.size, edges) and are_small(known.ticks)
-  proved require bounds.has_small_steps(edges, period)
+  proved require bounds.has_small_ticks(edges, period)
   claim never panics
   claim terminates
   claim if result is some(offsets) {

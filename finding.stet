@@ -1,6 +1,6 @@
 // What the search returns, and what makes that the right answer.
 
-import ./bounds { are_small, has_small_steps }
+import ./bounds { are_small, has_small_ticks }
 import ./cycles {
   are_earliest, duration_of, is_deadlock, is_simple_cycle, meets_every_edge, rounds_of,
 }
@@ -32,7 +32,7 @@ pub spec fn Offsets.are_right(self, node_count: Int, edges: [Edge], goal: Goal) 
     and meets_every_edge(edges, @ticks, @period, goal)
     and are_earliest(edges, @ticks, @period, goal)
     and are_small(@ticks)
-    and has_small_steps(edges, @period)
+    and has_small_ticks(edges, @period)
 }
 
 // The cycle is in the graph, and the period is exactly its duration per round.

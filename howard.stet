@@ -127,7 +127,7 @@ fn raise_period(node_count: Size, edges: [Edge]) -> Finding {
       guesser.possible.has(higher) and leaves_room(edges, higher) and period.is_below(higher)
     }
 
-    decreases (steps_left(period), Int(guess is not none))
+    decreases (most_raises_left(period), Int(guess is not none))
 
     found = waits.find_slower_cycles(edges, guess else period)
     if found.is_empty() {
@@ -146,7 +146,7 @@ fn raise_period(node_count: Size, edges: [Edge]) -> Finding {
     // The ratio is made of the graph's own durations, so the next search can't overflow.
     proof bounds.duration_is_within_signs(edges, cycle)
     proof bounds.ratio_leaves_room(node_count, edges, ratio)
-    proof raise_is_a_step(period, guess else period, ratio, duration, rounds)
+    proof raise_is_progress(period, guess else period, ratio, duration, rounds)
     period = ratio
     waits.lead_with(cycle, edges, period)
     slowest = cycle

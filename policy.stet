@@ -73,7 +73,7 @@ pub fn Policy.find_slower_cycles(edit self, edges: [Edge], period: Fraction) -> 
   @evaluate(edges, period)
   var sweeps = 0
   loop {
-    // Offsets only rise from one step to the next, and this limits them, so the loop ends.
+    // Offsets only rise from one sweep to the next, and this limits them, so the loop ends.
     invariant every offset in @offsets { offset <= total_delay(edges, period) }
     decreases room_to_rise(@offsets)
 
@@ -93,7 +93,7 @@ pub fn Policy.find_slower_cycles(edit self, edges: [Edge], period: Fraction) -> 
 
 // Has the next search evaluate this cycle first, from a node that starts at 0. From any other node,
 // one lap would leave some offsets too low, and improving would then break the cycle into pieces
-// that take many steps to join again.
+// that take many sweeps to join again.
 pub fn Policy.lead_with(edit self, cycle: [Int], edges: [Edge], period: Fraction) {
   proved require @is_for(edges) and leaves_room(edges, period)
   proved require has_no_repeats(cycle) and every index in cycle { 0 <= index < edges.size }
@@ -197,11 +197,11 @@ fn Policy.unlink_idle_nodes(edit self, found: [List<Int>]) {
   for at, nodes in found {
     invariant @is_unlinked_from(old self)
 
-    for step, node in nodes {
+    for position, node in nodes {
       invariant link_count(@parents) < link_count(old @parents)
         or (at == 0
           and @parents == old @parents
-          and every done in 0..step { @offsets[nodes[done]] != 0 })
+          and every done in 0..position { @offsets[nodes[done]] != 0 })
 
       if @offsets[node] == 0 { @parents[node] = none }
     }

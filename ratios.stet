@@ -96,23 +96,23 @@ fn Ratios.round_down(self, top: i128, bottom: i128) -> Fraction {
   Fraction(below.duration, below.rounds)
 }
 
-// How many times a step can be added to these totals before they pass a limit.
-fn Ratios.room(self, start: Totals, step: Totals) -> i128 {
-  proved require @allows(start.duration, start.rounds) and @allows(step.duration, step.rounds)
+// How many times `extra` can be added to these totals before they pass a limit.
+fn Ratios.room(self, start: Totals, extra: Totals) -> i128 {
+  proved require @allows(start.duration, start.rounds) and @allows(extra.duration, extra.rounds)
   claim never panics
   claim result >= 0
-  claim (result > 0) == @allows(start.duration + step.duration, start.rounds + step.rounds)
-  claim @allows(start.duration + result * step.duration, start.rounds + result * step.rounds)
+  claim (result > 0) == @allows(start.duration + extra.duration, start.rounds + extra.rounds)
+  claim @allows(start.duration + result * extra.duration, start.rounds + result * extra.rounds)
 
-  by_rounds = (Int.max_value() - start.rounds) / step.rounds
-  if step.duration == 0 { return by_rounds }
-  limit = if step.duration > 0 { @most_duration } else { @least_duration }
-  min(by_rounds, (i128(limit) - start.duration) / step.duration)
+  by_rounds = (Int.max_value() - start.rounds) / extra.rounds
+  if extra.duration == 0 { return by_rounds }
+  limit = if extra.duration > 0 { @most_duration } else { @least_duration }
+  min(by_rounds, (i128(limit) - start.duration) / extra.duration)
 }
 
-fn add_times(start: Totals, step: Totals, times: i128) -> Totals {
+fn add_times(start: Totals, extra: Totals, times: i128) -> Totals {
   Totals {
-    duration: Int(start.duration + times * step.duration),
-    rounds: Int(start.rounds + times * step.rounds),
+    duration: Int(start.duration + times * extra.duration),
+    rounds: Int(start.rounds + times * extra.rounds),
   }
 }

@@ -66,7 +66,7 @@ fn line(n: Size, edit rng: Rng) -> List<Edge> {
   edges
 }
 
-// A chain of steps that can't wait long for each other. The last is held up by a late delivery,
+// A chain of jobs that can't wait long for each other. The last is held up by a late delivery,
 // and that delay has to travel all the way back, against the direction of the work.
 fn backlog(n: Size) -> List<Edge> {
   var edges: List<Edge> = [Edge { from: 0, to: 0, duration: 1, rounds: 1 }]

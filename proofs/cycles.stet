@@ -46,7 +46,7 @@ proof fn spare_time_adds_up(
   }
 }
 
-// Each step takes the path's last edge out of the total, by setting its duration to 0.
+// Each call takes the path's last edge out of the total, by setting its duration to 0.
 pub proof fn duration_is_within_total(edges: [Edge], path: [Int]) {
   require has_no_repeats(path), every index in path { 0 <= index < edges.size }
   claim -input.total_duration(edges) <= duration_of(edges, path) <= input.total_duration(edges)
@@ -60,7 +60,7 @@ pub proof fn duration_is_within_total(edges: [Edge], path: [Int]) {
   }
 }
 
-// Each step takes the last pick out of the total, by setting its amount to 0.
+// Each call takes the last pick out of the total, by setting its amount to 0.
 pub proof fn picks_are_within_total(amounts: [Int], picks: [Int]) {
   require has_no_repeats(picks), every index in picks { 0 <= index < amounts.size }
   require every amount in amounts { amount >= 0 }

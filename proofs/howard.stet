@@ -7,11 +7,11 @@ spec fn is_set_by(period: Fraction, slowest: List<Int>?, edges: [Edge]) -> Bool 
 }
 
 // Two periods that differ do so by more than 2^-126, and none is over 2^63.
-spec fn steps_left(period: Fraction) -> Int {
+spec fn most_raises_left(period: Fraction) -> Int {
   (((1 << 63) * period.denominator - period.numerator) * (1 << 126)) / period.denominator
 }
 
-proof fn raise_is_a_step(
+proof fn raise_is_progress(
   period: Fraction,
   tried: Fraction,
   ratio: Fraction,
@@ -21,7 +21,7 @@ proof fn raise_is_a_step(
   require bounds.has_small_numerator(period), bounds.has_small_numerator(ratio)
   require not tried.is_below(period), rounds > 0, ratio.is_ratio_of(duration, rounds)
   require duration * tried.denominator > tried.numerator * rounds
-  claim 0 <= steps_left(ratio) < steps_left(period)
+  claim 0 <= most_raises_left(ratio) < most_raises_left(period)
 
   quotient_falls(
     (1 << 63) * period.denominator - period.numerator,

@@ -85,7 +85,7 @@ proof fn keeps_edges_met(laid_out: Layout, original: [Edge], offsets: Offsets, t
     offsets.are_right(ticks.size, laid_out.edges, :highest)
   require laid_out.has_translated(offsets, ticks)
   claim cycles.meets_every_edge(original, ticks, offsets.period, :highest)
-  claim bounds.has_small_steps(original, offsets.period)
+  claim bounds.has_small_ticks(original, offsets.period)
 
   misses_none(laid_out.indexes, original.size)
 }

@@ -60,7 +60,7 @@ spec fn Policy.has_only_slower_cycles(self, edges: [Edge], period: Fraction) -> 
   }
 }
 
-// What every step keeps true.
+// What evaluating, improving and chasing all keep true.
 spec fn Policy.is_sound(self, edges: [Edge], period: Fraction) -> Bool {
   @has_tight_links(edges, period)
     and @has_only_slower_cycles(edges, period)
@@ -119,7 +119,7 @@ proof fn move_keeps_sound(
   claim after.has_real_links(edges) and after.is_sound(edges, period)
 
   prove every cycle: [Int] {
-    if is_cycle(edges, cycle) and every step in cycle { after.is_held_by(edges, step) } {
+    if is_cycle(edges, cycle) and every each in cycle { after.is_held_by(edges, each) } {
       beats(edges, cycle, period, :highest)
     }
   } by {

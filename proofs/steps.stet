@@ -101,7 +101,7 @@ proof fn totals_are_small(edges: [Edge], goal: Goal) {
 proof fn can_be_planned(graph: Shortfalls, asked: Request) {
   require graph.is_valid(), graph.is_asked_by(asked)
   claim asked.is_valid() and request.latest_of(asked.fixed) == 0
-  claim bounds.has_small_steps(asked.edges, asked.period)
+  claim bounds.has_small_ticks(asked.edges, asked.period)
 }
 
 spec fn Shortfalls.push_along(self, path: [Int]) -> Int {

@@ -13,8 +13,8 @@ fn main() -> u8 {
   if is_right { 0 } else { 1 }
 }
 
-// Most shapes take about a second at most. A search that took a step for each node of a chain would
-// take minutes.
+// Most shapes take about a second at most. A search that took a sweep for each node of a chain
+// would take minutes.
 fn time_limit(shape: Shape) -> Duration {
   if shape == :hidden { 2m } else { 30s }
 }
@@ -41,12 +41,12 @@ fn check(name: Str, shape: Shape, edges: [Edge]) -> Bool {
 
 // If every edge is met and the period is a cycle's ratio, then no other cycle can beat it.
 fn is_best_schedule(edges: [Edge], goal: Goal, found: Schedule) -> Bool {
-  steps = found.cycle.map(index => edges[index])
-  for at, step in steps {
-    if step.to != steps[(at + 1) % steps.size].from { return false }
+  along = found.cycle.map(index => edges[index])
+  for at, edge in along {
+    if edge.to != along[(at + 1) % along.size].from { return false }
   }
 
-  found.period == Fraction(steps.sum(step => step.duration), steps.sum(step => step.rounds))
+  found.period == Fraction(along.sum(edge => edge.duration), along.sum(edge => edge.rounds))
     and edges.all(edge => is_met(edge, goal, found))
 }
 

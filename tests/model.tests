@@ -38,10 +38,10 @@ fn extend_path(edges: [Edge], path: [Int], totals: Totals, edit found: List<Tota
 // totals.
 fn totals_of(edges: [Edge], cycle: [Int]) -> Totals {
   expect cycle.first() == cycle.min()
-  steps = cycle.map(index => edges[index])
-  expect steps.size > 0 and Set.of(steps.map(step => step.from)).size == steps.size
-  for at, step in steps { expect step.to == steps[(at + 1) % steps.size].from }
-  Totals { duration: steps.sum(step => step.duration), rounds: steps.sum(step => step.rounds) }
+  along = cycle.map(index => edges[index])
+  expect along.size > 0 and Set.of(along.map(edge => edge.from)).size == along.size
+  for at, edge in along { expect edge.to == along[(at + 1) % along.size].from }
+  Totals { duration: along.sum(edge => edge.duration), rounds: along.sum(edge => edge.rounds) }
 }
 
 // A fraction times the period's denominator, which has to be a whole number.

@@ -115,9 +115,7 @@ fn expect_right_timetable(request: Request, found: Timetable) {
 }
 
 fn expect_real_clash(request: Request, clash: Clash) {
-  steps = clash.chain.map(index => request.edges[index])
-  nodes = [steps[0].from] + steps.map(step => step.to)
-  for at, step in steps { expect step.from == nodes[at] }
+  nodes = request.nodes_along(clash.chain)
   expect Set.of(nodes).size == nodes.size
 
   ends = if request.goal == :highest { nodes } else { nodes.reversed() }
