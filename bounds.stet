@@ -1,7 +1,7 @@
 // Why the search's numbers fit an i128. Only proofs use this module.
 //
 // Evaluating a policy adds each edge to an offset at most once, and so does improving it. So it's
-// enough for the edges' delays to add up to less than half of the largest i128.
+// enough for the edges' rises to add up to less than half of the largest i128.
 
 part proofs/bounds
 
@@ -12,22 +12,22 @@ import ./input { Edge, is_valid, total_duration }
 pub const max_ticks: i128 = 1 << 126
 
 // The most that an edge can add to an offset.
-pub spec fn delay(edge: Edge, period: Fraction) -> Int {
+pub spec fn most_rise(edge: Edge, period: Fraction) -> Int {
   claim result >= 0
 
   max(ticks_needed(edge, period), 0)
 }
 
-pub spec fn total_delay(edges: [Edge], period: Fraction) -> Int {
+pub spec fn total_rise(edges: [Edge], period: Fraction) -> Int {
   claim result >= 0
 
-  edges.sum(edge => delay(edge, period))
+  edges.sum(edge => most_rise(edge, period))
 }
 
-pub spec fn delay_of(edges: [Edge], path: [Int], period: Fraction) -> Int {
+pub spec fn rise_along(edges: [Edge], path: [Int], period: Fraction) -> Int {
   claim result >= 0
 
-  path.sum(index => if 0 <= index < edges.size { delay(edges[index], period) } else { 0 })
+  path.sum(index => if 0 <= index < edges.size { most_rise(edges[index], period) } else { 0 })
 }
 
 pub spec fn has_small_numerator(period: Fraction) -> Bool {
@@ -42,7 +42,7 @@ pub spec fn has_small_ticks(edges: [Edge], period: Fraction) -> Bool {
 
 // The search can't overflow at this period.
 pub spec fn leaves_room(edges: [Edge], period: Fraction) -> Bool {
-  has_small_ticks(edges, period) and total_delay(edges, period) < max_ticks
+  has_small_ticks(edges, period) and total_rise(edges, period) < max_ticks
 }
 
 pub spec fn are_small(offsets: [i128]) -> Bool {
@@ -55,11 +55,11 @@ pub spec fn spread(edges: [Edge], period: Fraction) -> Int {
   max(positive_total(edges), period.numerator) + max(negative_total(edges), -period.numerator)
 }
 
-pub proof fn delay_is_within_total(edges: [Edge], path: [Int], period: Fraction) {
+pub proof fn rise_is_within_total(edges: [Edge], path: [Int], period: Fraction) {
   require has_no_repeats(path), every index in path { 0 <= index < edges.size }
-  claim delay_of(edges, path, period) <= total_delay(edges, period)
+  claim rise_along(edges, path, period) <= total_rise(edges, period)
 
-  cycles.picks_are_within_total(edges.map(edge => delay(edge, period)), path)
+  cycles.picks_are_within_total(edges.map(edge => most_rise(edge, period)), path)
 }
 
 // The two kinds of period that the search tries both leave room.
@@ -82,7 +82,7 @@ pub proof fn ratio_leaves_room(node_count: Int, edges: [Edge], period: Fraction)
 
   signs_add_up(edges)
 
-  // A negative period adds to the delays, but by no more than the negative durations leave out.
+  // A negative period adds to the rises, but by no more than the negative durations leave out.
   prove max(-period.numerator, 0) * total_rounds(edges) <= negative_total(edges) * (1 << 63)
   totals_leave_room(edges, period)
 }

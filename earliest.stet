@@ -79,12 +79,12 @@ pub fn with_fixed_starts(
 
   proof request.floors_are_bounded(base.size, edges, period, fixed)
   floors = floor_ticks(base.size, fixed, period)
-  delay = i128(request.last_start(fixed)) * period.denominator
-  leads = List.filled_by(base.size, node => base[node] + delay - floors[node])
+  last_start = i128(request.last_start(fixed)) * period.denominator
+  leads = List.filled_by(base.size, node => base[node] + last_start - floors[node])
   slack = pushes.forward(edges, base, period, goal)
   routes = slack.shortest_routes(leads)
-  offsets = List.filled_by(base.size, node => base[node] + delay - routes.distances[node])
-  spec placed = Placement { asked, base, delay, slack, routes, offsets }
+  offsets = List.filled_by(base.size, node => base[node] + last_start - routes.distances[node])
+  spec placed = Placement { asked, base, last_start, slack, routes, offsets }
 
   // Each offset is a floor plus one chain's push, so the limit on a request's size covers it.
   proof offsets_are_small(placed)

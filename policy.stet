@@ -12,7 +12,7 @@
 part chase, proofs/policy
 
 import graph { Network }
-import ./bounds { are_small, leaves_room, max_ticks, total_delay, delay }
+import ./bounds { are_small, leaves_room, max_ticks, most_rise, total_rise }
 import ./cycles {
   are_earliest, beats, has_no_repeats, is_cycle, is_simple_cycle, meets_every_edge, spare_ticks,
   ticks_needed,
@@ -74,7 +74,7 @@ pub fn Policy.find_slower_cycles(edit self, edges: [Edge], period: Fraction) -> 
   var sweeps = 0
   loop {
     // Offsets only rise from one sweep to the next, and this limits them, so the loop ends.
-    invariant every offset in @offsets { offset <= total_delay(edges, period) }
+    invariant every offset in @offsets { offset <= total_rise(edges, period) }
     decreases room_to_rise(@offsets)
 
     proof sum_is_bounded(@offsets)
@@ -118,11 +118,11 @@ fn find_first_edge(cycle: [Int], edges: [Edge], period: Fraction) -> Int {
 
   var first = 0, offset: i128 = 0
   for at, index in cycle {
-    invariant 0 <= offset <= bounds.delay_of(edges, cycle[..at], period)
+    invariant 0 <= offset <= bounds.rise_along(edges, cycle[..at], period)
 
-    proof bounds.delay_is_within_total(edges, cycle[..at + 1], period)
-    prove bounds.delay_of(edges, cycle[..at + 1], period)
-      == bounds.delay_of(edges, cycle[..at], period) + delay(edges[index], period)
+    proof bounds.rise_is_within_total(edges, cycle[..at + 1], period)
+    prove bounds.rise_along(edges, cycle[..at + 1], period)
+      == bounds.rise_along(edges, cycle[..at], period) + most_rise(edges[index], period)
     offset += ticks_across(edges[index], period)
     if offset <= 0 { (first, offset) = (at + 1, 0) }
   }
@@ -221,7 +221,7 @@ fn Policy.evaluate(edit self, edges: [Edge], period: Fraction) {
   claim terminates
   claim @order == old @order and @offsets.size == old @offsets.size
   claim @has_real_links(edges) and @is_sound(edges, period)
-  claim every offset in @offsets { offset <= total_delay(edges, period) }
+  claim every offset in @offsets { offset <= total_rise(edges, period) }
 
   // Nothing that improving gained is lost, unless it closed a cycle.
   spec keeps_gains =
@@ -232,14 +232,14 @@ fn Policy.evaluate(edit self, edges: [Edge], period: Fraction) {
 
   @offsets.fill(0)
   for at in 0..@order.size {
-    invariant every offset in @offsets { offset <= bounds.delay_of(edges, @order[..at], period) }
+    invariant every offset in @offsets { offset <= bounds.rise_along(edges, @order[..at], period) }
     invariant if keeps_gains {
       every done in 0..at {
         (old @offsets)[edges[@order[done]].to] <= @offsets[edges[@order[done]].to]
       }
     }
 
-    proof bounds.delay_is_within_total(edges, @order[..at + 1], period)
+    proof bounds.rise_is_within_total(edges, @order[..at + 1], period)
     _ = @wait_on(@order[at], edges, period)
   }
 }
@@ -247,7 +247,7 @@ fn Policy.evaluate(edit self, edges: [Edge], period: Fraction) {
 // Returns whether any offset rose. If none did, they satisfy every edge.
 fn Policy.improve(edit self, edges: [Edge], period: Fraction) -> Bool {
   proved require @is_for(edges) and leaves_room(edges, period) and @is_sound(edges, period)
-  proved require every offset in @offsets { offset <= total_delay(edges, period) }
+  proved require every offset in @offsets { offset <= total_rise(edges, period) }
   claim never panics
   claim terminates
   claim @order == old @order and @offsets.size == old @offsets.size
@@ -265,7 +265,7 @@ fn Policy.improve(edit self, edges: [Edge], period: Fraction) -> Bool {
       and @has_real_links(edges)
       and @is_sound(edges, period)
     invariant every offset in @offsets {
-      offset <= total_delay(edges, period) + total_delay(edges[..index], period)
+      offset <= total_rise(edges, period) + total_rise(edges[..index], period)
     }
 
     invariant if has_risen {
@@ -274,9 +274,9 @@ fn Policy.improve(edit self, edges: [Edge], period: Fraction) -> Bool {
       @offsets == old @offsets and meets_every_edge(edges[..index], @offsets, period, :highest)
     }
 
-    prove total_delay(edges[..index + 1], period)
-      == total_delay(edges[..index], period) + delay(edges[index], period)
-    prove total_delay(edges[..index + 1], period) <= total_delay(edges, period)
+    prove total_rise(edges[..index + 1], period)
+      == total_rise(edges[..index], period) + most_rise(edges[index], period)
+    prove total_rise(edges[..index + 1], period) <= total_rise(edges, period)
     if @wait_on(index, edges, period) { has_risen = true }
   }
 
@@ -291,7 +291,7 @@ inline fn Policy.wait_on(edit self, index: Int, edges: [Edge], period: Fraction)
   spec edge = edges[index]
   spec ready = (old @offsets)[edge.from] + ticks_needed(edge, period)
 
-  proved require @offsets[edges[index].from] + delay(edges[index], period) < 2 * max_ticks
+  proved require @offsets[edges[index].from] + most_rise(edges[index], period) < 2 * max_ticks
   claim never panics
   claim @order == old @order and @offsets.size == old @offsets.size
   claim @has_real_links(edges) and @is_sound(edges, period)

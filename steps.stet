@@ -2,7 +2,8 @@
 //
 // Rounding up can break an edge, if it moves the leader further than the follower. So each edge
 // says how many more steps its follower has to be put off than its leader. Those *shortfalls* make
-// a graph with no rounds, whose own earliest offsets are the fewest steps to put each node off.
+// a graph with no rounds, whose own earliest offsets are the fewest *extra steps* to put each node
+// off by, after rounding it up.
 
 part of timetable
 
@@ -62,15 +63,15 @@ pub fn Timetable.offsets_in_steps(self, step: Int) -> List<i128> fails StepError
   shortfalls = @slack_links.all.map(link => @shortfall(link, rounded, step))
   spec rounding = Rounding { found: self, step, rounded, shortfalls }
   prove rounding.is_right()
-  delays = fewest_delays(rounded.size, shortfalls, @goal, @fixed_nodes) catch problem {
+  extras = fewest_extra_steps(rounded.size, shortfalls, @goal, @fixed_nodes) catch problem {
     proof fault_is_real(rounding, problem)
     proof fault_rules_out_step(self, problem, step)
     fail problem
   }
 
-  proof delays_fit(rounding, delays)
-  offsets = List.filled_by(rounded.size, node => (rounded[node] + delays[node]) * step)
-  proof delays_are_earliest(rounding, delays, offsets)
+  proof extras_fit(rounding, extras)
+  offsets = List.filled_by(rounded.size, node => (rounded[node] + extras[node]) * step)
+  proof extras_are_earliest(rounding, extras, offsets)
   proof plain_rounding_is_earliest(self, step, offsets)
   offsets
 }
@@ -116,7 +117,7 @@ fn steps_to_cover(time: i128, step: Int) -> i128 {
 }
 
 // No shortfall is over one step, and a graph has at most this many edges to add them up along.
-const max_delay = 1 << 30
+const max_extra_steps = 1 << 30
 
 // An edge in the same direction as the caller's, which makes up for what rounding took from it.
 fn Timetable.shortfall(self, link: Link, rounded: [i128], step: Int) -> Edge {
@@ -129,15 +130,19 @@ fn Timetable.shortfall(self, link: Link, rounded: [i128], step: Int) -> Edge {
   leader_moved = rounded[leader] * step - @offset_ticks[leader]
   follower_moved = rounded[follower] * step - @offset_ticks[follower]
 
-  // No delay could use more slack than this, and the rest might be too large for the search.
-  usable_slack = min(slack, i128(max_delay + 1) * step)
+  // Extra steps could use no more slack than this, and the rest might be too large for the search.
+  usable_slack = min(slack, i128(max_extra_steps + 1) * step)
   steps = Int(steps_to_cover(leader_moved - follower_moved - usable_slack, step))
   pushes.edge_between(leader, follower, steps, @goal)
 }
 
 // The fewest steps to put off each node that make up every shortfall, and move no fixed node.
-fn fewest_delays(node_count: Size, shortfalls: [Edge], goal: Goal, fixed_nodes: [Int]) -> List<i128>
-    fails StepError {
+fn fewest_extra_steps(
+  node_count: Size,
+  shortfalls: [Edge],
+  goal: Goal,
+  fixed_nodes: [Int],
+) -> List<i128> fails StepError {
   spec graph = Shortfalls { node_count, edges: shortfalls, goal, fixed_nodes }
 
   proved require graph.is_valid()
@@ -161,12 +166,12 @@ fn fewest_delays(node_count: Size, shortfalls: [Edge], goal: Goal, fixed_nodes: 
   spec asked = Request { node_count, edges: shortfalls, period, goal, fixed: unmoved }
   prove graph.is_asked_by(asked)
   proof can_be_planned(graph, asked)
-  delays = earliest.with_fixed_starts(shortfalls, period, goal, unmoved, base) catch clash {
+  extras = earliest.with_fixed_starts(shortfalls, period, goal, unmoved, base) catch clash {
     index = fixed_nodes.find(clash.node) else panic("a clash is at a fixed node")
     proof clash_is_fault(graph, asked, clash)
     fail :start_pushed(index, clash.chain)
   }
 
-  proof earliest_are_fewest(graph, asked, delays)
-  delays
+  proof earliest_are_fewest(graph, asked, extras)
+  extras
 }

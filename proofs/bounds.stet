@@ -49,9 +49,9 @@ proof fn totals_leave_room(edges: [Edge], period: Fraction) {
 
 proof fn totals_bound_ticks(edges: [Edge], period: Fraction) {
   require every edge in edges { edge.rounds >= 0 }
-  claim total_delay(edges, period) <= most_forward(edges, period) and most_back(edges, period) >= 0
+  claim total_rise(edges, period) <= most_forward(edges, period) and most_back(edges, period) >= 0
   claim every edge in edges {
-    -most_back(edges, period) <= ticks_needed(edge, period) <= total_delay(edges, period)
+    -most_back(edges, period) <= ticks_needed(edge, period) <= total_rise(edges, period)
   }
 
   if edges.size > 0 {

@@ -4,7 +4,7 @@ part of earliest
 spec data Placement {
   asked: Request,
   base: List<i128>,
-  delay: Int,
+  last_start: Int,
   slack: Links,
   routes: Routes,
   offsets: List<i128>,
@@ -14,7 +14,8 @@ spec fn Placement.floor(self, node: Int) -> Int {
   floor_of(@asked.fixed, node) * @asked.period.denominator
 }
 
-// The offsets are the base, put off by the delay and brought forward along the shortest routes.
+// The offsets are the base, put off by the last fixed start, and then brought forward along the
+// shortest routes.
 spec fn Placement.is_right(self) -> Bool {
   @asked.is_valid()
     and @base.size == @asked.node_count
@@ -23,8 +24,8 @@ spec fn Placement.is_right(self) -> Bool {
     and pushes.are_forward(@slack.all, @asked.edges, @base, @asked.period, @asked.goal)
     and @routes.are_shortest(@slack)
     and every node in 0..@asked.node_count {
-      @offsets[node] == @base[node] + @delay - @routes.distances[node]
-        and @routes.starts[node] == @base[node] + @delay - @floor(node)
+      @offsets[node] == @base[node] + @last_start - @routes.distances[node]
+        and @routes.starts[node] == @base[node] + @last_start - @floor(node)
     }
 }
 

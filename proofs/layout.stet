@@ -121,8 +121,8 @@ pub proof fn keeps_room(laid_out: Layout, node_count: Int, original: [Edge], per
   require laid_out.is_copy_of(node_count, original), bounds.leaves_room(original, period)
   claim bounds.leaves_room(laid_out.edges, period)
 
-  spec delays = original.map(edge => bounds.delay(edge, period))
-  reordering_keeps_sum(delays, laid_out.indexes)
-  prove laid_out.edges.map(edge => bounds.delay(edge, period))
-    == laid_out.indexes.map(index => delays.get(index) else 0)
+  spec rises = original.map(edge => bounds.most_rise(edge, period))
+  reordering_keeps_sum(rises, laid_out.indexes)
+  prove laid_out.edges.map(edge => bounds.most_rise(edge, period))
+    == laid_out.indexes.map(index => rises.get(index) else 0)
 }

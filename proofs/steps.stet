@@ -1,11 +1,11 @@
 part of timetable
 
-// First, the graph of shortfalls by itself. Here a candidate holds each node's delay, in steps.
+// First, the graph of shortfalls by itself. Here a candidate holds each node's extra steps.
 
 spec data Shortfalls { node_count: Int, edges: List<Edge>, goal: Goal, fixed_nodes: List<Int> }
 
 spec fn is_small_push(edge: Edge, goal: Goal) -> Bool {
-  edge.rounds == 0 and -max_delay - 1 <= pushes.push_of(edge, goal) <= 1
+  edge.rounds == 0 and -max_extra_steps - 1 <= pushes.push_of(edge, goal) <= 1
 }
 
 spec fn Shortfalls.is_valid(self) -> Bool {
@@ -18,39 +18,40 @@ spec fn Shortfalls.is_valid(self) -> Bool {
 }
 
 // How much further the edge's follower is put off than its leader.
-spec fn lead_in(delays: Candidate, edge: Edge, goal: Goal) -> Int {
-  delays.offset(pushes.follower(edge, goal)) - delays.offset(pushes.leader(edge, goal))
+spec fn lead_in(extras: Candidate, edge: Edge, goal: Goal) -> Int {
+  extras.offset(pushes.follower(edge, goal)) - extras.offset(pushes.leader(edge, goal))
 }
 
-// All that's known of delays that keep the caller's edge, since some of its slack may be left out.
-spec fn may_keep(delays: Candidate, edge: Edge, goal: Goal) -> Bool {
-  lead_in(delays, edge, goal) >= pushes.push_of(edge, goal)
-    or pushes.push_of(edge, goal) <= -max_delay
+// All that's known of extra steps that keep the caller's edge, as some of its slack may be left
+// out.
+spec fn may_keep(extras: Candidate, edge: Edge, goal: Goal) -> Bool {
+  lead_in(extras, edge, goal) >= pushes.push_of(edge, goal)
+    or pushes.push_of(edge, goal) <= -max_extra_steps
 }
 
-spec fn Shortfalls.may_keep_path(self, delays: Candidate, path: [Int]) -> Bool {
+spec fn Shortfalls.may_keep_path(self, extras: Candidate, path: [Int]) -> Bool {
   every index in path {
-    0 <= index < @edges.size and may_keep(delays, @edges[index], @goal)
+    0 <= index < @edges.size and may_keep(extras, @edges[index], @goal)
   }
 }
 
-spec fn Shortfalls.may_allow(self, delays: Candidate) -> Bool {
-  (every node in 0..@node_count { delays.offset(node) >= 0 })
-    and every edge in @edges { may_keep(delays, edge, @goal) }
+spec fn Shortfalls.may_allow(self, extras: Candidate) -> Bool {
+  (every node in 0..@node_count { extras.offset(node) >= 0 })
+    and every edge in @edges { may_keep(extras, edge, @goal) }
 }
 
-spec fn Shortfalls.has_fewest(self, delays: [i128]) -> Bool {
-  delays.size == @node_count
+spec fn Shortfalls.has_fewest(self, extras: [i128]) -> Bool {
+  extras.size == @node_count
     and input.is_well_formed(@node_count, @edges)
-    and (every delay in delays { 0 <= delay <= max_delay })
-    and (every node in @fixed_nodes { delays.get(node) == 0 })
+    and (every extra in extras { 0 <= extra <= max_extra_steps })
+    and (every node in @fixed_nodes { extras.get(node) == 0 })
     and (every edge in @edges {
-      delays[pushes.follower(edge, @goal)] - delays[pushes.leader(edge, @goal)]
+      extras[pushes.follower(edge, @goal)] - extras[pushes.leader(edge, @goal)]
         >= pushes.push_of(edge, @goal)
     })
     and every other: Candidate {
       if @may_allow(other) {
-        every node, delay in delays { delay <= other.offset(node) }
+        every node, extra in extras { extra <= other.offset(node) }
       }
     }
 }
@@ -91,7 +92,7 @@ spec fn Shortfalls.is_asked_by(self, asked: Request) -> Bool {
 
 proof fn totals_are_small(edges: [Edge], goal: Goal) {
   require every edge in edges { is_small_push(edge, goal) }
-  claim input.total_duration(edges) <= edges.size * (max_delay + 1)
+  claim input.total_duration(edges) <= edges.size * (max_extra_steps + 1)
   claim edges.sum(edge => edge.rounds) == 0
   claim pushes.total_push(edges, goal) <= edges.size
 
@@ -109,21 +110,21 @@ spec fn Shortfalls.push_along(self, path: [Int]) -> Int {
   if @goal == :highest { duration } else { -duration }
 }
 
-// Delays that keep a path make up all its shortfalls, unless one edge has slack for the whole path.
-proof fn path_adds_up(graph: Shortfalls, delays: Candidate, path: [Int]) {
+// Extra steps that keep a path make up all its shortfalls, unless one edge has slack for it all.
+proof fn path_adds_up(graph: Shortfalls, extras: Candidate, path: [Int]) {
   require graph.is_valid(), path.size > 0, cycles.is_path(graph.edges, path)
-  require graph.may_keep_path(delays, path)
+  require graph.may_keep_path(extras, path)
 
   spec across =
-    delays.offset(graph.edges[path[path.size - 1]].to) - delays.offset(graph.edges[path[0]].from)
+    extras.offset(graph.edges[path[path.size - 1]].to) - extras.offset(graph.edges[path[0]].from)
   spec push = graph.push_along(path)
 
   claim push <= path.size
-  claim push < path.size - max_delay
+  claim push < path.size - max_extra_steps
     or push <= if graph.goal == :highest { across } else { -across }
 
   spec rest = path[..path.size - 1]
-  if path.size > 1 { path_adds_up(graph, delays, rest) }
+  if path.size > 1 { path_adds_up(graph, extras, rest) }
 }
 
 proof fn deadlock_is_fault(graph: Shortfalls, cycle: [Int]) {
@@ -153,48 +154,48 @@ proof fn clash_is_fault(graph: Shortfalls, asked: Request, clash: earliest.Clash
   }
 }
 
-proof fn earliest_are_fewest(graph: Shortfalls, asked: Request, delays: [i128]) {
-  require graph.is_valid(), graph.is_asked_by(asked), asked.has_earliest(delays)
-  require every delay in delays { delay <= max_delay }
-  claim graph.has_fewest(delays)
+proof fn earliest_are_fewest(graph: Shortfalls, asked: Request, extras: [i128]) {
+  require graph.is_valid(), graph.is_asked_by(asked), asked.has_earliest(extras)
+  require every extra in extras { extra <= max_extra_steps }
+  claim graph.has_fewest(extras)
 
   prove every other: Candidate {
     if graph.may_allow(other) {
-      every node, delay in delays { delay <= other.offset(node) }
+      every node, extra in extras { extra <= other.offset(node) }
     }
   } by {
-    if graph.may_allow(other) { none_are_fewer(graph, asked, delays, other) }
+    if graph.may_allow(other) { none_are_fewer(graph, asked, extras, other) }
   }
 }
 
-// The lesser of each node's two delays is within `max_delay`, so it needs no slack that's left out.
-proof fn none_are_fewer(graph: Shortfalls, asked: Request, delays: [i128], other: Candidate) {
-  require graph.is_valid(), graph.is_asked_by(asked), asked.has_earliest(delays)
-  require every delay in delays { delay <= max_delay }
+// The lesser of each node's two counts is within the limit, so it needs no slack that's left out.
+proof fn none_are_fewer(graph: Shortfalls, asked: Request, extras: [i128], other: Candidate) {
+  require graph.is_valid(), graph.is_asked_by(asked), asked.has_earliest(extras)
+  require every extra in extras { extra <= max_extra_steps }
   require graph.may_allow(other)
-  claim every node, delay in delays { delay <= other.offset(node) }
+  claim every node, extra in extras { extra <= other.offset(node) }
 
   spec lesser = Candidate {
-    offsets: range_list(0, delays.size)
-      .map(node => min((delays.get(node) else 0) + 0, other.offset(node))),
+    offsets: range_list(0, extras.size)
+      .map(node => min((extras.get(node) else 0) + 0, other.offset(node))),
     parts_per_tick: 1,
   }
 
-  prove every node in 0..delays.size {
-    lesser.offset(node) == min(delays[node], other.offset(node))
+  prove every node in 0..extras.size {
+    lesser.offset(node) == min(extras[node], other.offset(node))
   }
 
   prove every edge in graph.edges {
     lead_in(lesser, edge, graph.goal) >= pushes.push_of(edge, graph.goal)
   } by {
-    prove cycles.spare_ticks(edge, delays, asked.period, graph.goal) >= 0
+    prove cycles.spare_ticks(edge, extras, asked.period, graph.goal) >= 0
     prove may_keep(other, edge, graph.goal)
   }
 
   prove asked.allows(lesser)
 }
 
-// Next, what those delays mean for the timetable.
+// Next, what those extra steps mean for the timetable.
 
 // Each offset is rounded up to this many steps.
 spec fn Timetable.is_rounded(self, rounded: [i128], step: Int) -> Bool {
@@ -214,7 +215,7 @@ spec fn Timetable.is_shortfall(self, edge: Edge, link: Link, rounded: [i128], st
     and pushes.follower(edge, @goal) == link.from
     and is_small_push(edge, @goal)
     and taken - link.length <= push * step
-    and (push <= -max_delay or (push - 1) * step < taken - link.length)
+    and (push <= -max_extra_steps or (push - 1) * step < taken - link.length)
 }
 
 // What `offsets_in_steps` works out before it searches.
@@ -239,14 +240,14 @@ spec fn Rounding.is_right(self) -> Bool {
     }
 }
 
-// The candidate is the rounded offsets, put off by these delays.
-spec fn Rounding.is_delayed_by(self, other: Candidate, delays: Candidate) -> Bool {
+// The candidate is the rounded offsets, put off by these extra steps.
+spec fn Rounding.is_put_off_by(self, other: Candidate, extras: Candidate) -> Bool {
   other.parts_per_tick == 1 and every node, steps in @rounded {
-    other.offset(node) == (steps + delays.offset(node)) * @step
+    other.offset(node) == (steps + extras.offset(node)) * @step
   }
 }
 
-spec fn Rounding.delays_in(self, other: Candidate) -> Candidate {
+spec fn Rounding.extras_in(self, other: Candidate) -> Candidate {
   Candidate {
     offsets: range_list(0, @rounded.size)
       .map(node => other.offset(node) / max(@step, 1) - (@rounded.get(node) else 0)),
@@ -254,35 +255,35 @@ spec fn Rounding.delays_in(self, other: Candidate) -> Candidate {
   }
 }
 
-proof fn steps_are_delays(rounding: Rounding, other: Candidate) {
+proof fn steps_are_extras(rounding: Rounding, other: Candidate) {
   require rounding.is_right(), other.is_on_step(rounding.step)
-  claim rounding.is_delayed_by(other, rounding.delays_in(other))
+  claim rounding.is_put_off_by(other, rounding.extras_in(other))
 }
 
-// A node that isn't early has no negative delay, and one with a delay is later than its offset.
-proof fn delay_has_sign(rounding: Rounding, other: Candidate, delays: Candidate, node: Int) {
-  require rounding.is_right(), rounding.is_delayed_by(other, delays)
+// Extra steps are negative just for a node that's early, and a node with any is past its offset.
+proof fn extra_has_sign(rounding: Rounding, other: Candidate, extras: Candidate, node: Int) {
+  require rounding.is_right(), rounding.is_put_off_by(other, extras)
   require 0 <= node < rounding.rounded.size
 
   spec exact = rounding.found.offset_ticks[node]
 
-  claim (delays.offset(node) >= 0) == (other.offset(node) >= exact)
-  claim if delays.offset(node) > 0 { other.offset(node) > exact }
-  claim if delays.offset(node) == 0 and exact % rounding.step == 0 { other.offset(node) == exact }
+  claim (extras.offset(node) >= 0) == (other.offset(node) >= exact)
+  claim if extras.offset(node) > 0 { other.offset(node) > exact }
+  claim if extras.offset(node) == 0 and exact % rounding.step == 0 { other.offset(node) == exact }
 }
 
-proof fn shortfall_is_edge(rounding: Rounding, other: Candidate, delays: Candidate, index: Int) {
-  require rounding.is_right(), rounding.is_delayed_by(other, delays)
+proof fn shortfall_is_edge(rounding: Rounding, other: Candidate, extras: Candidate, index: Int) {
+  require rounding.is_right(), rounding.is_put_off_by(other, extras)
   require 0 <= index < rounding.shortfalls.size
 
   spec found = rounding.found
   spec shortfall = rounding.shortfalls[index]
-  spec lead = lead_in(delays, shortfall, found.goal)
+  spec lead = lead_in(extras, shortfall, found.goal)
   spec push = pushes.push_of(shortfall, found.goal)
   spec spare = found.asked.spare_parts(other, found.asked.edges[index])
 
   claim if lead >= push { spare >= 0 }
-  claim if spare >= 0 { may_keep(delays, shortfall, found.goal) }
+  claim if spare >= 0 { may_keep(extras, shortfall, found.goal) }
 
   scale_down(push, lead, rounding.step)
 }
@@ -290,12 +291,12 @@ proof fn shortfall_is_edge(rounding: Rounding, other: Candidate, delays: Candida
 proof fn path_is_kept(rounding: Rounding, other: Candidate, path: [Int]) {
   require rounding.is_right(), other.is_on_step(rounding.step)
   require rounding.found.asked.keeps_path(other, path)
-  claim rounding.graph().may_keep_path(rounding.delays_in(other), path)
+  claim rounding.graph().may_keep_path(rounding.extras_in(other), path)
 
   prove every index in path {
-    may_keep(rounding.delays_in(other), rounding.shortfalls[index], rounding.found.goal)
+    may_keep(rounding.extras_in(other), rounding.shortfalls[index], rounding.found.goal)
   } by {
-    shortfall_is_edge(rounding, other, rounding.delays_in(other), index)
+    shortfall_is_edge(rounding, other, rounding.extras_in(other), index)
   }
 }
 
@@ -340,9 +341,9 @@ proof fn start_is_pushed(rounding: Rounding, chain: [Int], node: Int) {
   } by {
     if other.is_on_step(rounding.step) and found.asked.keeps_path(other, chain) {
       path_is_kept(rounding, other, chain)
-      steps_are_delays(rounding, other)
-      delay_has_sign(rounding, other, rounding.delays_in(other), source)
-      delay_has_sign(rounding, other, rounding.delays_in(other), node)
+      steps_are_extras(rounding, other)
+      extra_has_sign(rounding, other, rounding.extras_in(other), source)
+      extra_has_sign(rounding, other, rounding.extras_in(other), node)
     }
   }
 
@@ -370,20 +371,20 @@ proof fn fault_rules_out_step(found: Timetable, problem: StepError, step: Int) {
   claim every other: Candidate { not (other.is_on_step(step) and asked.allows(other)) }
 }
 
-proof fn delays_fit(rounding: Rounding, delays: [i128]) {
-  require rounding.is_right(), rounding.graph().has_fewest(delays)
+proof fn extras_fit(rounding: Rounding, extras: [i128]) {
+  require rounding.is_right(), rounding.graph().has_fewest(extras)
   claim every node, steps in rounding.rounded {
     0 <= steps <= bounds.max_ticks
-      and 0 <= (steps + delays[node]) * rounding.step <= bounds.max_ticks + (1 << 94)
+      and 0 <= (steps + extras[node]) * rounding.step <= bounds.max_ticks + (1 << 94)
   } by {
-    scale_down(delays[node], max_delay, rounding.step)
+    scale_down(extras[node], max_extra_steps, rounding.step)
   }
 }
 
-proof fn delays_are_earliest(rounding: Rounding, delays: [i128], offsets: [i128]) {
-  require rounding.is_right(), rounding.graph().has_fewest(delays), offsets.size == delays.size
+proof fn extras_are_earliest(rounding: Rounding, extras: [i128], offsets: [i128]) {
+  require rounding.is_right(), rounding.graph().has_fewest(extras), offsets.size == extras.size
   require every node, offset in offsets {
-    offset == (rounding.rounded[node] + delays[node]) * rounding.step
+    offset == (rounding.rounded[node] + extras[node]) * rounding.step
   }
 
   spec found = rounding.found
@@ -393,13 +394,13 @@ proof fn delays_are_earliest(rounding: Rounding, delays: [i128], offsets: [i128]
   claim every node, offset in offsets { offset >= found.offset_ticks[node] }
 
   spec own = Candidate { offsets: offsets.map(offset => offset + 0), parts_per_tick: 1 }
-  spec own_delays = Candidate { offsets: delays.map(delay => delay + 0), parts_per_tick: 1 }
+  spec own_extras = Candidate { offsets: extras.map(extra => extra + 0), parts_per_tick: 1 }
   prove every node, offset in offsets {
     offset % rounding.step == 0 and offset >= found.offset_ticks[node]
   }
 
   prove every index in 0..asked.edges.size { asked.spare_parts(own, asked.edges[index]) >= 0 } by {
-    shortfall_is_edge(rounding, own, own_delays, index)
+    shortfall_is_edge(rounding, own, own_extras, index)
   }
 
   prove every other: Candidate {
@@ -408,22 +409,22 @@ proof fn delays_are_earliest(rounding: Rounding, delays: [i128], offsets: [i128]
     }
   } by {
     if other.is_on_step(rounding.step) and asked.allows(other) {
-      none_are_earlier(rounding, delays, other)
+      none_are_earlier(rounding, extras, other)
     }
   }
 }
 
-proof fn none_are_earlier(rounding: Rounding, delays: [i128], other: Candidate) {
-  require rounding.is_right(), rounding.graph().has_fewest(delays)
+proof fn none_are_earlier(rounding: Rounding, extras: [i128], other: Candidate) {
+  require rounding.is_right(), rounding.graph().has_fewest(extras)
   require other.is_on_step(rounding.step), rounding.found.asked.allows(other)
   claim every node, steps in rounding.rounded {
-    (steps + delays[node]) * rounding.step <= other.offset(node)
+    (steps + extras[node]) * rounding.step <= other.offset(node)
   } by {
-    scale_down(delays[node], rounding.delays_in(other).offset(node), rounding.step)
+    scale_down(extras[node], rounding.extras_in(other).offset(node), rounding.step)
   }
 
-  spec others = rounding.delays_in(other)
-  prove every node in 0..delays.size { others.offset(node) >= 0 }
+  spec others = rounding.extras_in(other)
+  prove every node in 0..extras.size { others.offset(node) >= 0 }
 
   prove every index, edge in rounding.shortfalls {
     may_keep(others, edge, rounding.found.goal)
