@@ -29,7 +29,7 @@ fn Policy.chase(edit self, edges: [Edge], period: Fraction) {
   claim never panics
   claim terminates
   claim @order == old @order and @offsets.size == old @offsets.size
-  claim @has_real_links(edges) and @is_sound(edges, period)
+  claim @has_real_choices(edges) and @is_sound(edges, period)
   claim @offsets.sum() >= (old @offsets).sum()
 
   network = Network.from_edges(@offsets.size, edges.map(edge => (edge.from, edge.to)))

@@ -38,7 +38,7 @@ pub type Policy {
 // The policy can be used on this graph, at any period.
 pub spec fn Policy.is_for(self, edges: [Edge]) -> Bool {
   input.is_valid(@offsets.size, edges)
-    and @has_real_links(edges)
+    and @has_real_choices(edges)
     and has_no_repeats(@order)
     and every index in @order { 0 <= index < edges.size }
 }
@@ -149,7 +149,7 @@ fn Policy.follow_parents(edit self, edges: [Edge], period: Fraction) -> List<Lis
 
   loop {
     invariant @is_for(edges) and @is_sound(edges, period) and @offsets == old @offsets
-    decreases link_count(@parents)
+    decreases parent_count(@parents)
 
     traced = Trace.of(@parents)
     proof order_is_usable(self, edges, traced.order)
@@ -172,9 +172,9 @@ fn Policy.follow_parents(edit self, edges: [Edge], period: Fraction) -> List<Lis
     }
 
     if not slower.is_empty() { return slower }
-    spec linked = self
-    @unlink_idle_nodes(traced.cycles)
-    proof unlinking_keeps_sound(linked, self, edges, period)
+    spec attached = self
+    @detach_idle_nodes(traced.cycles)
+    proof detaching_keeps_sound(attached, self, edges, period)
   }
 }
 
@@ -188,17 +188,17 @@ fn is_slower(cycle: [Int], edges: [Edge], period: Fraction) -> Bool {
 }
 
 // Takes the parent from each node of these cycles that starts at 0.
-fn Policy.unlink_idle_nodes(edit self, found: [List<Int>]) {
+fn Policy.detach_idle_nodes(edit self, found: [List<Int>]) {
   proved require every nodes in found { trace.is_loop(@parents, nodes) }
   proved require found.size > 0 and @has_idle_node(found[0])
   claim never panics
-  claim @is_unlinked_from(old self) and link_count(@parents) < link_count(old @parents)
+  claim @is_detached_from(old self) and parent_count(@parents) < parent_count(old @parents)
 
   for at, nodes in found {
-    invariant @is_unlinked_from(old self)
+    invariant @is_detached_from(old self)
 
     for position, node in nodes {
-      invariant link_count(@parents) < link_count(old @parents)
+      invariant parent_count(@parents) < parent_count(old @parents)
         or (at == 0
           and @parents == old @parents
           and every done in 0..position { @offsets[nodes[done]] != 0 })
@@ -220,12 +220,12 @@ fn Policy.evaluate(edit self, edges: [Edge], period: Fraction) {
   claim never panics
   claim terminates
   claim @order == old @order and @offsets.size == old @offsets.size
-  claim @has_real_links(edges) and @is_sound(edges, period)
+  claim @has_real_choices(edges) and @is_sound(edges, period)
   claim every offset in @offsets { offset <= total_rise(edges, period) }
 
   // Nothing that improving gained is lost, unless it closed a cycle.
   spec keeps_gains =
-    (old self).has_tight_links(edges, period) and (old self).is_in_order(edges, old @order)
+    (old self).has_tight_choices(edges, period) and (old self).is_in_order(edges, old @order)
   claim if keeps_gains {
     every node, offset in old @offsets { offset <= @offsets[node] }
   }
@@ -251,7 +251,7 @@ fn Policy.improve(edit self, edges: [Edge], period: Fraction) -> Bool {
   claim never panics
   claim terminates
   claim @order == old @order and @offsets.size == old @offsets.size
-  claim @has_real_links(edges) and @is_sound(edges, period)
+  claim @has_real_choices(edges) and @is_sound(edges, period)
   claim if result {
     @offsets.sum() > (old @offsets).sum()
   } else {
@@ -262,7 +262,7 @@ fn Policy.improve(edit self, edges: [Edge], period: Fraction) -> Bool {
   for index in 0..edges.size {
     invariant @order == old @order
       and @offsets.size == old @offsets.size
-      and @has_real_links(edges)
+      and @has_real_choices(edges)
       and @is_sound(edges, period)
     invariant every offset in @offsets {
       offset <= total_rise(edges, period) + total_rise(edges[..index], period)
@@ -294,7 +294,7 @@ inline fn Policy.wait_on(edit self, index: Int, edges: [Edge], period: Fraction)
   proved require @offsets[edges[index].from] + most_rise(edges[index], period) < 2 * max_ticks
   claim never panics
   claim @order == old @order and @offsets.size == old @offsets.size
-  claim @has_real_links(edges) and @is_sound(edges, period)
+  claim @has_real_choices(edges) and @is_sound(edges, period)
   claim result == (ready > (old @offsets)[edge.to])
   claim @offsets[edge.to] == max(ready, (old @offsets)[edge.to])
   claim @offsets == (old @offsets).with_item_at(edge.to, @offsets[edge.to])

@@ -20,7 +20,7 @@ pub fn forward(edges: [Edge], offsets: [i128], period: Fraction, goal: Goal) -> 
   claim terminates
   claim result.node_count == offsets.size and are_forward(result.all, edges, offsets, period, goal)
 
-  Links(offsets.size, slack_links(edges, offsets, period, goal))
+  Links(offsets.size, forward_links(edges, offsets, period, goal))
 }
 
 // Links each edge's follower to its leader, by the same slack.
@@ -30,11 +30,11 @@ pub fn backward(edges: [Edge], offsets: [i128], period: Fraction, goal: Goal) ->
   claim terminates
   claim result.node_count == offsets.size and are_backward(result.all, edges, offsets, period, goal)
 
-  ahead = slack_links(edges, offsets, period, goal)
+  ahead = forward_links(edges, offsets, period, goal)
   Links(offsets.size, ahead.map(link => Link { ..link, from: link.to, to: link.from }))
 }
 
-fn slack_links(edges: [Edge], offsets: [i128], period: Fraction, goal: Goal) -> List<Link> {
+fn forward_links(edges: [Edge], offsets: [i128], period: Fraction, goal: Goal) -> List<Link> {
   proved require can_link(edges, offsets, period, goal)
   claim never panics
   claim terminates

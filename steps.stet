@@ -60,7 +60,7 @@ pub fn Timetable.offsets_in_steps(self, step: Int) -> List<i128> fails StepError
   }
 
   rounded = @offset_ticks.map(offset => steps_to_cover(offset, step))
-  shortfalls = @slack_links.all.map(link => @shortfall(link, rounded, step))
+  shortfalls = @backward_links.all.map(link => @shortfall(link, rounded, step))
   spec rounding = Rounding { found: self, step, rounded, shortfalls }
   prove rounding.is_right()
   extras = fewest_extra_steps(rounded.size, shortfalls, @goal, @fixed_nodes) catch problem {

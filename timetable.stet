@@ -23,15 +23,15 @@ pub type Timetable {
   goal: Goal,
   fixed_nodes: List<Int>,
   internal readonly offset_ticks: List<i128>,
-  room: Routes,        // How far each node can be put off.
-  slack_links: Links,  // From each edge's follower back to its leader.
+  room: Routes,           // How far each node can be put off.
+  backward_links: Links,  // From each edge's follower to its leader, as long as its slack.
   internal readonly asked: ProofOnly<Request>,
 }
   claim @asked.is_valid() and @period == @asked.period and @asked.has_earliest(@offset_ticks)
-  claim @goal == @asked.goal and @slack_links.node_count == @asked.node_count
-  claim pushes.are_backward(@slack_links.all, @asked.edges, @offset_ticks, @period, @asked.goal)
+  claim @goal == @asked.goal and @backward_links.node_count == @asked.node_count
+  claim pushes.are_backward(@backward_links.all, @asked.edges, @offset_ticks, @period, @asked.goal)
   claim @fixed_nodes == @asked.fixed.map(start => start.node)
-  claim is_room(@room, @fixed_nodes, @slack_links)
+  claim is_room(@room, @fixed_nodes, @backward_links)
 
 internal fn Timetable.new(
   edges: [Edge],
@@ -48,10 +48,10 @@ internal fn Timetable.new(
   claim result.asked == asked
 
   proof bounds.chosen_period_leaves_room(offset_ticks.size, edges, period)
-  slack_links = pushes.backward(edges, offset_ticks, period, goal)
+  backward_links = pushes.backward(edges, offset_ticks, period, goal)
   fixed_nodes = fixed.map(start => start.node)
-  room = room_with(fixed_nodes, slack_links)
-  critical_edges = find_critical(slack_links, room.distances)
+  room = room_with(fixed_nodes, backward_links)
+  critical_edges = find_critical(backward_links, room.distances)
   Timetable {
     period,
     critical_edges,
@@ -59,38 +59,43 @@ internal fn Timetable.new(
     fixed_nodes,
     offset_ticks,
     room,
-    slack_links,
+    backward_links,
     asked: proof_only(asked),
   }
 }
 
 // How far each node can be put off before it pushes a pinned node. That's the least slack along any
 // chain of edges to one, or `unreached` if there's no such chain.
-fn room_with(pinned: [Int], slack_links: Links) -> Routes {
-  proved require every node in pinned { 0 <= node < slack_links.node_count }
+fn room_with(pinned: [Int], backward_links: Links) -> Routes {
+  proved require every node in pinned { 0 <= node < backward_links.node_count }
   claim never panics
   claim terminates
-  claim is_room(result, pinned, slack_links)
+  claim is_room(result, pinned, backward_links)
 
-  var starts = List.filled(slack_links.node_count, unreached)
+  var starts = List.filled(backward_links.node_count, unreached)
   for node in pinned { starts[node] = 0 }
 
-  slack_links.shortest_routes(starts)
+  backward_links.shortest_routes(starts)
 }
 
 // An edge has no margin if it has no slack, and edges without slack lead on from its follower to a
 // fixed node, or back round to its leader.
-fn find_critical(slack_links: Links, room_ticks: [i128]) -> List<Int> {
-  proved require room_ticks.size == slack_links.node_count
+fn find_critical(backward_links: Links, room_ticks: [i128]) -> List<Int> {
+  proved require room_ticks.size == backward_links.node_count
   claim never panics
   claim terminates
 
-  tight =
-    slack_links.all.filter_map(link => if link.length == 0 { (link.from, link.to) } else { none })
-  loops = components.label(slack_links.node_count, tight)
+  tight = backward_links.all.filter_map(link => if link.length == 0 {
+    (link.from, link.to)
+  } else {
+    none
+  })
+
+  loops = components.label(backward_links.node_count, tight)
   var critical = List<Int>()
-  for index, link in slack_links.all {
-    if link.length == 0 and (room_ticks[link.from] == 0 or loops[link.from] == loops[link.to]) {
+  for index, link in backward_links.all {
+    Link { from: follower, to: leader, length: slack } = link
+    if slack == 0 and (room_ticks[follower] == 0 or loops[follower] == loops[leader]) {
       critical.push(index)
     }
   }
@@ -144,13 +149,13 @@ pub fn Timetable.slack(self, edge: Size) -> Fraction {
     @period.denominator,
   )
 
-  Fraction(@slack_links.all[edge].length, @period.denominator)
+  Fraction(@backward_links.all[edge].length, @period.denominator)
 }
 
 // The most that an edge's duration alone can grow (or shrink, for the lowest ratio) while some
 // timetable still works, or none if there's no limit. Each call searches the graph.
 pub fn Timetable.margin(self, edge: Size) -> Fraction? {
-  require edge < @slack_links.all.size
+  require edge < @backward_links.all.size
 
   // The edge can use all of it, and no more.
   claim every growth: Fraction {
@@ -162,9 +167,9 @@ pub fn Timetable.margin(self, edge: Size) -> Fraction? {
 
   // The leader is already at its earliest, so all that can be gained is by putting off the
   // follower.
-  Link { from: follower, to: leader, length: slack } = @slack_links.all[edge]
+  Link { from: follower, to: leader, length: slack } = @backward_links.all[edge]
   pinned = @fixed_nodes + [leader]
-  routes = room_with(pinned, @slack_links)
+  routes = room_with(pinned, @backward_links)
   room = routes.distances[follower]
   proof if room < unreached { room_fits(self, pinned, routes, edge) }
   most: Fraction? = if room == unreached {

@@ -1,4 +1,4 @@
-// Follows each node's link to its parent, to find the cycles of those links and an order for the
+// Goes from each node to its parent, to find the cycles among the parents and an order for the
 // nodes.
 
 part proofs/trace

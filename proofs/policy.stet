@@ -11,7 +11,7 @@ spec fn Policy.edges_into(self, nodes: [Int]) -> [Int] {
 }
 
 // Each node's choice is an edge to it from its parent.
-spec fn Policy.has_real_links(self, edges: [Edge]) -> Bool {
+spec fn Policy.has_real_choices(self, edges: [Edge]) -> Bool {
   every node in 0..@offsets.size {
     if @parents[node] is some(parent) {
       @choices[node] < edges.size
@@ -22,7 +22,7 @@ spec fn Policy.has_real_links(self, edges: [Edge]) -> Bool {
 }
 
 // A node starts at 0, or else no later than its edge from its parent makes it.
-spec fn Policy.has_tight_links(self, edges: [Edge], period: Fraction) -> Bool {
+spec fn Policy.has_tight_choices(self, edges: [Edge], period: Fraction) -> Bool {
   every node in 0..@offsets.size {
     @offsets[node] == 0
       or (@parents[node] is not none
@@ -40,10 +40,10 @@ spec fn Policy.has_idle_node(self, nodes: [Int]) -> Bool {
   any node in nodes { 0 <= node < @offsets.size and @offsets[node] == 0 }
 }
 
-spec fn link_count(parents: [u32?]) -> Int { parents.count(parent => parent is not none) }
+spec fn parent_count(parents: [u32?]) -> Int { parents.count(parent => parent is not none) }
 
 // All that has changed is that some nodes at 0 have lost their parents.
-spec fn Policy.is_unlinked_from(self, before: Policy) -> Bool {
+spec fn Policy.is_detached_from(self, before: Policy) -> Bool {
   @offsets == before.offsets
     and @choices == before.choices
     and @order == before.order
@@ -62,7 +62,7 @@ spec fn Policy.has_only_slower_cycles(self, edges: [Edge], period: Fraction) -> 
 
 // What evaluating, improving and chasing all keep true.
 spec fn Policy.is_sound(self, edges: [Edge], period: Fraction) -> Bool {
-  @has_tight_links(edges, period)
+  @has_tight_choices(edges, period)
     and @has_only_slower_cycles(edges, period)
     and are_earliest(edges, @offsets, period, :highest)
 }
@@ -71,7 +71,7 @@ spec fn Policy.is_sound(self, edges: [Edge], period: Fraction) -> Bool {
 spec fn Policy.is_raised_from(self, before: Policy, edges: [Edge], period: Fraction) -> Bool {
   @order == before.order
     and @offsets.size == before.offsets.size
-    and @has_real_links(edges)
+    and @has_real_choices(edges)
     and @is_sound(edges, period)
     and @offsets.sum() >= before.offsets.sum()
 }
@@ -116,7 +116,7 @@ proof fn move_keeps_sound(
     }
   }
 
-  claim after.has_real_links(edges) and after.is_sound(edges, period)
+  claim after.has_real_choices(edges) and after.is_sound(edges, period)
 
   prove every cycle: [Int] {
     if is_cycle(edges, cycle) and every each in cycle { after.is_held_by(edges, each) } {
@@ -181,7 +181,7 @@ proof fn leading_repeats_nothing(cycle: [Int], first: Int, rest: [Int]) {
   claim has_no_repeats(cycle[first..] + cycle[..first] + rest)
 }
 
-proof fn unlinking_keeps_sound(before: Policy, after: Policy, edges: [Edge], period: Fraction) {
-  require before.is_for(edges), before.is_sound(edges, period), after.is_unlinked_from(before)
+proof fn detaching_keeps_sound(before: Policy, after: Policy, edges: [Edge], period: Fraction) {
+  require before.is_for(edges), before.is_sound(edges, period), after.is_detached_from(before)
   claim after.is_for(edges) and after.is_sound(edges, period)
 }

@@ -234,9 +234,9 @@ spec fn Rounding.is_right(self) -> Bool {
   @found.asked.fits_step(@step)
     and @step < 1 << 63
     and @found.is_rounded(@rounded, @step)
-    and @shortfalls.size == @found.slack_links.all.size
+    and @shortfalls.size == @found.backward_links.all.size
     and every index, edge in @shortfalls {
-      @found.is_shortfall(edge, @found.slack_links.all[index], @rounded, @step)
+      @found.is_shortfall(edge, @found.backward_links.all[index], @rounded, @step)
     }
 }
 

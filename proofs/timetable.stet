@@ -1,18 +1,18 @@
 part of timetable
 
-spec fn is_room(room: Routes, pinned: [Int], slack_links: Links) -> Bool {
-  room.are_shortest(slack_links) and every node in 0..slack_links.node_count {
+spec fn is_room(room: Routes, pinned: [Int], backward_links: Links) -> Bool {
+  room.are_shortest(backward_links) and every node in 0..backward_links.node_count {
     room.starts[node] == if pinned.has(node) { 0 } else { unreached }
   }
 }
 
 // A route that has an end in reach begins at a pinned node.
 proof fn route_is_pinned(found: Timetable, pinned: [Int], room: Routes, node: Int) {
-  require is_room(room, pinned, found.slack_links), 0 <= node < found.asked.node_count
+  require is_room(room, pinned, found.backward_links), 0 <= node < found.asked.node_count
   require room.distances[node] < unreached
 
-  spec all = found.slack_links.all
-  spec route = room.route(node, found.slack_links)
+  spec all = found.backward_links.all
+  spec route = room.route(node, found.backward_links)
   spec origin = links.origin_of(all, route, node)
 
   claim links.is_walk(all, route, node) and cycles.has_no_repeats(route)
@@ -20,12 +20,12 @@ proof fn route_is_pinned(found: Timetable, pinned: [Int], room: Routes, node: In
   claim room.distances[node] == links.length_of(all, route)
   claim every index in route { room.distances[all[index].to] < room.starts[all[index].to] }
 
-  links.route_is_real(room, found.slack_links, node)
+  links.route_is_real(room, found.backward_links, node)
 }
 
 // The slack along a walk, with its last node's offset, fits an i128.
 proof fn walk_fits(found: Timetable, walk: [Int], end: Int) {
-  spec all = found.slack_links.all
+  spec all = found.backward_links.all
   spec asked = found.asked
 
   require links.is_walk(all, walk, end), cycles.has_no_repeats(walk), 0 <= end < asked.node_count
@@ -41,21 +41,21 @@ proof fn latest_fits(found: Timetable, node: Int) {
   claim found.offset_ticks[node] + found.room.distances[node] < unreached
 
   route_is_pinned(found, found.fixed_nodes, found.room, node)
-  walk_fits(found, found.room.route(node, found.slack_links), node)
+  walk_fits(found, found.room.route(node, found.backward_links), node)
 }
 
 // A route can go on by a link to a node that no route goes through, and still be measured.
 proof fn room_fits(found: Timetable, pinned: [Int], room: Routes, index: Int) {
-  require is_room(room, pinned, found.slack_links), 0 <= index < found.slack_links.all.size
+  require is_room(room, pinned, found.backward_links), 0 <= index < found.backward_links.all.size
 
-  spec link = found.slack_links.all[index]
+  spec link = found.backward_links.all[index]
 
   require room.distances[link.from] < unreached, room.distances[link.to] == room.starts[link.to]
 
   claim room.distances[link.from] + link.length < unreached
 
   route_is_pinned(found, pinned, room, link.from)
-  spec longer = room.route(link.from, found.slack_links) + [index]
+  spec longer = room.route(link.from, found.backward_links) + [index]
   walk_fits(found, longer, link.to)
 }
 
@@ -65,9 +65,9 @@ spec fn Timetable.delay_in(self, other: Candidate, node: Int) -> Int {
 }
 
 proof fn delays_set_spare(found: Timetable, other: Candidate, index: Int) {
-  require 0 <= index < found.slack_links.all.size
+  require 0 <= index < found.backward_links.all.size
 
-  spec link = found.slack_links.all[index]
+  spec link = found.backward_links.all[index]
 
   claim found.asked.spare_parts(other, found.asked.edges[index])
     == link.length * other.parts_per_tick
@@ -84,12 +84,12 @@ proof fn room_is_limit(
   node: Int,
   most: Int,
 ) {
-  require is_room(room, pinned, found.slack_links), found.asked.allows(other)
+  require is_room(room, pinned, found.backward_links), found.asked.allows(other)
   require 0 <= node < found.asked.node_count, room.distances[node] < unreached
   require every each in pinned { found.delay_in(other, each) <= most }
   claim found.delay_in(other, node) <= most + room.distances[node] * other.parts_per_tick
 
-  spec all = found.slack_links.all
+  spec all = found.backward_links.all
   spec delays = range_list(0, found.asked.node_count).map(each => found.delay_in(other, each))
   prove every index in 0..all.size {
     delays[all[index].to] <= delays[all[index].from] + all[index].length * other.parts_per_tick
@@ -100,7 +100,7 @@ proof fn room_is_limit(
   route_is_pinned(found, pinned, room, node)
   links.walk_limits_growth(
     all,
-    room.route(node, found.slack_links),
+    room.route(node, found.backward_links),
     node,
     delays,
     other.parts_per_tick,
@@ -129,7 +129,7 @@ spec fn Timetable.put_off(self, room: Routes, wanted: Int, parts: Int) -> Candid
 }
 
 proof fn room_can_be_used(found: Timetable, pinned: [Int], room: Routes, wanted: Int, parts: Int) {
-  require is_room(room, pinned, found.slack_links), wanted >= 0, parts > 0
+  require is_room(room, pinned, found.backward_links), wanted >= 0, parts > 0
   require every node in found.fixed_nodes { pinned.has(node) }
 
   spec later = found.put_off(room, wanted, parts)
@@ -144,7 +144,7 @@ proof fn room_can_be_used(found: Timetable, pinned: [Int], room: Routes, wanted:
   prove every index in 0..asked.edges.size {
     asked.spare_parts(later, asked.edges[index]) >= 0
   } by {
-    spec link = found.slack_links.all[index]
+    spec link = found.backward_links.all[index]
     prove not links.is_shortcut(link, room.distances)
     if room.distances[link.from] < unreached and room.distances[link.to] == unreached {
       room_fits(found, pinned, room, index)
@@ -241,15 +241,15 @@ proof fn scale_down(low: Int, high: Int, parts: Int) {
 }
 
 proof fn margin_is_exact(found: Timetable, routes: Routes, index: Int, margin: Fraction?) {
-  require 0 <= index < found.slack_links.all.size
+  require 0 <= index < found.backward_links.all.size
 
-  spec link = found.slack_links.all[index]
+  spec link = found.backward_links.all[index]
   spec pinned = found.fixed_nodes + [link.to]
   spec room = routes.distances[link.from]
   spec edge = found.asked.edges[index]
   spec bottom = found.period.denominator
 
-  require is_room(routes, pinned, found.slack_links),
+  require is_room(routes, pinned, found.backward_links),
     is_limit(margin, link.length, room, found.period)
 
   claim every growth: Fraction {
