@@ -1,4 +1,4 @@
-// Why the search's numbers fit an i128. Only proofs use this module.
+// Why the search's numbers fit an i128. Apart from `max_ticks`, this is all for proofs.
 //
 // Evaluating a policy adds each edge to an offset at most once, and so does improving it. So it's
 // enough for the edges' rises to add up to less than half of the largest i128.
@@ -9,6 +9,8 @@ import ./cycles { duration_of, has_no_repeats, rounds_of, ticks_needed }
 import ./fraction { Fraction }
 import ./input { Edge, is_valid, total_duration }
 
+// Offsets stay below this. That's mostly proved, but `Policy.can_chase` and `earliest.reused` test
+// against it as they run.
 pub const max_ticks: i128 = 1 << 126
 
 // The most that an edge can add to an offset.

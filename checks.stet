@@ -1,5 +1,9 @@
 // Checks what the search found against the caller's own edges, in one pass, and works out the
-// slack. The search is proved to pass, so these only matter while someone is changing it.
+// slack.
+//
+// The search is proved to pass, so in `solve` a flaw could only come from a change to it. But
+// `slack_ticks` also fails in ordinary use: that's how `earliest.reused` learns that `plan` needs a
+// second search.
 
 import ./bounds { are_small, has_small_ticks }
 import ./cycles {

@@ -48,6 +48,7 @@ pub fn reused(known: Offsets, edges: [Edge], period: Fraction, goal: Goal) -> Li
     offsets.push(offset)
   }
 
+  // At a harder period they may break an edge, and this is what finds that out.
   _ = checks.slack_ticks(edges, offsets, period, goal) catch _ { return none }
   offsets
 }
@@ -69,6 +70,9 @@ pub fn with_fixed_starts(
   claim never panics
   claim terminates
   claim if succeeds { asked.has_earliest(result) }
+
+  // `fewest_extra_steps` in steps.stet plans its shortfalls at a period of 0. It needs this to show
+  // that no node gets more than `max_extra_steps`, so that the offsets in steps can't overflow.
   claim if succeeds and period.numerator == 0 and period.denominator == 1 {
     every offset in result {
       offset <= request.latest_of(fixed) + pushes.total_push(edges, goal)

@@ -6,7 +6,7 @@
 part proofs/mirror
 
 import ./bounds
-import ./cycles { duration_of, is_simple_cycle, rounds_of, ticks_needed }
+import ./cycles { duration_of, is_simple_cycle, rounds_of }
 import ./finding { Finding, Offsets }
 import ./fraction { Fraction }
 import ./input { Edge, is_valid }

@@ -1,7 +1,6 @@
 // Laws about the harm that a schedule or a timetable must never do, stated on the fractions that
 // callers read. This file is only here for its proofs, and the package's users can't import it.
 
-import ./bounds
 import ./cycles
 import ./input
 import ./pace { Edge, FixedStart, Fraction, Goal }

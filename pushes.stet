@@ -8,7 +8,7 @@ part proofs/pushes
 
 import ./bounds
 import ./checks
-import ./cycles { meets_every_edge, spare_ticks, ticks_along, ticks_needed }
+import ./cycles { meets_every_edge, spare_ticks, ticks_along }
 import ./fraction { Fraction }
 import ./input { Edge, Goal }
 import ./links { Link, Links }

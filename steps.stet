@@ -7,6 +7,10 @@
 
 part of timetable
 
+// The graph of shortfalls is searched and planned just as a caller's graph is.
+import ./earliest
+import ./howard
+
 // An Int is the index of the fixed start that's at fault, and a list holds the indexes of edges.
 // The last two cases mean that no offsets on the step work.
 pub type StepError =

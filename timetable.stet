@@ -1,16 +1,14 @@
 // The earliest timetable at a chosen period, and how far it can be stretched.
 //
 // A timetable *works* if it has this period, keeps every edge and fixed start, and has no negative
-// offset.
+// offset. Its offsets in steps are in steps.stet.
 
 part steps, proofs/steps, proofs/timetable
 
 import ./bounds
 import ./components
 import ./cycles { Candidate, spare_ticks }
-import ./earliest
 import ./fraction { Fraction }
-import ./howard
 import ./input { Edge, Goal }
 import ./links { Link, Links, Routes, unreached }
 import ./pushes
@@ -85,15 +83,11 @@ fn find_critical(backward_links: Links, room_ticks: [i128]) -> List<Int> {
   claim never panics
   claim terminates
 
-  tight = backward_links.all.filter_map(link => if link.length == 0 {
-    (link.from, link.to)
-  } else {
-    none
-  })
-
+  all = backward_links.all
+  tight = all.filter_map(link => if link.length == 0 { (link.from, link.to) } else { none })
   loops = components.label(backward_links.node_count, tight)
   var critical = List<Int>()
-  for index, link in backward_links.all {
+  for index, link in all {
     Link { from: follower, to: leader, length: slack } = link
     if slack == 0 and (room_ticks[follower] == 0 or loops[follower] == loops[leader]) {
       critical.push(index)

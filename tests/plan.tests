@@ -1,5 +1,5 @@
 // Worked examples of planning a timetable.
-import pace { Clash, Edge, FixedStart, Fraction, Goal, Plan }
+import pace { Clash, FixedStart, Fraction, Goal, Plan }
 import sim
 import tasks
 import ../bench/listings { for_goal, sign_of }
