@@ -93,9 +93,7 @@ pub fn with_fixed_starts(
   // Each offset is a floor plus one chain's push, so the limit on a request's size covers it.
   proof offsets_are_small(placed)
 
-  for at, start in fixed {
-    invariant every done in fixed[..at] { offsets[done.node] == done.offset * period.denominator }
-
+  for start in fixed {
     excess = offsets[start.node] - floors[start.node]
     if excess > 0 {
       route = routes.route_to(start.node, slack)
@@ -122,13 +120,7 @@ fn floor_ticks(node_count: Size, fixed: [FixedStart], period: Fraction) -> List<
   claim every node in 0..node_count { result[node] == floor_of(fixed, node) * period.denominator }
 
   var floors = List.filled(node_count, i128(0))
-  for at, start in fixed {
-    invariant every done in 0..at {
-      floors[fixed[done].node] == fixed[done].offset * period.denominator
-    }
-
-    floors[start.node] = i128(start.offset) * period.denominator
-  }
+  for start in fixed { floors[start.node] = i128(start.offset) * period.denominator }
 
   floors
 }

@@ -74,9 +74,12 @@ pub proof fn settles_period(
         not cycles.beats(edges, cycle, period, goal)
       }
     } by {
-      cycles.totals_fit(node_count, edges, cycle)
       cycles.duration_is_within_total(edges, cycle)
+
+      // The search's own period is unbeaten, and so is any easier one.
       prove not cycles.beats(edges, cycle, offsets.period, goal)
+
+      // A cycle with any rounds would have beaten the unreachable period.
       prove if found is :unconstrained(_) { rounds_of(edges, cycle) == 0 }
     }
   }

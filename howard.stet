@@ -143,8 +143,9 @@ fn raise_period(node_count: Size, edges: [Edge]) -> Finding {
 
     ratio = Fraction(duration, rounds)
 
-    // The ratio is made of the graph's own durations, so the next search can't overflow.
     proof bounds.duration_is_within_signs(edges, cycle)
+
+    // The ratio is made of the graph's own durations, so the next search can't overflow.
     proof bounds.ratio_leaves_room(node_count, edges, ratio)
     proof raise_is_progress(period, guess else period, ratio, duration, rounds)
     period = ratio

@@ -57,9 +57,8 @@ pub fn Ratios.halfway(self, low: Fraction, high: Fraction) -> Fraction {
   claim terminates
   claim @has(result) and @is_halfway(result, low, high)
 
-  // Each product is within half of an i128, so their sum fits.
-  proof cross_product_fits(low, high)
-  proof cross_product_fits(high, low)
+  proof cross_product_fits(low, high)  // This product is within half of an i128.
+  proof cross_product_fits(high, low)  // So is this one, so their sum fits.
   top = low.numerator * high.denominator + high.numerator * low.denominator
   @round_down(top, 2 * i128(low.denominator) * high.denominator)
 }

@@ -11,7 +11,6 @@ pub proof fn keeps_answer(
   require found.is_right(node_count, waits, :highest)
   claim translated.is_right(node_count, deadlines, :lowest)
 
-  keeps_totals(deadlines, waits)
   if found is :paced(cycle, _) | :deadlock(cycle) { keeps_cycle(deadlines, waits, cycle) }
   if found is :paced(_, offsets) | :unconstrained(offsets)
       and translated is :paced(_, mirrored) | :unconstrained(mirrored) {
@@ -34,12 +33,6 @@ spec fn is_negated(offsets: Offsets, mirrored: Offsets) -> Bool {
   mirrored.ticks == offsets.ticks
     and mirrored.period.numerator == -offsets.period.numerator
     and mirrored.period.denominator == offsets.period.denominator
-}
-
-proof fn keeps_totals(deadlines: [Edge], waits: [Edge]) {
-  require are_mirrored(deadlines, waits)
-  claim input.total_duration(waits) == input.total_duration(deadlines)
-  claim waits.sum(edge => edge.rounds) == deadlines.sum(edge => edge.rounds)
 }
 
 proof fn keeps_cycle(deadlines: [Edge], waits: [Edge], cycle: [Int]) {

@@ -18,12 +18,16 @@ proof fn nothing_is_between(possible: Ratios, below: Totals, above: Totals, top:
       other.duration * bottom > top * other.rounds
     }
   } by {
-    // A ratio between the two is a whole number of each, so it has at least the sum of their
-    // totals.
     spec past = other.duration * below.rounds - below.duration * other.rounds
     spec short = above.duration * other.rounds - other.duration * above.rounds
+
+    // A ratio between the two is a whole number of each.
     prove other.duration == short * below.duration + past * above.duration
+
+    // So it has at least the sum of their rounds.
     prove other.rounds == short * below.rounds + past * above.rounds
+
+    // Their durations have the same sign, so those can't cancel either.
     prove below.duration >= 0 and above.duration >= 0 or below.duration <= 0 and above.duration <= 0
   }
 }

@@ -284,8 +284,6 @@ proof fn shortfall_is_edge(rounding: Rounding, other: Candidate, extras: Candida
 
   claim if lead >= push { spare >= 0 }
   claim if spare >= 0 { may_keep(extras, shortfall, found.goal) }
-
-  scale_down(push, lead, rounding.step)
 }
 
 proof fn path_is_kept(rounding: Rounding, other: Candidate, path: [Int]) {
@@ -342,15 +340,16 @@ proof fn start_is_pushed(rounding: Rounding, chain: [Int], node: Int) {
     if other.is_on_step(rounding.step) and found.asked.keeps_path(other, chain) {
       path_is_kept(rounding, other, chain)
       steps_are_extras(rounding, other)
+
+      // The source isn't early, so its extra steps aren't negative.
       extra_has_sign(rounding, other, rounding.extras_in(other), source)
+
+      // The node has more than that, so it's past its offset.
       extra_has_sign(rounding, other, rounding.extras_in(other), node)
     }
   }
 
   has_same_ends(rounding)
-  prove chain.map(index => rounding.shortfalls.get(index)?.to else 0)
-    == chain.map(index => found.asked.edges.get(index)?.to else 0)
-  prove source == pushes.source_of(rounding.shortfalls, chain, found.goal)
 }
 
 proof fn fault_is_real(rounding: Rounding, problem: StepError) {

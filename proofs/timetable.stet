@@ -153,12 +153,6 @@ proof fn room_can_be_used(found: Timetable, pinned: [Int], room: Routes, wanted:
     prove usable(room.distances[link.to], wanted, parts)
       <= usable(room.distances[link.from], wanted, parts) + link.length * parts
   }
-
-  prove every at in 0..asked.fixed.size {
-    later.offset(asked.fixed[at].node) == asked.fixed[at].offset * asked.period.denominator * parts
-  } by {
-    prove pinned.has(found.fixed_nodes[at])
-  }
 }
 
 // The limit is this many ticks, or there's none because no pinned node is in reach.
