@@ -1,17 +1,39 @@
 # pace
-Finds the cycle with the highest or lowest ratio of duration to rounds, which fixes how fast a
-repeating process can run, such as a circular production line or a timetable. It uses Howard's
-policy iteration, and gives the period, start offsets and each edge's slack as exact fractions. It
-can also plan a timetable at a period that you choose, say how much each edge could slip, and put
-its offsets on whole minutes.
+This Stet package works out how fast a repeating process can run, such as a circular production line
+or a tram timetable. You tell it what has to wait for what, and it finds the loop of waits that
+limits the pace. It can also plan a timetable at a pace that you choose, say how much each wait
+could grow, and put the times on whole minutes. Its answers are exact fractions.
 
-Add it to a Stet project with `stet add PATH/TO/THIS/FOLDER local/pace`.
+## Describing your process
+You describe the process as a graph.
+
+- A **node** is something that happens again and again, such as a tram leaving a stop. Nodes are
+  numbered from 0.
+- A **round** is one repetition of the process, in which every node starts once. The **period** is
+  the time from one round to the next, and a node's **offset** is when it starts in round 0.
+- An **edge** is a wait. It says that the node `to` starts at least `duration` after the node `from`
+  did, `rounds` rounds earlier. If you leave out `rounds`, both are in the same round. An edge is
+  known by its index in your list, and its **slack** is the time that it has to spare.
+- A **cycle** is a loop of edges. Its **ratio** is its total duration divided by its total rounds,
+  and the period can't be shorter than any cycle's ratio.
+
+So offsets keep an edge if this holds:
+
+    slack = offset(to) + rounds * period - offset(from) - duration >= 0
+
+Durations are whole numbers in any unit, and may be negative. An edge may lead from a node to
+itself, and several may join the same two nodes.
+
+## Finding the period
+In your own Stet project, add the package with `stet add PATH/TO/THIS/FOLDER local/pace`. Then put
+this in src/main.stet, and run it with `stet run`.
 
 ```stet
 import local/pace { Edge }
 
 fn main() {
-  // A tram takes 12 minutes out and 13 back. There are two, so each runs every second trip.
+  // Node 0 is a tram leaving the near end of its line, and node 1 is its leaving the far end. It
+  // takes 12 minutes out and 13 back. There are two trams, so each runs every second round.
   edges = [
     Edge { from: 0, to: 1, duration: 12 },
     Edge { from: 1, to: 0, duration: 13, rounds: 2 },
@@ -20,9 +42,9 @@ fn main() {
 
   match pace.solve(2, edges) {
     :paced(found) => {
-      Console.print("every {found.period} minutes, set by edges {found.cycle}")  // 25/2, [0, 1]
-      Console.print("the far end starts at {found.offset(1)}")                   // 12
-      Console.print("departures have {found.slack(2)} to spare")                 // 5/2
+      Console.print("every {found.period} minutes, set by edges {found.cycle}")
+      Console.print("the far end starts at {found.offset(1)}")
+      Console.print("departures have {found.slack(2)} to spare")
     }
     :deadlock(cycle) => Console.print("edges {cycle} wait on each other")
     :unconstrained => Console.print("nothing limits the pace")
@@ -30,42 +52,48 @@ fn main() {
 }
 ```
 
-An edge says that `to` starts at least `duration` after `from` did, `rounds` rounds earlier:
+It prints this:
 
-    slack = offset(to) + rounds * period - offset(from) - duration >= 0
+```text
+every 25/2 minutes, set by edges [0, 1]
+the far end starts at 12
+departures have 5/2 to spare
+```
 
-Nodes are numbered from 0, and an edge is known by its index. Self-loops, parallel edges and negative
-durations are all allowed. demo/main.stet is a longer example.
+The trip out and back takes 25 minutes and two rounds, so a tram can leave every 12.5 minutes. For a
+longer example, run `stet run demo/main.stet` in this folder.
 
 | `solve(node_count, edges)` returns | When |
 |-|-|
-| `:deadlock(cycle)` | A cycle has positive duration and reaches back zero rounds. |
+| `:deadlock(cycle)` | A cycle has positive duration and reaches back zero rounds, so it waits on itself. |
 | `:unconstrained` | There's no deadlock, and no cycle reaches back any rounds, as when there are no cycles. |
-| `:paced(schedule)` | Otherwise. |
+| `:paced(schedule)` | Neither of those applies. |
 
 | A schedule has | Which is |
 |-|-|
-| `period` | The highest duration per round of any cycle. It can be 0 or negative, if durations are. |
+| `period` | The highest ratio of any cycle. It can be 0 or negative, if durations are. |
 | `cycle` | The edges of a cycle with that ratio, in order around it from the lowest index. |
 | `offset(node)` | When the node starts in round 0: as early as the edges allow, and not before 0. It may be more than a period. |
-| `start(node, round)` | `offset(node) + round * period` |
+| `start(node, round)` | When it starts in any round, which is `offset(node) + round * period`. |
 | `slack(edge)` | The time that the edge has to spare under those offsets. |
 
 Each time is a `Fraction` in lowest terms. It prints as `25/2`, and has `numerator`, `denominator`,
 `==`, `is_less_than`, `is_zero`, `floor`, `ceil` and `to_float`.
 
-**The lowest ratio** is `solve(node_count, edges, :lowest)`. There each edge is a deadline: `to`
-starts at *most* `duration` after `from` did, and its slack is the formula above with the sign
-flipped. So a deadlock is then a zero-round cycle with *negative* duration. One with positive
-duration isn't reported: if your edges are waits, ask for the highest ratio to find it.
+**For the lowest ratio,** call `solve(node_count, edges, :lowest)`. That last argument is the
+*goal*, and is `:highest` if you leave it out. With `:lowest` each edge is a deadline: `to` starts
+at *most* `duration` after `from` did, and its slack is the formula above with the sign flipped. So
+a deadlock is then a zero-round cycle with *negative* duration. One with positive duration isn't
+reported: if your edges are waits, ask for the highest ratio to find it.
 
 **`solve` fails** with a `GraphError` if an edge names a missing node or has negative rounds, if
-there are over 2^30 nodes or edges, or if the durations (ignoring signs) or the rounds add up to 2^63
-or more. Asking a schedule about a node or an edge that isn't in the graph panics.
+there are over 2^30 nodes or edges, or if the durations (ignoring signs) or the rounds add up to
+2^63 or more. Asking a schedule about a node or an edge that isn't in the graph panics.
 
 ## Planning at a chosen period
 `plan(node_count, edges, period, goal = :highest, fixed = [])` takes any period, even 0 or a
-negative one, and starts that are already fixed. Each sets one node's offset to a whole number.
+negative one. It also takes any *fixed starts*, each of which sets one node's offset to a whole
+number.
 
 ```stet
 import local/pace { Edge, FixedStart, Fraction }
@@ -103,14 +131,14 @@ offset. `plan` returns the first of these that applies:
 
 | `plan` returns | When |
 |-|-|
-| `:deadlock(cycle)` | `solve` would. |
+| `:deadlock(cycle)` | `solve` would report this deadlock. |
 | `:period_not_met(period, cycle)` | Your period is below the highest ratio (or above the lowest, for `:lowest`). These are the period and the cycle that `solve` gives. |
 | `:clash(clash)` | The edges of `clash.chain` push the fixed `clash.node` past its time, by `clash.excess`. |
-| `:planned(timetable)` | Otherwise, even if the graph is unconstrained. |
+| `:planned(timetable)` | None of those applies, even if the graph is unconstrained. |
 
-A chain is listed in the edges' own direction, and visits no node twice. The pushed node is at its
-end, or for `:lowest`, at its beginning. The push comes from the other end, at that node's fixed
-time, or at 0 if it has none.
+A *chain* is a list of edges, each of which leads to the next, and it visits no node twice. The
+pushed node is at its end, or for `:lowest`, at its beginning. The push comes from the other end, at
+that node's fixed time, or at 0 if it has none.
 
 | A timetable has | Which is |
 |-|-|
@@ -140,8 +168,9 @@ and numerator are each under 2^60 in size.
 
 ## Offsets in whole minutes
 `timetable.offsets_in_steps(step)` gives offsets that you can publish and run to, at the same
-period. There's one `i128` for each node, in node order and in the durations' own unit, and each is
-a multiple of the step. Asking changes nothing in the timetable.
+period. The *step* is the unit to round to, such as 60 if your durations are in seconds. You get one
+`i128` for each node, in node order and in the durations' own unit, and each is a multiple of the
+step. Asking changes nothing in the timetable.
 
 ```stet
 import local/pace { Edge, Fraction }
@@ -175,51 +204,27 @@ same for `:lowest`. An offset may still be more than a period.
 | `:start_pushed(index, chain)` | On the step, these edges push `fixed[index]` past its time. They're listed as in a clash, and the push comes from the other end, at that node's offset rounded up. |
 
 ## Speed and memory
-In bench/main.stet, graphs of a million nodes and up to five million edges take up to 10 seconds on
-one core of a slow machine, and under 600 MB. One that's built to mislead the search takes half a
-minute there. Each iteration takes linear time, and a few dozen are usual.
+`solve` usually takes a few tenths of a second on 200,000 nodes, and up to 10 seconds on a million
+nodes with five million edges. Those times are for one core of a slow machine. `plan` takes up to
+about four times as long as `solve`. Each call of `margin` searches the graph again, and so may
+`offsets_in_steps`, but they usually take no longer than `plan` did.
 
-Rings and lines of 200,000 nodes usually take a few tenths of a second, for either goal, whatever
-their durations do along them and however their edges are listed. Of 3,500 that we drew at random,
-with up to a million edges, one in twelve took over a second. These were the worst times for `solve`
-or `plan`, mostly measured with all four of the machine's cores busy:
+**What's still slow** is a graph with very many cycles that nearly tie, most of all if its edges
+skip far along a line or a ring. The worst that we've seen is 5.3 seconds on 200,000 nodes, and half
+a minute on a million nodes that were arranged to mislead the search.
 
-| 200,000 nodes | Worst time |
-|-|-|
-| The rings and lines in test/listings.stet, in any order | 1.5 s |
-| Strips of 2 to 8 lanes, with diagonal links | 1.7 s |
-| Rings and lines whose links skip up to 16 stations | 3.0 s |
-| Lines whose durations are level, some with late deliveries | 4.0 s |
-| Rings and lines with sloping durations, and one kind of link that skips up to 128 stations | 3.8 s |
-| Rings and lines whose links skip up to 20,000 stations | 5.3 s |
-
-So **what's still slow** is a graph with very many cycles that nearly tie, since the search then
-tries a hundred periods or so, and most of all if its links skip far. No good bound is known for
-Howard's method, and a graph that we haven't tried could take time that grows with the square of its
-size, or worse. So put a time limit around `solve`, `plan` and `offsets_in_steps` if strangers
-supply the graphs.
-
-If the period only creeps up, as on a chain whose links get slower one by one, the search starts to
-guess at it by halving, and needs under 250 guesses, however close the links' ratios are.
-
-`plan` takes up to about four times as long as `solve`: half a second for a line of 200,000 nodes
-and 600,000 edges. That covers every offset, latest offset, slack and critical edge. Each call of
-`margin` searches the graph once more, which takes less time than `plan` did.
-
-After the same search as `solve`, the rest of `plan` takes time that's nearly linear, whatever the
-graph's shape. In two extreme cases it first searches again, at your period: if the first search's
-offsets would overflow there, or if the graph is unconstrained and the period is larger in size than
-all its durations put together, and negative (positive, for `:lowest`).
-
-`offsets_in_steps` takes linear time if plain rounding breaks no edge: about a tenth of a second for
-200,000 nodes. Otherwise it searches the graph again, which usually takes no longer than `plan` did.
-On those 3,500 graphs it took at most half a second, and under three times as long as `plan`.
+**Put a time limit** around `solve`, `plan` and `offsets_in_steps` if strangers supply the graphs,
+as with `tasks.isolated`. The search is Howard's policy iteration, for which no good bound is known.
+A graph that we haven't tried could take time that grows with the square of its size, or worse.
 
 **Number your nodes without gaps.** Memory follows `node_count`, whether or not any edge uses a
-node, at about 120 bytes each. Planning two edges among 10 million nodes takes over 1 GB.
+node, at about 120 bytes each. So two edges among 10 million nodes take over 1 GB, while a million
+nodes with five million edges take under 600 MB.
 
 ## What's proved
-These hold for every graph and both goals. For `solve`:
+Stet's prover has shown that these hold for every graph and both goals.
+
+For `solve`:
 - `solve` fails only for the reasons above, and always does for those. Every other graph gets an
   answer: the search ends, nothing overflows, and it never panics.
 - The period is exactly the duration per round of the cycle, and no cycle has a higher ratio (or a
@@ -271,15 +276,15 @@ memory doesn't run out. They take the claims of Stet's own libraries as given.
 `solve` also checks its search's answer against your edges on every call. It's proved to pass.
 
 ## What's only tested
-- Speed. test/large.stet gives graphs of 100,000 nodes a time limit, including such chains.
-  test/listings.stet does so for rings and lines of 200,000 in five orders, and test/drawn.stet
-  for smaller ones that are drawn at random. Once halving has begun, a guess is
-  proved to halve the range that it's given. That the search uses its guesses well is only timed.
-- The speed of `plan`, which test/timetables.stet compares with `solve`'s on 200,000 nodes.
-- The speed of `offsets_in_steps`, which test/steps.stet compares with `plan`'s on 200,000 nodes.
-- That `critical_edges` lists just the edges whose margin is 0, in rising order.
-- The text of a fraction or an error, and `to_float`.
+- Speed is only tested. The scripts in test/ put time limits on graphs of up to 200,000 nodes, in
+  many shapes and with their edges in several orders. They also compare the time of `plan` with that
+  of `solve`, and the time of `offsets_in_steps` with that of `plan`.
+- It's only tested that `critical_edges` lists just the edges whose margin is 0, in rising order.
+- The text of a fraction or an error is only tested, and so is `to_float`.
 
 The tests also compare `solve` with a model that lists every cycle, on small graphs and on ones at
 the limits of the totals. They compare `plan` with one that tries each limit, and a little past it.
 They compare `offsets_in_steps` with one that rounds up and delays nodes until no edge is broken.
+
+To check all this yourself, run `stet prove --thorough` and `stet test --thorough --scripts` in this
+folder. bench/main.stet times each shape of graph, at a size that you give it.
