@@ -2,6 +2,7 @@
 // callers read. This file is only here for its proofs, and the package's users can't import it.
 
 import ./cycles
+import ./howard
 import ./input
 import ./pace { Edge, FixedStart, Fraction, Goal }
 import ./request
@@ -204,7 +205,20 @@ pub fn loop_is_the_same(
   claim if succeeds { result }
 
   planned = pace.plan(node_count, edges, period, goal, fixed)
-  match pace.solve(node_count, edges, goal) {
+  solved = pace.solve(node_count, edges, goal)
+  spec answer = howard.search(node_count, edges, goal)
+
+  // Both calls make this same search. A schedule keeps its cycle and its period.
+  prove if solved is :paced(best) {
+    answer is :paced(cycle, offsets) and best.is_made_of(cycle, offsets)
+  }
+
+  // So does a period that can't be met.
+  prove if planned is :period_not_met(ratio, cycle) {
+    answer is :paced(same, offsets) and same == cycle and offsets.period == ratio
+  }
+
+  match solved {
     :deadlock(cycle) => planned is :deadlock(same) and same == cycle
     :paced(best) => match planned {
       :period_not_met(ratio, cycle) => ratio == best.period and cycle == best.cycle
